@@ -1,0 +1,47 @@
+// queue-board --listen HOST:PORT --office FILE [--data DIR]
+//
+// The queue of a district office. README.md describes the protocol.
+import cli
+import net
+import settings
+import system
+import tasks
+import server/listener
+import server/saved_state
+import ./office { Office }
+import ./state { database }
+import ./talk
+
+data Options is cli.Cli {
+  listen: net.Address,  // where clerks, displays and phones connect
+  office: cli.File,     // the JSON file that describes the office
+  data: cli.File?,      // the folder that holds the queue (data by default)
+}
+
+fn load_office() -> Office {
+  settings.load(() => settings.read_json<Office>(cli.given<Options>().office.path()))
+}
+
+fn serve(address: net.Address, office: Office) {
+  has_listened = listener.serve(
+    address.host,
+    address.port,
+    talk.options,
+    port => Console.line("listening on {address.line_with_port(port)}"),
+    connection => talk.handle_connection(edit connection, office),
+    talk.send_goodbye,
+  )
+  if not has_listened { tasks.quit(1) }
+}
+
+// The exit code is 2 for a bad setting, 3 if the data is in use, 4 if it's damaged, and 1 for any
+// other failure.
+fn main() {
+  system.private_file_modes()  // so that this machine's other users can't read what it saves
+  options = cli.read<Options>("queue-board")
+  office = load_office()
+  data: Path = options.data?.path() else "data"
+  with saved_state.Store = database.open_in(data, saved_state.Options {}) {
+    database.upkeep().run(() => serve(options.listen, office))
+  }
+}

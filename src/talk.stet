@@ -1,0 +1,50 @@
+// Handles one connection. A command gets its reply only once it's safely on disk.
+import error
+import net
+import server/listener
+import server/rules
+import ./commands
+import ./office { Office }
+import ./protocol
+import ./rejection { Rejection }
+import ./state { database }
+
+const max_line_size = 1_024
+
+pub const options: listener.Options = listener.Options {
+  request_read_timeout: 30s,
+  shutdown_timeout: 4s,
+}
+
+pub fn handle_connection(edit connection: listener.Connection, office: Office) {
+  loop {
+    connection.mark_idle()  // A shutdown doesn't wait for a connection that is between requests.
+    line = connection.read_line(max_line_size)
+    reply = respond(line, office) catch e {
+      match e {
+        // The client may be speaking another protocol, so its later lines mustn't run as commands.
+        Rejection(:unknown_command) => return connection.send("ERR unknown_command\n")
+        Rejection(reason) => "ERR {reason.name}"
+        error.Error(failure) => {
+          Log.line("can't save a change: {failure}")
+          if failure.had_no_effect() { "ERR not_saved" } else { "ERR maybe_saved" }
+        }
+      }
+    }
+
+    connection.send("{reply}\n")
+  }
+}
+
+fn respond(line: [u8], office: Office) -> Text {
+  command = protocol.parse(line)
+  database.change(rules.no_caller(), (state, _) => commands.run(edit state, office, command))
+}
+
+pub fn send_goodbye(socket: net.Conn, reason: listener.EndReason) {
+  match reason {
+    :full => _ = Net.write(socket, "ERR too_many_clients\n")
+    :too_long => _ = Net.write(socket, "ERR line_too_long\n")
+    :draining | :idle | :stopped(_) | :closed | :aborted => {}
+  }
+}

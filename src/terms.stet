@@ -1,0 +1,16 @@
+// The names and numbers that the whole program uses. Each one's range is part of its type, so it's
+// checked once, where it's read.
+
+// A visitor's number. Numbers are given in order of arrival and are never used again, so a number
+// is also its holder's seniority: the lower, the more senior.
+pub type Number = Int where it >= 1
+
+// The name of a desk or a service.
+pub type Name = Text where is_name(it), "must be 1 to 32 lower-case letters, digits or hyphens"
+
+fn is_name(text: Str) -> Bool {
+  1 <= text.size <= 32 and text.bytes.all(c => c is 'a'..='z' | '0'..='9' | '-')
+}
+
+// The desks that someone has to visit, in order.
+pub type Route = List<Name> where 1 <= it.size <= 20, "must have 1 to 20 desks"
