@@ -1,11 +1,22 @@
-// Carries out a command on a draft of the State. Nothing here waits.
+// Carries out the commands of the staff.
+import server/rules
 import ./office { Office }
 import ./protocol { Command }
-import ./state { State }
+import ./staff { Clerk }
+import ./state { database, State }
 import ./visitor { Visitor }
 
-// Returns the reply.
-pub fn run(edit state: State, office: Office, command: Command) -> Text {
+// Returns the reply once the change is on disk. The log says who did what, so that a supervisor can
+// see who gave a priority number.
+pub fn save(clerk: Clerk, office: Office, command: Command) -> Text {
+  database.change(rules.no_caller(), (state, tx) => {
+    reply = run(edit state, office, command)
+    tx.log_after_commit("{clerk.name}: {command}: {reply}")
+    reply
+  })
+}
+
+fn run(edit state: State, office: Office, command: Command) -> Text {
   match command {
     :ticket(service, is_priority) => {
       "OK {state.admit(Visitor(service, office.route(service), is_priority))}"

@@ -1,11 +1,13 @@
 // queue-board --listen HOST:PORT --office FILE [--data DIR]
 //
-// The queue of a district office. README.md describes the protocol.
+// The queue of a district office. README.md describes the protocol. STAFF_TOKENS has a
+// `name:token` pair for each clerk, with commas between them.
 import cli
 import net
 import settings
 import system
 import tasks
+import server/config
 import server/listener
 import server/saved_state
 import ./office { Office }
@@ -22,13 +24,13 @@ fn load_office() -> Office {
   settings.load(() => settings.read_json<Office>(cli.given<Options>().office.path()))
 }
 
-fn serve(address: net.Address, office: Office) {
+fn serve(address: net.Address, office: Office, tokens: config.Tokens) {
   has_listened = listener.serve(
     address.host,
     address.port,
     talk.options,
     port => Console.line("listening on {address.line_with_port(port)}"),
-    connection => talk.handle_connection(edit connection, office),
+    connection => talk.handle_connection(edit connection, office, tokens),
     talk.send_goodbye,
   )
   if not has_listened { tasks.quit(1) }
@@ -40,8 +42,9 @@ fn main() {
   system.private_file_modes()  // so that this machine's other users can't read what it saves
   options = cli.read<Options>("queue-board")
   office = load_office()
+  tokens = config.tokens_from_env("STAFF_TOKENS")
   data: Path = options.data?.path() else "data"
   with saved_state.Store = database.open_in(data, saved_state.Options {}) {
-    database.upkeep().run(() => serve(options.listen, office))
+    database.upkeep().run(() => serve(options.listen, office, tokens))
   }
 }

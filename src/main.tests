@@ -1,6 +1,8 @@
 // These tests run the real main on a simulated network, disk and clock.
 import tasks
-import server/scenarios { checkpoint, power_loss, send_sigterm, set_disk_fault, start, write_bytes }
+import server/scenarios {
+  checkpoint, power_loss, send_sigterm, set_disk_fault, start, wait, write_bytes,
+}
 
 with scenarios
 
@@ -11,10 +13,18 @@ const office_file = """
   }
   """
 
+const token = "5f0c1d7e9a2b4c6d8e0f1a3b5c7d9e1f"
+
 fn with_server(scene: fn()) {
   scenarios.run(
     main,
-    settings: ["--listen", "127.0.0.1:8090", "--office", "office.json"],
+    settings: [
+      "--listen",
+      "127.0.0.1:8090",
+      "--office",
+      "office.json",
+      "STAFF_TOKENS=sita:{token}",
+    ],
     files: [("office.json", office_file)],
     scene,
   )
@@ -26,8 +36,11 @@ fn send(connection: Str, request: Str) -> Text {
   write_bytes(connection, "{request}\n", 10s).bytes().utf8_lossy().trim_end()
 }
 
+fn sign_in(connection: Str) { expect send(connection, "STAFF {token}") == "OK" }
+
 test "numbers are given in order, and carry on after a power cut" {
   with_server(() => {
+    sign_in("door")
     expect send("door", "TICKET passport") == "OK 1"
     expect send("door", "TICKET visa") == "ERR no_such_service"
     expect send("door", "TICKET fee urgent") == "ERR bad_arguments"
@@ -35,12 +48,14 @@ test "numbers are given in order, and carry on after a power cut" {
 
     power_loss()
     start([])
+    sign_in("later")
     expect send("later", "TICKET fee") == "OK 3"
   })
 }
 
 test "people who arrive at once each get a different number" {
   with_server(() => {
+    for i in 0..3 { sign_in("door-{i}") }
     replies = simulate(only: [], () => tasks.map_index(3, i => send("door-{i}", "TICKET fee")))
     expect replies.sorted() == ["OK 1", "OK 2", "OK 3"]
   })
@@ -48,6 +63,7 @@ test "people who arrive at once each get a different number" {
 
 test "a number that can't be saved isn't given" {
   with_server(() => {
+    sign_in("door")
     set_disk_fault(:full)
     expect send("door", "TICKET fee") == "ERR not_saved"
     set_disk_fault(:ok)
@@ -57,7 +73,8 @@ test "a number that can't be saved isn't given" {
 
 test "a line that isn't a request closes the connection, and the lines after it aren't run" {
   with_server(() => {
-    reply = write_bytes("stranger", "HELLO\nTICKET fee\n", 1s)
+    sign_in("door")
+    reply = write_bytes("stranger", "HELLO\nSTAFF {token}\nTICKET fee\n", 1s)
     expect reply.bytes() == "ERR unknown_command\n"
     expect reply.is_closed()
     expect send("talker", "TICKET {"x".repeat(2_000)}") == "ERR line_too_long"
@@ -67,10 +84,27 @@ test "a line that isn't a request closes the connection, and the lines after it 
 
 test "a shutdown doesn't wait for an idle client" {
   with_server(() => {
+    sign_in("door")
     expect send("door", "TICKET fee") == "OK 1"
     since = checkpoint()
     send_sigterm()
     expect since.exit_codes() == [0]
     expect checkpoint().at - since.at < 1000
+  })
+}
+
+test "only staff can change the queue, and the log says who did" {
+  with_server(() => {
+    since = checkpoint()
+    expect send("phone", "TICKET fee priority") == "ERR staff_only"
+    reply = write_bytes("phone", "STAFF guess\nSTAFF {token}\n", 1s)
+    expect reply.bytes() == "ERR bad_token\n"
+    expect reply.is_closed()
+
+    sign_in("door")
+    wait(2h)  // A clerk who is silent stays connected.
+    expect send("door", "TICKET fee priority") == "OK 1"
+    expect since.was_logged("sita")
+    expect since.places_reached(token) == []
   })
 }

@@ -2,20 +2,18 @@
 import ./rejection { Rejection }
 import ./terms { Name }
 
+pub type Request = sign_in(token: Text) | command(Command)
+
 // A request that changes the queue.
 pub type Command = ticket(service: Name, is_priority: Bool)
 
-pub fn parse(line: [u8]) -> Command fails Rejection {
+pub fn parse(line: [u8]) -> Request fails Rejection {
   text = line.utf8() else fail Rejection.unknown_command
-  words = text.words().list()
-  verb = words.first() else fail Rejection.unknown_command
-  arguments = words[1..]
-  match verb {
-    "TICKET" => match arguments {
-      [service] => :ticket(name(service), false)
-      [service, "priority"] => :ticket(name(service), true)
-      else => fail Rejection.bad_arguments
-    }
+  match text.words().list() {
+    ["STAFF", token] => :sign_in(token)
+    ["TICKET", service] => :command(:ticket(name(service), false))
+    ["TICKET", service, "priority"] => :command(:ticket(name(service), true))
+    ["STAFF" | "TICKET", ..] => fail Rejection.bad_arguments
     else => fail Rejection.unknown_command
   }
 }

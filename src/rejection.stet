@@ -1,6 +1,15 @@
 // Why a request was rejected. The client gets "ERR" and the case's name.
 pub type Rejection =
-  | unknown_command  // This also closes the connection.
-  | bad_arguments    // One is missing, extra, malformed or out of range.
+  | unknown_command
+  | bad_arguments  // One is missing, extra, malformed or out of range.
+  | bad_token
+  | try_later  // Too many wrong tokens have come from this address.
+  | staff_only
   | no_such_service
   | full  // The office has no room for another visitor.
+
+// Such a client may be guessing tokens or speaking another protocol, so its later lines mustn't
+// run.
+pub fn Rejection.ends_connection(self) -> Bool {
+  self is :unknown_command | :bad_token | :try_later
+}

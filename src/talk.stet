@@ -1,30 +1,43 @@
 // Handles one connection. A command gets its reply only once it's safely on disk.
 import error
 import net
+import server/config
 import server/listener
-import server/rules
 import ./commands
 import ./office { Office }
 import ./protocol
 import ./rejection { Rejection }
-import ./state { database }
+import ./staff { Clerk }
 
 const max_line_size = 1_024
 
 pub const options: listener.Options = listener.Options {
+  evict_when_full: :any_idle,
+  read_timeout: 30s,
   request_read_timeout: 30s,
   shutdown_timeout: 4s,
 }
 
-pub fn handle_connection(edit connection: listener.Connection, office: Office) {
+// What the server remembers about a connection.
+data Session { clerk: Clerk? = none }
+
+fn Session.signed_in_clerk(self) -> Clerk { @clerk else fail Rejection.staff_only }
+
+pub fn handle_connection(
+  edit connection: listener.Connection,
+  office: Office,
+  tokens: config.Tokens,
+) {
+  var session = Session {}
   loop {
     connection.mark_idle()  // A shutdown doesn't wait for a connection that is between requests.
     line = connection.read_line(max_line_size)
-    reply = respond(line, office) catch e {
+    reply = respond(edit connection, edit session, protocol.parse(line), office, tokens) catch e {
       match e {
-        // The client may be speaking another protocol, so its later lines mustn't run as commands.
-        Rejection(:unknown_command) => return connection.send("ERR unknown_command\n")
-        Rejection(reason) => "ERR {reason.name}"
+        Rejection(reason) => {
+          if reason.ends_connection() { return connection.send("ERR {reason.name}\n") }
+          "ERR {reason.name}"
+        }
         error.Error(failure) => {
           Log.line("can't save a change: {failure}")
           if failure.had_no_effect() { "ERR not_saved" } else { "ERR maybe_saved" }
@@ -36,9 +49,24 @@ pub fn handle_connection(edit connection: listener.Connection, office: Office) {
   }
 }
 
-fn respond(line: [u8], office: Office) -> Text {
-  command = protocol.parse(line)
-  database.change(rules.no_caller(), (state, _) => commands.run(edit state, office, command))
+fn respond(
+  edit connection: listener.Connection,
+  edit session: Session,
+  request: protocol.Request,
+  office: Office,
+  tokens: config.Tokens,
+) -> Text {
+  match request {
+    :sign_in(token) => {
+      session.clerk = staff.sign_in(connection.socket, token, tokens)
+
+      // A clerk is silent for as long as a visitor takes, and mustn't lose the place to a phone.
+      connection.idle_timeout = forever
+      connection.evict_when_full = :never
+      "OK"
+    }
+    :command(command) => commands.save(session.signed_in_clerk(), office, command)
+  }
 }
 
 pub fn send_goodbye(socket: net.Conn, reason: listener.EndReason) {
