@@ -2,6 +2,7 @@
 import server/rules
 import ./office { Office }
 import ./protocol { Command }
+import ./rejection { Rejection }
 import ./staff { Clerk }
 import ./state { database, State }
 import ./visitor { Visitor }
@@ -20,6 +21,23 @@ fn run(edit state: State, office: Office, command: Command) -> Text {
   match command {
     :ticket(service, is_priority) => {
       "OK {state.admit(Visitor(service, office.route(service), is_priority))}"
+    }
+    :open(counter, desk) => {
+      if not office.desks.has(desk) { fail Rejection.no_such_desk }
+      state.open_counter(counter, desk)
+      "OK"
+    }
+    :close(counter) => {
+      state.close_counter(counter)
+      "OK"
+    }
+    :call(counter) => "OK {state.call(counter)}"
+    :done(counter, number) => {
+      if state.finish_step(counter, number) is some(desk) {
+        "OK next={desk}"
+      } else {
+        "OK finished"
+      }
     }
   }
 }

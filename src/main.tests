@@ -108,3 +108,18 @@ test "only staff can change the queue, and the log says who did" {
     expect since.places_reached(token) == []
   })
 }
+
+// Sends each request on a signed-in connection, and expects it to be accepted.
+fn run_all(connection: Str, requests: [Str]) {
+  sign_in(connection)
+  for request in requests { expect send(connection, request).starts_with("OK") }
+}
+
+test "when three counters call at once, two visitors are each called to just one" {
+  with_server(() => {
+    run_all("door", ["TICKET fee", "TICKET fee"])
+    for i in 1..=3 { run_all("clerk-{i}", ["OPEN {i} pay"]) }
+    replies = simulate(only: [], () => tasks.map([1, 2, 3], i => send("clerk-{i}", "CALL {i}")))
+    expect replies.sorted() == ["ERR nobody_waiting", "OK 1", "OK 2"]
+  })
+}

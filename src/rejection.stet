@@ -6,7 +6,12 @@ pub type Rejection =
   | try_later  // Too many wrong tokens have come from this address.
   | staff_only
   | no_such_service
-  | full  // The office has no room for another visitor.
+  | no_such_desk
+  | counter_closed
+  | counter_in_use  // It's open for another desk.
+  | nobody_waiting
+  | not_at_counter  // That number isn't the one at that counter.
+  | full            // The office has no room for another visitor.
 
 // Such a client may be guessing tokens or speaking another protocol, so its later lines mustn't
 // run.

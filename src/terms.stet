@@ -5,6 +5,9 @@
 // is also its holder's seniority: the lower, the more senior.
 pub type Number = Int where it >= 1
 
+// The number over a counter.
+pub type Counter = distinct Int where 1 <= it <= 999
+
 // The name of a desk or a service.
 pub type Name = Text where is_name(it), "must be 1 to 32 lower-case letters, digits or hyphens"
 

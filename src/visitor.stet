@@ -1,15 +1,53 @@
-// One visitor's way through the office.
+// One visitor's way through the office. Other modules can change a Visitor only by these methods.
 import server/store
-import ./terms { Name, Route }
+import ./line { max_overtakes, Overtakes, Waiter }
+import ./terms { Counter, Name, Number, Route }
+
+// A visitor has just one place, so they can't be at two counters.
+pub type Place = waiting | called(counter: Counter)
 
 pub type Visitor {
   pub readonly service: Name,
   pub readonly is_priority: Bool,
   pub readonly route: Route,  // The desks that are left, starting with the one they're at.
+  pub readonly place: Place = :waiting,
+
+  // This is never reset, so the limit also holds over two visits to the same desk.
+  pub readonly overtakes: Map<Name, Overtakes> = Map(),
 }
 
 pub Visitor is store.Row
 
 pub fn Visitor.new(service: Name, route: Route, is_priority: Bool) -> Visitor {
   Visitor { service, is_priority, route }
+}
+
+pub fn Visitor.desk(self) -> Name { @route[0] }
+
+pub fn Visitor.overtakes_at(self, desk: Name) -> Overtakes { @overtakes.get(desk) else 0 }
+
+pub fn Visitor.as_waiter(self, number: Number) -> Waiter {
+  Waiter { number, is_priority: @is_priority, overtakes: @overtakes_at(@desk()) }
+}
+
+pub fn Visitor.count_overtake(edit self) {
+  require @overtakes_at(@desk()) < max_overtakes
+
+  @overtakes[@desk()] = @overtakes_at(@desk()) + 1
+}
+
+pub fn Visitor.call_to(edit self, counter: Counter) {
+  require @place is :waiting
+
+  @place = :called(counter)
+}
+
+// Puts the visitor back in the line of the same desk.
+pub fn Visitor.rejoin_line(edit self) { @place = :waiting }
+
+pub fn Visitor.move_to_next_desk(edit self) {
+  require @route.size > 1
+
+  @route = copy @route[1..]
+  @place = :waiting
 }
