@@ -5,6 +5,7 @@ import ./protocol { Command }
 import ./rejection { Rejection }
 import ./staff { Clerk }
 import ./state { database, State }
+import ./terms { Number }
 import ./visitor { Visitor }
 
 // Returns the reply once the change is on disk. The log says who did what, so that a supervisor can
@@ -12,9 +13,18 @@ import ./visitor { Visitor }
 pub fn save(clerk: Clerk, office: Office, command: Command) -> Text {
   database.change(rules.no_caller(), (state, tx) => {
     reply = run(edit state, office, command)
-    tx.log_after_commit("{clerk.name}: {command}: {reply}")
+    tx.log_after_commit("{clerk.name}: {for_log(command)}: {reply}")
     reply
   })
+}
+
+// Leaves out which paper is missing, since that can be personal.
+fn for_log(command: Command) -> LogLine {
+  if command is :send_away(counter, number, :missing_paper(_)) {
+    return "send_away({counter}, {number}, missing_paper)"
+  }
+
+  "{command}"
 }
 
 fn run(edit state: State, office: Office, command: Command) -> Text {
@@ -32,12 +42,25 @@ fn run(edit state: State, office: Office, command: Command) -> Text {
       "OK"
     }
     :call(counter) => "OK {state.call(counter)}"
-    :done(counter, number) => {
-      if state.finish_step(counter, number) is some(desk) {
-        "OK next={desk}"
-      } else {
-        "OK finished"
-      }
+    :done(counter, number) => match state.finish_step(counter, number) {
+      some(desk) => "OK next={desk}"
+      none => "OK finished"
+    }
+    :send_away(counter, number, absence) => {
+      state.send_away(counter, number, absence)
+      "OK"
+    }
+    :welcome_back(number) => "OK next={state.welcome_back(number)}"
+    :cancel(number) => {
+      state.cancel(number)
+      "OK"
     }
   }
+}
+
+// Returns what only staff may see of a visitor.
+pub fn show(_clerk: Clerk, number: Number) -> Text {
+  visitor = database.state().visitor(number)
+  details = "OK service={visitor.service} route={visitor.route.join(",")}"
+  if visitor.place is :away(:missing_paper(paper)) { "{details} paper={paper}" } else { details }
 }

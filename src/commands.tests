@@ -109,6 +109,62 @@ test "overtaking is counted over all of a desk's counters, and starts again at t
     """)
 }
 
+test "someone who was away comes back to the same desk, ahead of everyone who arrived after them" {
+  leaving = each("SENDBACK 2 1 bank voucher", "SKIP 2 1")
+  play("""
+    OPEN 1 officer -> OK
+    OPEN 2 collect -> OK
+    TICKET recommendation -> OK 1
+    TICKET recommendation -> OK 2
+    CALL 1 -> OK 1
+    DONE 1 1 -> OK next=collect
+    CALL 2 -> OK 1
+    RETURN 1 -> ERR not_away
+    {leaving} -> OK
+    {leaving} -> ERR not_at_counter
+    CALL 2 -> ERR nobody_waiting
+    CALL 1 -> OK 2
+    DONE 1 2 -> OK next=collect
+    RETURN 1 -> OK next=collect
+    RETURN 1 -> ERR not_away
+    CALL 2 -> OK 1
+    """)
+}
+
+test "going away doesn't reset how often someone has been overtaken" {
+  play("""
+    OPEN 1 verify -> OK
+    TICKET passport -> OK 1
+    TICKET passport priority -> OK 2
+    CALL 1 -> OK 2
+    SKIP 1 2 -> OK
+    RETURN 2 -> OK next=verify
+    CALL 1 -> OK 2
+    SKIP 1 2 -> OK
+    CALL 1 -> OK 1
+    SENDBACK 1 1 photo -> OK
+    RETURN 1 -> OK next=verify
+    RETURN 2 -> OK next=verify
+    CALL 1 -> OK 2
+    SKIP 1 2 -> OK
+    RETURN 2 -> OK next=verify
+    CALL 1 -> OK 1
+    """)
+}
+
+test "a canceled number frees its counter, and isn't given again" {
+  play("""
+    OPEN 1 verify -> OK
+    TICKET passport -> OK 1
+    CALL 1 -> OK 1
+    CANCEL 1 -> OK
+    CANCEL 1 -> ERR no_such_number
+    RETURN 1 -> ERR no_such_number
+    TICKET passport -> OK 2
+    CALL 1 -> OK 2
+    """)
+}
+
 test "arguments are checked" {
   play("""
     CALL -> ERR bad_arguments
@@ -118,6 +174,9 @@ test "arguments are checked" {
     DONE 1 0 -> ERR bad_arguments
     DONE 1 99999999999999999999 -> ERR bad_arguments
     OPEN 1 Verify -> ERR bad_arguments
+    SENDBACK 1 1 -> ERR bad_arguments
+    SENDBACK 1 1 {"x".repeat(601)} -> ERR bad_arguments
+    SENDBACK 1 1 photo{Char(u8(27))}[2J -> ERR bad_arguments
     call 1 -> ERR unknown_command
     """)
 }

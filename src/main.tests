@@ -123,3 +123,15 @@ test "when three counters call at once, two visitors are each called to just one
     expect replies.sorted() == ["ERR nobody_waiting", "OK 1", "OK 2"]
   })
 }
+
+test "a missing paper can be named in Nepali, and only staff see it" {
+  with_server(() => {
+    since = checkpoint()
+    paper = "दोहोर्\u{200d}याएर प्रमाणित नागरिकता"  // Nepali spelling needs the zero-width joiner.
+    run_all("clerk", ["TICKET passport", "OPEN 1 verify", "CALL 1", "SENDBACK 1 1 {paper}"])
+    expect send("clerk", "SHOW 1") == "OK service=passport route=verify,pay paper={paper}"
+    expect send("clerk", "SHOW 2") == "ERR no_such_number"
+    expect send("phone", "SHOW 1") == "ERR staff_only"
+    expect since.was_logged("missing_paper") and not since.was_logged("नागरिकता")
+  })
+}

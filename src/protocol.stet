@@ -1,8 +1,9 @@
 // Parses a request, which is one line of words.
 import ./rejection { Rejection }
-import ./terms { Counter, Name, Number }
+import ./terms { Counter, Name, Number, Paper }
+import ./visitor { Absence }
 
-pub type Request = sign_in(token: Text) | command(Command)
+pub type Request = sign_in(token: Text) | show(Number) | command(Command)
 
 // A request that changes the queue.
 pub type Command =
@@ -11,21 +12,44 @@ pub type Command =
   | close(Counter)
   | call(Counter)
   | done(Counter, Number)
+  | send_away(Counter, Number, Absence)
+  | welcome_back(Number)
+  | cancel(Number)
 
 pub fn parse(line: [u8]) -> Request fails Rejection {
   text = line.utf8() else fail Rejection.unknown_command
-  match text.words().list() {
+  words = text.words().list()
+  match words {
     ["STAFF", token] => :sign_in(token)
-    ["TICKET", service] => :command(:ticket(name(service), false))
-    ["TICKET", service, "priority"] => :command(:ticket(name(service), true))
-    ["OPEN", at, desk] => :command(:open(counter(at), name(desk)))
-    ["CLOSE", at] => :command(:close(counter(at)))
-    ["CALL", at] => :command(:call(counter(at)))
-    ["DONE", at, who] => :command(:done(counter(at), number(who)))
-    ["STAFF" | "TICKET" | "OPEN" | "CLOSE" | "CALL" | "DONE", ..] => fail Rejection.bad_arguments
+    ["SHOW", who] => :show(number(who))
+    ["STAFF" | "SHOW", ..] => fail Rejection.bad_arguments
+    else => :command(parse_command(words))
+  }
+}
+
+fn parse_command(words: [Str]) -> Command {
+  match words {
+    ["TICKET", service] => :ticket(name(service), false)
+    ["TICKET", service, "priority"] => :ticket(name(service), true)
+    ["OPEN", at, desk] => :open(counter(at), name(desk))
+    ["CLOSE", at] => :close(counter(at))
+    ["CALL", at] => :call(counter(at))
+    ["DONE", at, who] => :done(counter(at), number(who))
+    ["SENDBACK", at, who, ..] =>
+      :send_away(counter(at), number(who), :missing_paper(paper(words[3..])))
+    ["SKIP", at, who] => :send_away(counter(at), number(who), :missed_call)
+    ["RETURN", who] => :welcome_back(number(who))
+    ["CANCEL", who] => :cancel(number(who))
+    [verb, ..] if command_verbs.has(verb) => fail Rejection.bad_arguments
     else => fail Rejection.unknown_command
   }
 }
+
+const command_verbs = [
+  "TICKET", "OPEN", "CLOSE", "CALL", "DONE", "SENDBACK", "SKIP", "RETURN", "CANCEL",
+]
+
+fn paper(words: [Str]) -> Paper { Paper.of(words.join(" ")) else fail Rejection.bad_arguments }
 
 fn name(word: Str) -> Name { Name.of(word) else fail Rejection.bad_arguments }
 

@@ -11,7 +11,9 @@ pub type Rejection =
   | counter_in_use  // It's open for another desk.
   | nobody_waiting
   | not_at_counter  // That number isn't the one at that counter.
-  | full            // The office has no room for another visitor.
+  | no_such_number  // It was never given, or its application is over.
+  | not_away
+  | full  // The office has no room for another visitor.
 
 // Such a client may be guessing tokens or speaking another protocol, so its later lines mustn't
 // run.

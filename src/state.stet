@@ -4,7 +4,7 @@ import server/store
 import ./line
 import ./rejection { Rejection }
 import ./terms { Counter, Name, Number }
-import ./visitor { Visitor }
+import ./visitor { Absence, Visitor }
 
 const max_visitors = 100_000
 
@@ -17,6 +17,7 @@ pub VisitorIndexes is store.Indexes<Number, Visitor> {
     match visitor.place {
       :waiting => @line.add(visitor.desk())
       :called(counter) => @counter.add_unique(counter)
+      :away(_) => {}
     }
   }
 }
@@ -49,6 +50,24 @@ pub fn State.admit(edit self, visitor: Visitor) -> Number {
   @visitors.insert(number, visitor)
   @next_number += 1
   number
+}
+
+pub fn State.visitor(self, number: Number) -> Visitor {
+  @visitors.get(number) else fail Rejection.no_such_number
+}
+
+// Puts someone who was away back in line, and returns their desk.
+pub fn State.welcome_back(edit self, number: Number) -> Name {
+  var visitor = @visitor(number)
+  if visitor.place is not :away(_) { fail Rejection.not_away }
+  visitor.rejoin_line()
+  @visitors.put(number, visitor)
+  visitor.desk()
+}
+
+pub fn State.cancel(edit self, number: Number) {
+  if not @visitors.has(number) { fail Rejection.no_such_number }
+  @visitors.remove(number)
 }
 
 // Changes a visitor who is known to exist.
@@ -115,4 +134,11 @@ pub fn State.finish_step(edit self, counter: Counter, number: Number) -> Name? {
   visitor.move_to_next_desk()
   @visitors.put(number, visitor)
   visitor.desk()
+}
+
+// Frees the counter. The visitor is in no line until they come back.
+pub fn State.send_away(edit self, counter: Counter, number: Number, absence: Absence) {
+  var visitor = @visitor_at(counter, number)
+  visitor.step_out(absence)
+  @visitors.put(number, visitor)
 }

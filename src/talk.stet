@@ -65,6 +65,7 @@ fn respond(
       connection.evict_when_full = :never
       "OK"
     }
+    :show(number) => commands.show(session.signed_in_clerk(), number)
     :command(command) => commands.save(session.signed_in_clerk(), office, command)
   }
 }

@@ -17,3 +17,6 @@ fn is_name(text: Str) -> Bool {
 
 // The desks that someone has to visit, in order.
 pub type Route = List<Name> where 1 <= it.size <= 20, "must have 1 to 20 desks"
+
+// A clerk's words for a missing paper, in any script. 600 bytes is 200 characters of Devanagari.
+pub type Paper = Text where 1 <= it.size <= 600 and not it.chars.any(c => c.is_unsafe_to_print())

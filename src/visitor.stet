@@ -1,10 +1,12 @@
 // One visitor's way through the office. Other modules can change a Visitor only by these methods.
 import server/store
 import ./line { max_overtakes, Overtakes, Waiter }
-import ./terms { Counter, Name, Number, Route }
+import ./terms { Counter, Name, Number, Paper, Route }
+
+pub type Absence = missing_paper(Paper) | missed_call
 
 // A visitor has just one place, so they can't be at two counters.
-pub type Place = waiting | called(counter: Counter)
+pub type Place = waiting | called(counter: Counter) | away(Absence)
 
 pub type Visitor {
   pub readonly service: Name,
@@ -41,6 +43,8 @@ pub fn Visitor.call_to(edit self, counter: Counter) {
 
   @place = :called(counter)
 }
+
+pub fn Visitor.step_out(edit self, absence: Absence) { @place = :away(absence) }
 
 // Puts the visitor back in the line of the same desk.
 pub fn Visitor.rejoin_line(edit self) { @place = :waiting }
