@@ -135,3 +135,20 @@ test "a missing paper can be named in Nepali, and only staff see it" {
     expect since.was_logged("missing_paper") and not since.was_logged("नागरिकता")
   })
 }
+
+// This runs many times, each with a different fault inside `simulate`: a crash, a power loss, a
+// full disk or a failed sync, at each write and sync in turn.
+test "whatever fails, a step that was confirmed is kept, and no number is lost or called twice" {
+  with_server(() => {
+    run_all("clerk", ["TICKET passport", "TICKET passport", "OPEN 1 verify", "OPEN 2 verify"])
+    expect send("clerk", "CALL 1") == "OK 1"
+    reply = simulate(() => send("clerk", "DONE 1 1"))
+
+    run_all("later", ["OPEN 3 pay"])
+    expect send("later", "CALL 2") == "OK 2"
+    calls = (send("later", "CALL 1"), send("later", "CALL 3"))
+    was_saved = calls.0 == "ERR nobody_waiting" and calls.1 == "OK 1"
+    was_dropped = calls.0 == "OK 1" and calls.1 == "ERR nobody_waiting"
+    expect was_saved or (was_dropped and reply != "OK next=pay")
+  })
+}
