@@ -27,7 +27,8 @@ fn for_log(command: Command) -> LogLine {
   "{command}"
 }
 
-fn run(edit state: State, office: Office, command: Command) -> Text {
+// Carries out a command on a draft of the State, and returns the reply.
+pub fn run(edit state: State, office: Office, command: Command) -> Text {
   match command {
     :ticket(service, is_priority) => {
       "OK {state.admit(Visitor(service, office.route(service), is_priority))}"

@@ -6,12 +6,12 @@ import server/scenarios {
 
 with scenarios
 
-const office_file = """
-  \{
-    "desks": \{ "verify": \{ "minutes": 10 }, "pay": \{ "minutes": 4 } },
-    "services": \{ "passport": ["verify", "pay"], "fee": ["pay"] }
+const office_file = `
+  {
+    "desks": {"verify": {"minutes": 10}, "pay": {"minutes": 4}},
+    "services": {"passport": ["verify", "pay"], "fee": ["pay"]}
   }
-  """
+  `
 
 const token = "5f0c1d7e9a2b4c6d8e0f1a3b5c7d9e1f"
 

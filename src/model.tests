@@ -1,0 +1,129 @@
+// Compares the commands with a plain model, which is written from NOTES.md and calls none of their
+// code, over long random days.
+import json
+import random
+import server/saved_state
+import ./commands
+import ./office { Office }
+import ./protocol
+import ./state { State }
+
+const office_file = `
+  {
+    "desks": {"a": {"minutes": 1}, "b": {"minutes": 1}},
+    "services": {"a": ["a"], "ab": ["a", "b"], "ba": ["b", "a"], "aba": ["a", "b", "a"]}
+  }
+  `
+
+// A service's name spells its route. `counter` is 0 for someone who isn't at one.
+data Person { number: Int, is_priority: Bool, desks: Text, counter: Int = 0, is_away: Bool = false }
+
+data Model {
+  issued: Int = 0,
+  people: List<Person> = [],
+  counters: Map<Int, Text> = Map(),
+  overtakings: List<(Int, Text)> = [],  // Who was overtaken, and at which desk.
+}
+
+fn Model.may_pass(self, person: Person, senior: Person, desk: Text) -> Bool {
+  times = @overtakings.count(each => each.0 == senior.number and each.1 == desk)
+  person.is_priority and not senior.is_priority and times < 3
+}
+
+fn Model.call(edit self, counter: Int) -> Text {
+  desk = @counters.get(counter) else return "ERR counter_closed"
+  if @people.first_where(p => p.counter == counter) is some(same) { return "OK {same.number}" }
+
+  line = @people.filter(p => p.counter == 0 and not p.is_away and p.desks.starts_with(desk))
+  eligible = line.filter(p => line.all(q => q.number >= p.number or @may_pass(p, q, desk)))
+  next = eligible.min_by(p => (not p.is_priority, p.number)) else return "ERR nobody_waiting"
+  for person in line {
+    if person.number < next.number { @overtakings.push((person.number, desk)) }
+  }
+
+  for edit person in @people {
+    if person.number == next.number { person.counter = counter }
+  }
+
+  "OK {next.number}"
+}
+
+fn Model.leave_counter(edit self, counter: Int, number: Int, is_done: Bool) -> Text {
+  at = @people.find_where(p => p.number == number and p.counter == counter)
+    else return "ERR not_at_counter"
+  @people[at].counter = 0
+  @people[at].is_away = not is_done
+  if not is_done { return "OK" }
+
+  rest = copy @people[at].desks[1..]
+  @people[at].desks = rest
+  @people.retain(p => p.desks != "")
+  if rest == "" { "OK finished" } else { "OK next={rest[..1]}" }
+}
+
+// Makes up a request, and carries it out. Returns it, and the reply that it should get.
+fn Model.step(edit self, edit rng: random.Rng) -> (Text, Text) {
+  counter = 1 + rng.below(3)
+  anyone = 1 + rng.below(@issued + 1)
+  at_counter = @people.first_where(p => p.counter == counter)?.number else anyone
+  number = if rng.below(8) == 0 { anyone } else { at_counter }
+  match rng.below(24) {
+    0..=3 => {
+      service: Text = ["a", "ab", "ba", "aba"][rng.below(4)]
+      is_priority = rng.below(5) < 2
+      @issued += 1
+      @people.push(Person { number: @issued, is_priority, desks: service })
+      ("TICKET {service}{if is_priority { " priority" } else { "" }}", "OK {@issued}")
+    }
+    4..=5 => {
+      desk: Text = ["a", "b"][rng.below(2)]
+      is_in_use = @counters.get_or_insert(counter, desk) != desk
+      ("OPEN {counter} {desk}", if is_in_use { "ERR counter_in_use" } else { "OK" })
+    }
+    6 => {
+      @counters.swap_remove(counter)
+      for edit person in @people {
+        if person.counter == counter { person.counter = 0 }
+      }
+
+      ("CLOSE {counter}", "OK")
+    }
+    7..=12 => ("CALL {counter}", @call(counter))
+    13..=17 => ("DONE {counter} {number}", @leave_counter(counter, number, true))
+    18 => ("SENDBACK {counter} {number} a copy", @leave_counter(counter, number, false))
+    19 => ("SKIP {counter} {number}", @leave_counter(counter, number, false))
+    20 => {
+      was_there = @people.any(p => p.number == anyone)
+      @people.retain(p => p.number != anyone)
+      ("CANCEL {anyone}", if was_there { "OK" } else { "ERR no_such_number" })
+    }
+    else => {
+      returner =
+        rng.choice(@people.filter(p => p.is_away).map(p => p.number) + [anyone]) else anyone
+      ("RETURN {returner}", @welcome_back(returner))
+    }
+  }
+}
+
+fn Model.welcome_back(edit self, number: Int) -> Text {
+  edit person = @people.first_where(p => p.number == number) else return "ERR no_such_number"
+  if not person.is_away { return "ERR not_away" }
+  person.is_away = false
+  "OK next={person.desks[..1]}"
+}
+
+test "every reply is the model's, and no rule refuses a fair change" (seed: u32) {
+  office = json.decode<Office>(office_file)
+  var rng = random.new(seed), model = Model {}, state = State.new()
+  for _ in 0..300 {
+    (request, expected) = model.step(edit rng)
+    :command(command) = protocol.parse(request) else panic("the model only makes commands")
+    before = copy state
+    reply = commands.run(edit state, office, command) catch reason { "ERR {reason.name}" }
+    expect "{request} -> {reply}" == "{request} -> {expected}"
+
+    var tx = saved_state.fake_tx("", Moment.epoch())
+    saved_state.run_rules(before, state, edit tx)
+    expect tx.broken_rule is none
+  }
+}
