@@ -12,7 +12,7 @@ import ./visitor { Visitor }
 // see who gave a priority number.
 pub fn save(clerk: Clerk, office: Office, command: Command) -> Text {
   database.change(rules.no_caller(), (state, tx) => {
-    reply = run(edit state, office, command)
+    reply = run(edit state, office, command, tx.now)
     tx.log_after_commit("{clerk.name}: {for_log(command)}: {reply}")
     reply
   })
@@ -28,7 +28,7 @@ fn for_log(command: Command) -> LogLine {
 }
 
 // Carries out a command on a draft of the State, and returns the reply.
-pub fn run(edit state: State, office: Office, command: Command) -> Text {
+pub fn run(edit state: State, office: Office, command: Command, now: Moment) -> Text {
   match command {
     :ticket(service, is_priority) => {
       "OK {state.admit(Visitor(service, office.route(service), is_priority))}"
@@ -42,7 +42,7 @@ pub fn run(edit state: State, office: Office, command: Command) -> Text {
       state.close_counter(counter)
       "OK"
     }
-    :call(counter) => "OK {state.call(counter)}"
+    :call(counter) => "OK {state.call(counter, now)}"
     :done(counter, number) => match state.finish_step(counter, number) {
       some(desk) => "OK next={desk}"
       none => "OK finished"

@@ -119,7 +119,10 @@ test "every reply is the model's, and no rule refuses a fair change" (seed: u32)
     (request, expected) = model.step(edit rng)
     :command(command) = protocol.parse(request) else panic("the model only makes commands")
     before = copy state
-    reply = commands.run(edit state, office, command) catch reason { "ERR {reason.name}" }
+    reply = commands.run(edit state, office, command, Moment.epoch()) catch reason {
+      "ERR {reason.name}"
+    }
+
     expect "{request} -> {reply}" == "{request} -> {expected}"
 
     var tx = saved_state.fake_tx("", Moment.epoch())

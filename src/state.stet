@@ -6,7 +6,9 @@ import ./rejection { Rejection }
 import ./terms { Counter, Name, Number }
 import ./visitor { Absence, Visitor }
 
-const max_visitors = 100_000
+// These are quotas, far above what an office needs. The first bounds the work of a forecast.
+const max_in_hall = 2_000
+const max_visitors = 100_000  // This includes those who are away.
 
 pub data OpenCounter { desk: Name }
 
@@ -16,7 +18,7 @@ pub VisitorIndexes is store.Indexes<Number, Visitor> {
   fn add_keys(edit self, _number: Number, visitor: Visitor) {
     match visitor.place {
       :waiting => @line.add(visitor.desk())
-      :called(counter) => @counter.add_unique(counter)
+      :called(counter, _) => @counter.add_unique(counter)
       :away(_) => {}
     }
   }
@@ -42,7 +44,7 @@ pub State is saved_state.Stored {
   // This runs after every change, and nothing is saved if a rule is broken.
   fn rules(before: State, after: State, edit tx: saved_state.Tx) {
     stays_at_counter = after.all_edits(before, (was, now) => match (was.place, now.place) {
-      (:called(first), :called(second)) => first == second
+      (:called(first, _), :called(second, _)) => first == second
       else => true
     })
 
@@ -50,7 +52,7 @@ pub State is saved_state.Stored {
 
     goes_in_order = after.all_edits(before, (was, now) => {
       now.route == was.route
-        or (was.place is :called(_) and now.place is :waiting and now.route == was.route[1..])
+        or (was.place is :called(_, _) and now.place is :waiting and now.route == was.route[1..])
     })
 
     tx.guard_rule("a visitor moves on by one desk, and only from a counter", goes_in_order)
@@ -70,7 +72,7 @@ pub State is saved_state.Stored {
     tx.guard_rule("a number is never given twice", numbers_are_new)
 
     calls_are_fair = after.visitors.all_changes(before.visitors, (number, was, now) => {
-      is_new_call = now?.place is some(:called(_)) and was?.place is not some(:called(_))
+      is_new_call = now?.place is some(:called(_, _)) and was?.place is not some(:called(_, _))
       not is_new_call or is_fair_call(before, after, number)
     })
 
@@ -101,7 +103,20 @@ fn is_fair_call(before: State, after: State, number: Number) -> Bool {
 
 // ## Visitors
 
+// Returns everyone who is waiting or at a counter, by number.
+pub fn State.hall(self) -> Map<Number, Visitor> {
+  waiting = @visitors.all_by(it => it.line).to_list()
+  called = @visitors.all_by(it => it.counter).to_list()
+  Map.of_pairs((waiting + called).sorted_by(((number, _)) => number))
+}
+
+fn State.check_room_in_hall(self) {
+  present = @visitors.all_by(it => it.line).count() + @visitors.all_by(it => it.counter).count()
+  if present >= max_in_hall { fail Rejection.full }
+}
+
 pub fn State.admit(edit self, visitor: Visitor) -> Number {
+  @check_room_in_hall()
   if @visitors.size() >= max_visitors { fail Rejection.full }
   number = @next_number
   @visitors.insert(number, visitor)
@@ -117,6 +132,7 @@ pub fn State.visitor(self, number: Number) -> Visitor {
 pub fn State.welcome_back(edit self, number: Number) -> Name {
   var visitor = @visitor(number)
   if visitor.place is not :away(_) { fail Rejection.not_away }
+  @check_room_in_hall()
   visitor.rejoin_line()
   @visitors.put(number, visitor)
   visitor.desk()
@@ -145,7 +161,7 @@ pub fn State.number_at(self, counter: Counter) -> Number? {
 // the next visitor.
 fn State.visitor_at(self, counter: Counter, number: Number) -> Visitor {
   visitor = @visitors.get(number) else fail Rejection.not_at_counter
-  if visitor.place is :called(at) and at == counter { return visitor }
+  if visitor.place is :called(at, _) and at == counter { return visitor }
   fail Rejection.not_at_counter
 }
 
@@ -161,12 +177,12 @@ pub fn State.close_counter(edit self, counter: Counter) {
 }
 
 // Returns the number that the counter is to serve. If it has one already, that's called again.
-pub fn State.call(edit self, counter: Counter) -> Number {
+pub fn State.call(edit self, counter: Counter, now: Moment) -> Number {
   open = @counters.get(counter) else fail Rejection.counter_closed
-  @number_at(counter) else @call_next(counter, open.desk)
+  @number_at(counter) else @call_next(counter, open.desk, now)
 }
 
-fn State.call_next(edit self, counter: Counter, desk: Name) -> Number {
+fn State.call_next(edit self, counter: Counter, desk: Name, now: Moment) -> Number {
   waiting = @visitors.all_with_key(it => it.line, desk).to_list()
   waiters = waiting.map(((number, visitor)) => visitor.as_waiter(number))
   next = line.next_in(waiters) else fail Rejection.nobody_waiting
@@ -176,7 +192,7 @@ fn State.call_next(edit self, counter: Counter, desk: Name) -> Number {
     }
   }
 
-  @edit_visitor(next.number, visitor => visitor.call_to(counter))
+  @edit_visitor(next.number, visitor => visitor.call_to(counter, now))
   next.number
 }
 

@@ -2,6 +2,8 @@
 
 import ./terms
 
+const noon = Moment.epoch() + 12h
+
 // Returns whether the rules allow this edit. It starts with number 1 at counter 1, and numbers 2, 3
 // and 4 waiting. Number 4 has priority, and number 2 has been overtaken once.
 fn is_allowed(make_edit: fn(edit State) fails Rejection) -> Bool {
@@ -11,7 +13,7 @@ fn is_allowed(make_edit: fn(edit State) fails Rejection) -> Bool {
   }
 
   for counter in [Counter(1), Counter(2)] { before.open_counter(counter, "verify") }
-  before.edit_visitor(1, visitor => visitor.call_to(Counter(1)))
+  before.edit_visitor(1, visitor => visitor.call_to(Counter(1), noon))
   before.edit_visitor(2, visitor => visitor.count_overtake())
 
   var after = copy before, tx = saved_state.fake_tx("", Moment.epoch())
@@ -24,7 +26,7 @@ test "a number can't go from one counter straight to another" {
   expect is_allowed(state => state.close_counter(Counter(1)))
   expect not is_allowed(state => state.edit_visitor(1, visitor => {
     visitor.rejoin_line()
-    visitor.call_to(Counter(2))
+    visitor.call_to(Counter(2), noon)
   }))
 }
 
@@ -50,10 +52,27 @@ test "a number can't be given again" {
 }
 
 test "a call can't pass anyone unfairly, or without counting it" {
-  expect is_allowed(state => { _ = state.call(Counter(2)) })
-  expect not is_allowed(state => state.edit_visitor(4, visitor => visitor.call_to(Counter(2))))
+  expect is_allowed(state => { _ = state.call(Counter(2), noon) })
+  expect not is_allowed(
+    state => state.edit_visitor(4, visitor => visitor.call_to(Counter(2), noon))
+  )
   expect not is_allowed(state => {
     state.edit_visitor(2, visitor => visitor.count_overtake())
-    state.edit_visitor(3, visitor => visitor.call_to(Counter(2)))
+    state.edit_visitor(3, visitor => visitor.call_to(Counter(2), noon))
   })
+}
+
+test "a full hall takes nobody else until someone leaves, and a returner loses nothing by that" {
+  var state = State.new()
+  state.open_counter(Counter(1), "pay")
+  _ = state.admit(Visitor("fee", ["pay"], false))
+  state.send_away(Counter(1), state.call(Counter(1), noon), :missing_paper("voucher"))
+  for _ in 0..max_in_hall { _ = state.admit(Visitor("fee", ["pay"], false)) }
+
+  expect state.call(Counter(1), noon) == 2
+  expect state.admit(Visitor("fee", ["pay"], false)) fails :full
+  expect state.welcome_back(1) fails :full
+  state.cancel(2)
+  expect state.welcome_back(1) == "pay"
+  expect state.call(Counter(1), noon) == 1
 }

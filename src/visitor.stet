@@ -6,7 +6,7 @@ import ./terms { Counter, Name, Number, Paper, Route }
 pub type Absence = missing_paper(Paper) | missed_call
 
 // A visitor has just one place, so they can't be at two counters.
-pub type Place = waiting | called(counter: Counter) | away(Absence)
+pub type Place = waiting | called(counter: Counter, since: Moment) | away(Absence)
 
 pub type Visitor {
   pub readonly service: Name,
@@ -38,10 +38,10 @@ pub fn Visitor.count_overtake(edit self) {
   @overtakes[@desk()] = @overtakes_at(@desk()) + 1
 }
 
-pub fn Visitor.call_to(edit self, counter: Counter) {
+pub fn Visitor.call_to(edit self, counter: Counter, now: Moment) {
   require @place is :waiting
 
-  @place = :called(counter)
+  @place = :called(counter, now)
 }
 
 pub fn Visitor.step_out(edit self, absence: Absence) { @place = :away(absence) }

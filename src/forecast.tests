@@ -1,0 +1,85 @@
+import random
+import ./state { State }
+import ./terms { Counter, Route }
+
+const noon = Moment.epoch() + 12h
+
+fn ordinary(route: Route) -> Visitor { Visitor("any", route, false) }
+
+fn priority(route: Route) -> Visitor { Visitor("any", route, true) }
+
+// Numbers the visitors from 1, and returns the minutes until each is called and is done. Desk "a"
+// takes 10 minutes, and desk "b" takes 4.
+fn minutes(visitors: [Visitor], at_a: Size = 1, at_b: Size = 1) -> List<(Int, Int)> {
+  estimates(visitors, at_a, at_b).map(e => (e.call_in.seconds() / 60, e.done_in.seconds() / 60))
+}
+
+fn estimates(visitors: [Visitor], at_a: Size, at_b: Size) -> List<Estimate> {
+  var hall = Map<Number, Visitor>(), staffing = Map<Name, Staffing>()
+  for i, visitor in visitors { hall[i + 1] = visitor }
+  staffing["a"] = Staffing { counters: at_a, pace: 10m }
+  staffing["b"] = Staffing { counters: at_b, pace: 4m }
+  project(hall, staffing, noon).values()
+}
+
+test "a second counter shortens the wait" {
+  three = List.filled(3, ordinary(["a"]))
+  expect minutes([]) == []
+  expect minutes(three) == [(0, 10), (10, 20), (20, 30)]
+  expect minutes(three, at_a: 2) == [(0, 10), (0, 10), (10, 20)]
+}
+
+test "a wait includes those who will come from another desk with an earlier number" {
+  visitors = [ordinary(["b", "a"]), ordinary(["a"]), ordinary(["a"])]
+  expect minutes(visitors) == [(0, 20), (0, 10), (20, 30)]
+}
+
+test "a wait includes just three priority visitors" {
+  visitors = [ordinary(["b"])] + List.filled(4, priority(["b"]))
+  expect minutes(visitors) == [(12, 16), (0, 4), (4, 8), (8, 12), (16, 20)]
+}
+
+test "a step that's under way has part of its time left, even if it overruns or the clock went back" {
+  (elapsed, left) = each((0m, 4), (1m, 3), (3h, 1), (-5h, 4))
+  var first = ordinary(["b"])
+  first.call_to(Counter(1), noon - elapsed)
+  expect minutes([first, ordinary(["b"])]) == [(0, left), (left, left + 4)]
+}
+
+test "a desk with no counter is named, and the times are as if one opened now" {
+  visitors = [ordinary(["a", "b"]), ordinary(["a"])]
+  expect minutes(visitors, at_b: 0) == [(0, 14), (10, 20)]
+  expect estimates(visitors, 1, 0).map(e => e.unstaffed_desk else "none") == ["b", "none"]
+}
+
+// This runs the real queue a minute at a time, with clerks who keep exactly to their pace.
+test "the forecast comes true if nothing unforeseen happens" (seed: u32) {
+  var rng = random.new(seed), state = State.new(), staffing = Map<Name, Staffing>()
+  desks: List<Name> = ["a", "b", "c"]
+  for i, desk in desks {
+    staffing[desk] = Staffing { counters: 1 + rng.below(3), pace: 1m * (1 + rng.below(4)) }
+    for k in 1..=staffing[desk].counters { state.open_counter(Counter(10 * i + k), desk) }
+  }
+
+  for _ in 0..25 {
+    route = List.filled_by(1 + rng.below(4), _ => desks[rng.below(3)])
+    _ = state.admit(Visitor("any", route, rng.below(3) == 0))
+  }
+
+  expected = project(state.hall(), staffing, noon)
+  var time = 0m, seen = Set<Number>()
+  while state.visitors.size() > 0 {
+    for number, visitor in state.hall() {
+      :called(counter, since) = visitor.place else continue
+      if noon + time - since < staffing[visitor.desk()].pace { continue }
+      if state.finish_step(counter, number) is none { expect expected[number].done_in == time }
+    }
+
+    for counter in state.counters.all().keys() {
+      number = state.call(counter, noon + time) catch :nobody_waiting { continue }
+      if seen.add(number) { expect expected[number].call_in == time }
+    }
+
+    time += 1m
+  }
+}
