@@ -24,6 +24,20 @@ fn load_office() -> Office {
   settings.load(() => settings.read_json<Office>(cli.given<Options>().office.path()))
 }
 
+// The office file may be edited between runs, but the saved queue has to fit it.
+fn check_desks(office: Office) {
+  saved = database.state()
+  for (number, visitor) in saved.visitors.all().to_list() {
+    desk = visitor.route.first_where(desk => not office.desks.has(desk)) else continue
+    fail config.exit_error(2, "the office file lacks the desk {desk}, which number {number} needs")
+  }
+
+  for (counter, open) in saved.counters.all().to_list() {
+    if office.desks.has(open.desk) { continue }
+    fail config.exit_error(2, "the office file lacks the desk {open.desk} of counter {counter}")
+  }
+}
+
 fn serve(address: net.Address, office: Office, tokens: config.Tokens) {
   has_listened = listener.serve(
     address.host,
@@ -45,6 +59,7 @@ fn main() {
   tokens = config.tokens_from_env("STAFF_TOKENS")
   data: Path = options.data?.path() else "data"
   with saved_state.Store = database.open_in(data, saved_state.Options {}) {
+    check_desks(office)
     database.upkeep().run(() => serve(options.listen, office, tokens))
   }
 }

@@ -1,7 +1,8 @@
 // These tests run the real main on a simulated network, disk and clock.
 import tasks
 import server/scenarios {
-  checkpoint, power_loss, send_sigterm, set_disk_fault, start, wait, write_bytes,
+  checkpoint, power_loss, send_sigterm, set_disk_fault, start, start_command, wait, write_bytes,
+  write_file,
 }
 
 with scenarios
@@ -150,5 +151,58 @@ test "whatever fails, a step that was confirmed is kept, and no number is lost o
     was_saved = calls.0 == "ERR nobody_waiting" and calls.1 == "OK 1"
     was_dropped = calls.0 == "OK 1" and calls.1 == "ERR nobody_waiting"
     expect was_saved or (was_dropped and reply != "OK next=pay")
+  })
+}
+
+// Returns a visitor's line.
+fn status(number: Int) -> Text { send("phone", "STATUS {number}").trim_suffix("\nOK") }
+
+test "anyone can see the board, and a phone gets its own line of it" {
+  with_server(() => {
+    run_all("clerk", ["OPEN 1 verify", "OPEN 7 pay", "TICKET passport", "TICKET passport priority"])
+    run_all("clerk", ["TICKET fee", "CALL 1"])
+    board = send("display", "BOARD")
+    expect board == """
+      BOARD
+      DESK verify counters=1 waiting=1 pace=10
+      DESK pay counters=1 waiting=1 pace=4
+      COUNTER 1 desk=verify serving=2
+      COUNTER 7 desk=pay
+      VISITOR 1 waiting desk=verify lane=ordinary call_in=10 done_in=24
+      VISITOR 2 called counter=1 desk=verify lane=priority call_in=0 done_in=14
+      VISITOR 3 waiting desk=pay lane=ordinary call_in=0 done_in=4
+      END
+      OK
+      """
+    for number in 1..=3 { expect board.lines().has(status(number)) }
+
+    run_all("clerk", ["SENDBACK 1 2 birth certificate", "CANCEL 3"])
+    expect status(2) == "VISITOR 2 away reason=missing_paper desk=verify lane=priority"
+    expect status(3) == "VISITOR 3 gone"
+    expect status(4) == "ERR no_such_number"
+  })
+}
+
+test "waits are revised as counters open and close" {
+  with_server(() => {
+    run_all("clerk", ["OPEN 1 pay", "TICKET fee", "TICKET fee"])
+    expect status(2).contains("call_in=4 done_in=8")
+    run_all("clerk", ["OPEN 2 pay"])
+    expect status(2).contains("call_in=0 done_in=4")
+    run_all("clerk", ["CLOSE 1", "CLOSE 2"])
+    expect status(2).contains("call_in=4 done_in=8 unstaffed=pay")
+  })
+}
+
+test "the server won't start with an office file that would strand someone" {
+  with_server(() => {
+    run_all("clerk", [each("TICKET passport", "OPEN 1 verify")])
+    send_sigterm()
+    write_file("small.json", office_file.replace("verify", "check"))
+
+    since = checkpoint()
+    server = start_command("--listen 127.0.0.1:8090 --office small.json")
+    expect server.wait_for_exit(10s) == 2
+    expect since.was_logged("the office file lacks the desk")
   })
 }

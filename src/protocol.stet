@@ -3,7 +3,10 @@ import ./rejection { Rejection }
 import ./terms { Counter, Name, Number, Paper }
 import ./visitor { Absence }
 
-pub type Request = sign_in(token: Text) | show(Number) | command(Command)
+pub type Request = look(View) | sign_in(token: Text) | show(Number) | command(Command)
+
+// The part of the board that a client wants.
+pub type View = whole_board | one_visitor(Number)
 
 // A request that changes the queue.
 pub type Command =
@@ -20,9 +23,11 @@ pub fn parse(line: [u8]) -> Request fails Rejection {
   text = line.utf8() else fail Rejection.unknown_command
   words = text.words().list()
   match words {
+    ["BOARD"] => :look(:whole_board)
+    ["STATUS", who] => :look(:one_visitor(number(who)))
     ["STAFF", token] => :sign_in(token)
     ["SHOW", who] => :show(number(who))
-    ["STAFF" | "SHOW", ..] => fail Rejection.bad_arguments
+    ["BOARD" | "STATUS" | "STAFF" | "SHOW", ..] => fail Rejection.bad_arguments
     else => :command(parse_command(words))
   }
 }

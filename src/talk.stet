@@ -3,11 +3,13 @@ import error
 import net
 import server/config
 import server/listener
+import ./board { Board }
 import ./commands
 import ./office { Office }
 import ./protocol
 import ./rejection { Rejection }
 import ./staff { Clerk }
+import ./state { database }
 
 const max_line_size = 1_024
 
@@ -57,6 +59,7 @@ fn respond(
   tokens: config.Tokens,
 ) -> Text {
   match request {
+    :look(view) => "{Board(database.state(), office, Clock.now()).text_of(view)}\nOK"
     :sign_in(token) => {
       session.clerk = staff.sign_in(connection.socket, token, tokens)
 

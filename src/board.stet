@@ -1,0 +1,86 @@
+// The public view of the queue at one moment. A phone is sent its own line of the very board that
+// the displays show, so the two can't disagree.
+import ./forecast { Estimate, Staffing }
+import ./office { Office }
+import ./protocol { View }
+import ./rejection { Rejection }
+import ./state { State }
+import ./terms { Name, Number }
+import ./visitor { Visitor }
+
+pub type Board {
+  pub readonly state: Frozen<State>,
+  text: Text,
+  visitor_lines: Map<Number, Text>,  // For everyone who is in the hall.
+}
+
+pub fn Board.new(state: Frozen<State>, office: Office, now: Moment) -> Board {
+  hall = state.hall()
+  staffing = staffing_of(state, office)
+  estimates = forecast.project(hall, staffing, now)
+
+  var text = "BOARD\n", visitor_lines = Map<Number, Text>()
+  for desk, staff in staffing {
+    waiting = state.visitors.count_by(it => it.line, desk)
+    text.add("DESK {desk} counters={staff.counters} waiting={waiting} pace={minutes(staff.pace)}\n")
+  }
+
+  for (counter, open) in state.counters.all().to_list() {
+    serving = if state.number_at(counter) is some(number) { " serving={number}" } else { "" }
+    text.add("COUNTER {counter} desk={open.desk}{serving}\n")
+  }
+
+  for number, visitor in hall {
+    line = "{place_of(number, visitor)} {wait_of(estimates[number])}"
+    text.add("{line}\n")
+    visitor_lines[number] = line
+  }
+
+  text.add("END")
+  Board { state, text, visitor_lines }
+}
+
+pub fn Board.text_of(self, view: View) -> Text {
+  match view {
+    :whole_board => @text
+    :one_visitor(number) => @line_for(number)
+  }
+}
+
+// Returns one visitor's line, even if they're away or their application is over.
+fn Board.line_for(self, number: Number) -> Text {
+  if number >= @state.next_number { fail Rejection.no_such_number }
+  visitor = @state.visitors.get(number) else return "VISITOR {number} gone"
+  @visitor_lines.get(number) else place_of(number, visitor)
+}
+
+fn staffing_of(state: State, office: Office) -> Map<Name, Staffing> {
+  var staffing = Map<Name, Staffing>()
+  for name, desk in office.desks {
+    staffing[name] = Staffing { counters: 0, pace: 1m * desk.minutes }
+  }
+
+  for open in state.counters.all().values() { staffing[open.desk].counters += 1 }
+
+  staffing
+}
+
+fn place_of(number: Number, visitor: Visitor) -> Text {
+  place = match visitor.place {
+    :waiting => "waiting"
+    :called(counter, _) => "called counter={counter}"
+    :away(:missing_paper(_)) => "away reason=missing_paper"
+    :away(:missed_call) => "away reason=missed_call"
+  }
+
+  lane = if visitor.is_priority { "priority" } else { "ordinary" }
+  "VISITOR {number} {place} desk={visitor.desk()} lane={lane}"
+}
+
+fn wait_of(estimate: Estimate) -> Text {
+  unstaffed = if estimate.unstaffed_desk is some(desk) { " unstaffed={desk}" } else { "" }
+  "call_in={minutes(estimate.call_in)} done_in={minutes(estimate.done_in)}{unstaffed}"
+}
+
+// Rounds up.
+fn minutes(duration: Duration) -> Int { duration.ms().ceil_div(60_000) }
