@@ -1,4 +1,6 @@
 {
+  "closing": "17:00",
+  "closing_on": { "friday": "15:00" },
   "desks": {
     "verify": { "minutes": 6 },
     "payment": { "minutes": 2 },

@@ -1,7 +1,9 @@
 // The public view of the queue at one moment. A phone is sent its own line of the very board that
 // the displays show, so the two can't disagree.
+import time
 import ./forecast { Estimate, Staffing }
 import ./office { Office }
+import ./outlook { outlook_for }
 import ./protocol { View }
 import ./rejection { Rejection }
 import ./state { State }
@@ -18,8 +20,11 @@ pub fn Board.new(state: Frozen<State>, office: Office, now: Moment) -> Board {
   hall = state.hall()
   staffing = staffing_of(state, office)
   estimates = forecast.project(hall, staffing, now)
+  until_closing = office.until_closing(now)
 
-  var text = "BOARD\n", visitor_lines = Map<Number, Text>()
+  closing = office.closing_time(office.date_at(now))
+  var text =
+    "BOARD time={hours_and_minutes(office.time_at(now))} closing={hours_and_minutes(closing)}\n"
   for desk, staff in staffing {
     waiting = state.visitors.count_by(it => it.line, desk)
     text.add("DESK {desk} counters={staff.counters} waiting={waiting} pace={minutes(staff.pace)}\n")
@@ -30,8 +35,9 @@ pub fn Board.new(state: Frozen<State>, office: Office, now: Moment) -> Board {
     text.add("COUNTER {counter} desk={open.desk}{serving}\n")
   }
 
+  var visitor_lines = Map<Number, Text>()
   for number, visitor in hall {
-    line = "{place_of(number, visitor)} {wait_of(estimates[number])}"
+    line = "{place_of(number, visitor)} {wait_of(estimates[number], until_closing)}"
     text.add("{line}\n")
     visitor_lines[number] = line
   }
@@ -77,10 +83,13 @@ fn place_of(number: Number, visitor: Visitor) -> Text {
   "VISITOR {number} {place} desk={visitor.desk()} lane={lane}"
 }
 
-fn wait_of(estimate: Estimate) -> Text {
+fn wait_of(estimate: Estimate, until_closing: Duration) -> Text {
+  times = "call_in={minutes(estimate.call_in)} done_in={minutes(estimate.done_in)}"
   unstaffed = if estimate.unstaffed_desk is some(desk) { " unstaffed={desk}" } else { "" }
-  "call_in={minutes(estimate.call_in)} done_in={minutes(estimate.done_in)}{unstaffed}"
+  "{times} outlook={outlook_for(estimate, until_closing).name}{unstaffed}"
 }
+
+fn hours_and_minutes(at: time.TimeOfDay) -> Text { "{at.hour.zero_pad(2)}:{at.minute.zero_pad(2)}" }
 
 // Rounds up.
 fn minutes(duration: Duration) -> Int { duration.ms().ceil_div(60_000) }

@@ -7,8 +7,10 @@ import server/scenarios {
 
 with scenarios
 
+// A scene starts on a Monday, just after 14:45 in Nepal.
 const office_file = `
   {
+    "closing": "17:00",
     "desks": {"verify": {"minutes": 10}, "pay": {"minutes": 4}},
     "services": {"passport": ["verify", "pay"], "fee": ["pay"]}
   }
@@ -163,14 +165,14 @@ test "anyone can see the board, and a phone gets its own line of it" {
     run_all("clerk", ["TICKET fee", "CALL 1"])
     board = send("display", "BOARD")
     expect board == """
-      BOARD
+      BOARD time=14:45 closing=17:00
       DESK verify counters=1 waiting=1 pace=10
       DESK pay counters=1 waiting=1 pace=4
       COUNTER 1 desk=verify serving=2
       COUNTER 7 desk=pay
-      VISITOR 1 waiting desk=verify lane=ordinary call_in=10 done_in=24
-      VISITOR 2 called counter=1 desk=verify lane=priority call_in=0 done_in=14
-      VISITOR 3 waiting desk=pay lane=ordinary call_in=0 done_in=4
+      VISITOR 1 waiting desk=verify lane=ordinary call_in=10 done_in=24 outlook=ok
+      VISITOR 2 called counter=1 desk=verify lane=priority call_in=0 done_in=14 outlook=ok
+      VISITOR 3 waiting desk=pay lane=ordinary call_in=0 done_in=4 outlook=ok
       END
       OK
       """
@@ -190,7 +192,7 @@ test "waits are revised as counters open and close" {
     run_all("clerk", ["OPEN 2 pay"])
     expect status(2).contains("call_in=0 done_in=4")
     run_all("clerk", ["CLOSE 1", "CLOSE 2"])
-    expect status(2).contains("call_in=4 done_in=8 unstaffed=pay")
+    expect status(2).contains("call_in=4 done_in=8 outlook=stalled unstaffed=pay")
   })
 }
 
@@ -204,5 +206,21 @@ test "the server won't start with an office file that would strand someone" {
     server = start_command("--listen 127.0.0.1:8090 --office small.json")
     expect server.wait_for_exit(10s) == 2
     expect since.was_logged("the office file lacks the desk")
+  })
+}
+
+test "those who are unlikely to finish are warned hours before closing, until a counter opens" {
+  with_server(() => {
+    run_all("clerk", ["OPEN 1 verify", "OPEN 2 pay"])
+    for _ in 0..14 { run_all("clerk", ["TICKET passport"]) }
+
+    // There are 135 minutes left.
+    expect status(10).ends_with("done_in=104 outlook=ok")
+    expect status(11).ends_with("done_in=114 outlook=tight")
+    expect status(13).ends_with("done_in=134 outlook=tight")
+    expect status(14).ends_with("done_in=144 outlook=late")
+
+    run_all("clerk", ["OPEN 3 verify"])
+    expect status(14).ends_with("done_in=78 outlook=ok")
   })
 }

@@ -10,6 +10,7 @@ import ./state { State }
 
 const office_file = `
   {
+    "closing": "17:00",
     "desks": {"a": {"minutes": 1}, "b": {"minutes": 1}},
     "services": {"a": ["a"], "ab": ["a", "b"], "ba": ["b", "a"], "aba": ["a", "b", "a"]}
   }
