@@ -63,7 +63,7 @@ fn Board.line_for(self, number: Number) -> Text {
 fn staffing_of(state: State, office: Office) -> Map<Name, Staffing> {
   var staffing = Map<Name, Staffing>()
   for name, desk in office.desks {
-    staffing[name] = Staffing { counters: 0, pace: 1m * desk.minutes }
+    staffing[name] = Staffing { counters: 0, pace: state.pace_at(name).average(1m * desk.minutes) }
   }
 
   for open in state.counters.all().values() { staffing[open.desk].counters += 1 }

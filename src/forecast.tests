@@ -72,7 +72,9 @@ test "the forecast comes true if nothing unforeseen happens" (seed: u32) {
     for number, visitor in state.hall() {
       :called(counter, since) = visitor.place else continue
       if noon + time - since < staffing[visitor.desk()].pace { continue }
-      if state.finish_step(counter, number) is none { expect expected[number].done_in == time }
+      if state.finish_step(counter, number, noon + time) is none {
+        expect expected[number].done_in == time
+      }
     }
 
     for counter in state.counters.all().keys() {

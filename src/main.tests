@@ -1,8 +1,8 @@
 // These tests run the real main on a simulated network, disk and clock.
 import tasks
 import server/scenarios {
-  checkpoint, power_loss, send_sigterm, set_disk_fault, start, start_command, wait, write_bytes,
-  write_file,
+  checkpoint, move_clock, power_loss, send_sigterm, set_disk_fault, start, start_command, wait,
+  write_bytes, write_file,
 }
 
 with scenarios
@@ -222,5 +222,18 @@ test "those who are unlikely to finish are warned hours before closing, until a 
 
     run_all("clerk", ["OPEN 3 verify"])
     expect status(14).ends_with("done_in=78 outlook=ok")
+  })
+}
+
+test "waits follow the pace that a desk really keeps" {
+  with_server(() => {
+    run_all("clerk", ["OPEN 1 pay", "TICKET fee", "TICKET fee", "TICKET fee", "TICKET fee"])
+    for number in 1..=3 {
+      expect send("clerk", "CALL 1") == "OK {number}"
+      move_clock(12m)
+      expect send("clerk", "DONE 1 {number}") == "OK finished"
+    }
+
+    expect status(4).contains("call_in=0 done_in=6 ")
   })
 }

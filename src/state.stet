@@ -2,6 +2,7 @@
 import server/saved_state
 import server/store
 import ./line
+import ./pace { Pace }
 import ./rejection { Rejection }
 import ./terms { Counter, Name, Number }
 import ./visitor { Absence, Visitor }
@@ -32,6 +33,7 @@ pub type State {
     store.Table(max_rows: max_visitors),
 
   pub readonly counters: store.Table<Counter, OpenCounter> = store.Table(),
+  paces: store.Table<Name, Pace> = store.Table(),
 }
 
 pub State is store.Tables
@@ -152,6 +154,8 @@ fn State.edit_visitor(edit self, number: Number, change: fn(edit Visitor)) {
 
 // ## Counters
 
+pub fn State.pace_at(self, desk: Name) -> Pace { @paces.get(desk) else Pace.new() }
+
 pub fn State.number_at(self, counter: Counter) -> Number? {
   (number, _) = try @visitors.find(it => it.counter, counter)
   number
@@ -197,8 +201,13 @@ fn State.call_next(edit self, counter: Counter, desk: Name, now: Moment) -> Numb
 }
 
 // Returns the visitor's next desk, or none if that was their last.
-pub fn State.finish_step(edit self, counter: Counter, number: Number) -> Name? {
+pub fn State.finish_step(edit self, counter: Counter, number: Number, now: Moment) -> Name? {
   var visitor = @visitor_at(counter, number)
+  :called(_, since) = visitor.place else panic("the visitor is at a counter")
+  var pace = @pace_at(visitor.desk())
+  pace.record(now - since)
+  @paces.put(visitor.desk(), pace)
+
   if visitor.route.size == 1 {
     @visitors.remove(number)
     return none

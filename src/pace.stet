@@ -1,0 +1,30 @@
+// Learns how long a desk really takes, from its latest steps.
+import server/store
+
+const window = 10
+
+pub type Pace { latest_seconds: List<Size> = [] } where latest_seconds.size <= window
+
+pub Pace is store.Row
+
+pub fn Pace.new() -> Pace { Pace {} }
+
+pub fn Pace.record(edit self, took: Duration) {
+  seconds = Size.of(took.seconds()) else return  // The clock was set back, so this says nothing.
+  if @latest_seconds.size == window { @latest_seconds.remove(0) }
+  @latest_seconds.push(seconds)
+}
+
+// Averages the last ten steps, with `usual` standing in for those that haven't happened yet. The
+// longest and the shortest are left out, so one DONE that's forgotten over lunch doesn't give the
+// whole hall a false warning.
+pub fn Pace.average(self, usual: Duration) -> Duration {
+  var steps = @latest_seconds.map(seconds => Duration.from_seconds(seconds))
+  steps.grow_to(window, usual)
+  steps.sort()
+
+  var total = 0s
+  for step in steps[1..window - 1] { total += step }
+
+  total / (window - 2)
+}

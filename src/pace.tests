@@ -1,0 +1,17 @@
+// The desk usually takes 4 minutes.
+fn average_after(steps: List<Duration>) -> Duration {
+  var pace = Pace.new()
+  for step in steps { pace.record(step) }
+
+  pace.average(4m)
+}
+
+test average_after {
+  []                                        => 4m
+  [3h]                                      => 4m
+  [0s]                                      => 4m
+  [12m, 12m, 12m]                           => 6m
+  [-1h, -1h, -1h]                           => 4m
+  List.filled(9, 12m)                       => 12m
+  List.filled(30, 12m) + List.filled(9, 2m) => 2m
+}
