@@ -5,14 +5,13 @@ import ./forecast { Estimate, Staffing }
 import ./office { Office }
 import ./outlook { outlook_for }
 import ./protocol { View }
-import ./rejection { Rejection }
 import ./state { State }
 import ./terms { Name, Number }
 import ./visitor { Visitor }
 
 pub type Board {
   pub readonly state: Frozen<State>,
-  text: Text,
+  pub readonly text: Text,
   visitor_lines: Map<Number, Text>,  // For everyone who is in the hall.
 }
 
@@ -42,22 +41,23 @@ pub fn Board.new(state: Frozen<State>, office: Office, now: Moment) -> Board {
     visitor_lines[number] = line
   }
 
-  text.add("END")
+  text.add("END\n")
   Board { state, text, visitor_lines }
 }
 
-pub fn Board.text_of(self, view: View) -> Text {
-  match view {
-    :whole_board => @text
-    :one_visitor(number) => @line_for(number)
-  }
-}
-
 // Returns one visitor's line, even if they're away or their application is over.
-fn Board.line_for(self, number: Number) -> Text {
-  if number >= @state.next_number { fail Rejection.no_such_number }
+pub fn Board.line_for(self, number: Number) -> Text {
+  require number < @state.next_number
+
   visitor = @state.visitors.get(number) else return "VISITOR {number} gone"
   @visitor_lines.get(number) else place_of(number, visitor)
+}
+
+pub fn Board.differs_from(self, other: Board, view: View) -> Bool {
+  match view {
+    :whole_board => @text != other.text
+    :one_visitor(number) => @line_for(number) != other.line_for(number)
+  }
 }
 
 fn staffing_of(state: State, office: Office) -> Map<Name, Staffing> {

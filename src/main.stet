@@ -10,6 +10,7 @@ import tasks
 import server/config
 import server/listener
 import server/saved_state
+import ./live
 import ./office { Office }
 import ./state { database }
 import ./talk
@@ -46,6 +47,7 @@ fn serve(address: net.Address, office: Office, tokens: config.Tokens) {
     port => Console.line("listening on {address.line_with_port(port)}"),
     connection => talk.handle_connection(edit connection, office, tokens),
     talk.send_goodbye,
+    background: () => live.keep_current(office),
   )
   if not has_listened { tasks.quit(1) }
 }
@@ -60,6 +62,8 @@ fn main() {
   data: Path = options.data?.path() else "data"
   with saved_state.Store = database.open_in(data, saved_state.Options {}) {
     check_desks(office)
-    database.upkeep().run(() => serve(options.listen, office, tokens))
+    with live.Boards = live.Shelf.new(office) {
+      database.upkeep().run(() => serve(options.listen, office, tokens))
+    }
   }
 }

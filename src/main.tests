@@ -2,7 +2,7 @@
 import tasks
 import server/scenarios {
   checkpoint, move_clock, power_loss, send_sigterm, set_disk_fault, start, start_command, wait,
-  write_bytes, write_file,
+  write_bytes, write_bytes_until, write_file,
 }
 
 with scenarios
@@ -85,10 +85,11 @@ test "a line that isn't a request closes the connection, and the lines after it 
   })
 }
 
-test "a shutdown doesn't wait for an idle client" {
+test "a shutdown doesn't wait for an idle clerk or a display" {
   with_server(() => {
     sign_in("door")
     expect send("door", "TICKET fee") == "OK 1"
+    expect send("display", "WATCH").ends_with("OK")
     since = checkpoint()
     send_sigterm()
     expect since.exit_codes() == [0]
@@ -235,5 +236,69 @@ test "waits follow the pace that a desk really keeps" {
     }
 
     expect status(4).contains("call_in=0 done_in=6 ")
+  })
+}
+
+// Returns what has been pushed to the named connection, waiting a second for more.
+fn pushed(connection: Str) -> Text {
+  wait(1s)
+  write_bytes(connection, "", 1s).bytes().utf8_lossy().trim_end()
+}
+
+test "a phone is told of each change to its own line, and of nothing else" {
+  with_server(() => {
+    run_all("clerk", ["OPEN 1 pay", "TICKET fee"])
+    expect send("mine", "WATCH 2") == "ERR no_such_number"
+    expect send("mine", "WATCH 1")
+      == "VISITOR 1 waiting desk=pay lane=ordinary call_in=0 done_in=4 outlook=ok\nOK"
+
+    run_all("clerk", ["TICKET fee"])
+    expect pushed("mine") == ""
+    run_all("clerk", ["CALL 1"])
+    expect pushed("mine")
+      == "VISITOR 1 called counter=1 desk=pay lane=ordinary call_in=0 done_in=4 outlook=ok"
+    run_all("clerk", ["DONE 1 1"])
+    expect pushed("mine") == "VISITOR 1 gone"
+  })
+}
+
+test "a warning is pushed as closing time nears, even though nothing has happened" {
+  with_server(() => {
+    run_all("clerk", ["OPEN 1 verify", "OPEN 2 pay", "TICKET passport"])
+    expect send("mine", "WATCH 1").ends_with("done_in=14 outlook=ok\nOK")
+    move_clock(2h)
+    wait(2m)
+    expect pushed("mine").lines().map(line => line.cut_last(' ').1 else "")
+      == ["outlook=tight", "outlook=late"]
+  })
+}
+
+test "displays and phones end up with the same queue, however the clerks' commands overlap" {
+  with_server(() => {
+    run_all("clerk-0", ["OPEN 1 verify", "TICKET passport", "TICKET passport", "TICKET fee"])
+    for i in 1..3 { sign_in("clerk-{i}") }
+    for (client, request) in [("display", "WATCH"), ("mine", "WATCH 2")] {
+      expect send(client, request).ends_with("OK")
+    }
+
+    requests = ["CALL 1", "OPEN 2 pay", "TICKET passport priority"]
+    _ = simulate(only: [], () => tasks.map_index(3, i => send("clerk-{i}", requests[i])))
+
+    mirrored = "BOARD{pushed("display").split_text("BOARD").last() else ""}"
+    expect "{mirrored}\nOK" == send("newcomer", "BOARD")
+    expect pushed("mine").lines().last() is some(line) and mirrored.lines().has(line)
+  })
+}
+
+test "a display that stops reading holds up nobody, and catches up later" {
+  with_server(() => {
+    run_all("clerk", ["OPEN 1 pay"])
+    expect send("stuck", "WATCH").ends_with("END\nOK")
+    for number in 1..=70 { expect send("clerk", "TICKET fee") == "OK {number}" }
+
+    expect status(70).starts_with("VISITOR 70 waiting")
+    mirrored = write_bytes_until("stuck", "", 5s, reply => reply.contains("VISITOR 70 ")).bytes()
+    expect mirrored.contains("VISITOR 70 ") and mirrored.ends_with("END\n")
+    expect mirrored.utf8_lossy().count("END") < 70
   })
 }

@@ -3,7 +3,7 @@ import ./rejection { Rejection }
 import ./terms { Counter, Name, Number, Paper }
 import ./visitor { Absence }
 
-pub type Request = look(View) | sign_in(token: Text) | show(Number) | command(Command)
+pub type Request = look(View) | watch(View) | sign_in(token: Text) | show(Number) | command(Command)
 
 // The part of the board that a client wants.
 pub type View = whole_board | one_visitor(Number)
@@ -25,9 +25,11 @@ pub fn parse(line: [u8]) -> Request fails Rejection {
   match words {
     ["BOARD"] => :look(:whole_board)
     ["STATUS", who] => :look(:one_visitor(number(who)))
+    ["WATCH"] => :watch(:whole_board)
+    ["WATCH", who] => :watch(:one_visitor(number(who)))
     ["STAFF", token] => :sign_in(token)
     ["SHOW", who] => :show(number(who))
-    ["BOARD" | "STATUS" | "STAFF" | "SHOW", ..] => fail Rejection.bad_arguments
+    ["BOARD" | "STATUS" | "WATCH" | "STAFF" | "SHOW", ..] => fail Rejection.bad_arguments
     else => :command(parse_command(words))
   }
 }

@@ -26,6 +26,7 @@ pub VisitorIndexes is store.Indexes<Number, Visitor> {
 }
 
 pub type State {
+  pub readonly revision: Int = 0,  // Counts the changes, to tell when a board is out of date.
   pub readonly next_number: Number = 1,
 
   // Everyone whose application is unfinished.
@@ -43,6 +44,10 @@ pub const database = saved_state.Database<State>.new()
 pub fn State.new() -> State { State {} }
 
 pub State is saved_state.Stored {
+  fn add_to_change(_before: State, edit after: State, edit _tx: saved_state.Tx) {
+    after.revision += 1
+  }
+
   // This runs after every change, and nothing is saved if a rule is broken.
   fn rules(before: State, after: State, edit tx: saved_state.Tx) {
     stays_at_counter = after.all_edits(before, (was, now) => match (was.place, now.place) {

@@ -5,11 +5,11 @@ import server/config
 import server/listener
 import ./board { Board }
 import ./commands
+import ./live { Boards, Edition }
 import ./office { Office }
-import ./protocol
+import ./protocol { View }
 import ./rejection { Rejection }
 import ./staff { Clerk }
-import ./state { database }
 
 const max_line_size = 1_024
 
@@ -20,8 +20,12 @@ pub const options: listener.Options = listener.Options {
   shutdown_timeout: 4s,
 }
 
+// A client that watches is only ever sent the latest board. One that reads slowly skips ahead, so
+// it needs no outbox and holds up nobody.
+data Watch { view: View, seen: Edition }
+
 // What the server remembers about a connection.
-data Session { clerk: Clerk? = none }
+data Session { clerk: Clerk? = none, watch: Watch? = none }
 
 fn Session.signed_in_clerk(self) -> Clerk { @clerk else fail Rejection.staff_only }
 
@@ -32,10 +36,10 @@ pub fn handle_connection(
 ) {
   var session = Session {}
   loop {
-    connection.mark_idle()  // A shutdown doesn't wait for a connection that is between requests.
-    line = connection.read_line(max_line_size)
+    line = next_line(edit connection, edit session)
     reply = respond(edit connection, edit session, protocol.parse(line), office, tokens) catch e {
       match e {
+        listener.EndReason(reason) => fail reason
         Rejection(reason) => {
           if reason.ends_connection() { return connection.send("ERR {reason.name}\n") }
           "ERR {reason.name}"
@@ -51,6 +55,45 @@ pub fn handle_connection(
   }
 }
 
+// Waits for the next request, and meanwhile sends whatever changes in what the client watches.
+fn next_line(edit connection: listener.Connection, edit session: Session) -> List<u8> {
+  connection.mark_idle()  // A shutdown doesn't wait for a connection that is between requests.
+  edit watch = session.watch else return connection.read_line(max_line_size)
+  loop {
+    latest = Boards.latest()
+    has_changed =
+      latest.serial != watch.seen.serial and latest.board.differs_from(watch.seen.board, watch.view)
+    watch.seen = latest
+    if has_changed { send_view(edit connection, latest.board, watch.view) }
+
+    connection.mark_idle()
+    return connection.read_line_or(
+      max_line_size,
+      live.new_edition,
+      () => Boards.latest().serial != latest.serial,
+    ) else continue
+  }
+}
+
+fn send_view(edit connection: listener.Connection, board: Board, view: View) {
+  match view {
+    :whole_board => connection.send(board.text)
+    :one_visitor(number) => connection.send("{board.line_for(number)}\n")
+  }
+}
+
+// Sends the view as it is now, and returns the edition that it came from.
+fn look(edit connection: listener.Connection, office: Office, view: View) -> Edition {
+  edition = live.current(office)
+  if view is :one_visitor(number) and number >= edition.board.state.next_number {
+    fail Rejection.no_such_number
+  }
+
+  send_view(edit connection, edition.board, view)
+  edition
+}
+
+// Returns the last line of the reply.
 fn respond(
   edit connection: listener.Connection,
   edit session: Session,
@@ -59,7 +102,15 @@ fn respond(
   tokens: config.Tokens,
 ) -> Text {
   match request {
-    :look(view) => "{Board(database.state(), office, Clock.now()).text_of(view)}\nOK"
+    :look(view) => {
+      _ = look(edit connection, office, view)
+      "OK"
+    }
+    :watch(view) => {
+      session.watch = Watch { view, seen: look(edit connection, office, view) }
+      connection.idle_timeout = forever  // It may only listen. TCP keepalive drops a dead one.
+      "OK"
+    }
     :sign_in(token) => {
       session.clerk = staff.sign_in(connection.socket, token, tokens)
 
