@@ -75,8 +75,9 @@ fn place_of(number: Number, visitor: Visitor) -> Text {
   place = match visitor.place {
     :waiting => "waiting"
     :called(counter, _) => "called counter={counter}"
-    :away(:missing_paper(_)) => "away reason=missing_paper"
-    :away(:missed_call) => "away reason=missed_call"
+    :away(:missing_paper(_), _) => "away reason=missing_paper"
+    :away(:missed_call, _) => "away reason=missed_call"
+    :away(:overnight, _) => "away reason=overnight"
   }
 
   lane = if visitor.is_priority { "priority" } else { "ordinary" }

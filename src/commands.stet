@@ -63,5 +63,5 @@ pub fn run(edit state: State, office: Office, command: Command, now: Moment) -> 
 pub fn show(_clerk: Clerk, number: Number) -> Text {
   visitor = database.state().visitor(number)
   details = "OK service={visitor.service} route={visitor.route.join(",")}"
-  if visitor.place is :away(:missing_paper(paper)) { "{details} paper={paper}" } else { details }
+  if visitor.place is :away(:missing_paper(paper), _) { "{details} paper={paper}" } else { details }
 }

@@ -70,7 +70,7 @@ fn Day.new(hall: Map<Number, Visitor>, staffing: Map<Name, Staffing>, now: Momen
         day.first_calls[number] = 0s
         day.step_ends.push(StepEnd { at: time_left(desk.pace, now - since), number }, ends_sooner)
       }
-      :away(_) => panic("someone who is away isn't in the hall")
+      :away(_, _) => panic("someone who is away isn't in the hall")
     }
   }
 

@@ -11,6 +11,7 @@ import server/config
 import server/listener
 import server/saved_state
 import ./live
+import ./night
 import ./office { Office }
 import ./state { database }
 import ./talk
@@ -47,7 +48,9 @@ fn serve(address: net.Address, office: Office, tokens: config.Tokens) {
     port => Console.line("listening on {address.line_with_port(port)}"),
     connection => talk.handle_connection(edit connection, office, tokens),
     talk.send_goodbye,
-    background: () => live.keep_current(office),
+    background: () => {
+      _ = tasks.all(() => live.keep_current(office), () => night.keep_days(office))
+    },
   )
   if not has_listened { tasks.quit(1) }
 }
@@ -61,6 +64,7 @@ fn main() {
   tokens = config.tokens_from_env("STAFF_TOKENS")
   data: Path = options.data?.path() else "data"
   with saved_state.Store = database.open_in(data, saved_state.Options {}) {
+    night.begin_new_day(office)
     check_desks(office)
     with live.Boards = live.Shelf.new(office) {
       database.upkeep().run(() => serve(options.listen, office, tokens))

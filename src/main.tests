@@ -302,3 +302,39 @@ test "a display that stops reading holds up nobody, and catches up later" {
     expect mirrored.utf8_lossy().count("END") < 70
   })
 }
+
+test "at midnight the hall is cleared, and those who come back go ahead of the new day's numbers" {
+  is_switched_off = each(false, true)
+  with_server(() => {
+    run_all("clerk", ["OPEN 1 pay", "TICKET fee", "TICKET fee", "TICKET fee", "CALL 1"])
+    run_all("clerk", ["SENDBACK 1 1 voucher", "CALL 1"])
+    move_clock(9h + 13m)
+    wait(10s)
+    expect status(3).starts_with("VISITOR 3 waiting")
+
+    if is_switched_off { power_loss() }
+    move_clock(2m)
+    if is_switched_off { start([]) } else { wait(10s) }
+    expect send("morning", "STATUS 2")
+      == "VISITOR 2 away reason=overnight desk=pay lane=ordinary\nOK"
+
+    sign_in("morning")
+    expect send("morning", "CALL 1") == "ERR counter_closed"
+    run_all("morning", ["OPEN 1 pay", "TICKET fee", "RETURN 3", "RETURN 1"])
+    for number in [1, 3, 4] {
+      expect send("morning", "CALL 1") == "OK {number}"
+      expect send("morning", "DONE 1 {number}") == "OK finished"
+    }
+  })
+}
+
+test "a clock that's set back and then corrected doesn't clear the hall" {
+  with_server(() => {
+    run_all("clerk", ["OPEN 1 pay", "TICKET fee"])
+    for jump in [-24h * 400, 24h * 400] {
+      move_clock(jump)
+      wait(10s)
+      expect status(1).starts_with("VISITOR 1 waiting")
+    }
+  })
+}

@@ -1,4 +1,5 @@
 // The saved queue, and the changes that can be made to it. A change that fails is discarded whole.
+import time
 import server/saved_state
 import server/store
 import ./line
@@ -11,22 +12,33 @@ import ./visitor { Absence, Visitor }
 const max_in_hall = 2_000
 const max_visitors = 100_000  // This includes those who are away.
 
+// How long a number is kept for someone who missed their call, or was still waiting at night. One
+// that's waiting for a paper is kept for good.
+const days_kept = 30
+const max_lapses_per_night = 10_000  // This keeps the change short. Any others lapse later.
+
 pub data OpenCounter { desk: Name }
 
-pub data VisitorIndexes { line: store.Index<Name>, counter: store.Index<Counter> }
+pub data VisitorIndexes {
+  line: store.Index<Name>,
+  counter: store.Index<Counter>,
+  lapsing: store.Index<time.Date>,
+}
 
 pub VisitorIndexes is store.Indexes<Number, Visitor> {
   fn add_keys(edit self, _number: Number, visitor: Visitor) {
     match visitor.place {
       :waiting => @line.add(visitor.desk())
       :called(counter, _) => @counter.add_unique(counter)
-      :away(_) => {}
+      :away(:missed_call | :overnight, since) => @lapsing.add(since)
+      :away(:missing_paper(_), _) => {}
     }
   }
 }
 
 pub type State {
   pub readonly revision: Int = 0,  // Counts the changes, to tell when a board is out of date.
+  pub readonly today: time.Date = time.Date { year: 1970, month: 1, day: 1 },
   pub readonly next_number: Number = 1,
 
   // Everyone whose application is unfinished.
@@ -138,7 +150,7 @@ pub fn State.visitor(self, number: Number) -> Visitor {
 // Puts someone who was away back in line, and returns their desk.
 pub fn State.welcome_back(edit self, number: Number) -> Name {
   var visitor = @visitor(number)
-  if visitor.place is not :away(_) { fail Rejection.not_away }
+  if visitor.place is not :away(_, _) { fail Rejection.not_away }
   @check_room_in_hall()
   visitor.rejoin_line()
   @visitors.put(number, visitor)
@@ -226,6 +238,29 @@ pub fn State.finish_step(edit self, counter: Counter, number: Number, now: Momen
 // Frees the counter. The visitor is in no line until they come back.
 pub fn State.send_away(edit self, counter: Counter, number: Number, absence: Absence) {
   var visitor = @visitor_at(counter, number)
-  visitor.step_out(absence)
+  visitor.step_out(absence, @today)
   @visitors.put(number, visitor)
+}
+
+// ## Days
+
+// Closes every counter, and has everyone in the hall step out with their seniority.
+pub fn State.begin_day(edit self, today: time.Date) {
+  // If the date followed a clock that was set back, as after a power cut, then correcting the clock
+  // would clear the hall in the middle of the day.
+  if today <= @today { return }
+
+  if today.plus_days(-days_kept) is some(earliest_kept) {
+    lapsed = @visitors.all_by(it => it.lapsing).before(earliest_kept)
+    for number in lapsed.limit(max_lapses_per_night).keys() { @visitors.remove(number) }
+  }
+
+  last_day = @today
+  for number in @hall().keys() {
+    @edit_visitor(number, visitor => visitor.step_out(:overnight, last_day))
+  }
+
+  @counters.clear()
+  @paces.clear()
+  @today = today
 }

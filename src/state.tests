@@ -76,3 +76,19 @@ test "a full hall takes nobody else until someone leaves, and a returner loses n
   expect state.welcome_back(1) == "pay"
   expect state.call(Counter(1), noon) == 1
 }
+
+test "a number lapses after 30 days away, unless it's waiting for a paper" {
+  var state = State.new()
+  state.begin_day(time.Date { year: 2027, month: 3, day: 1 })
+  state.open_counter(Counter(1), "pay")
+  for _ in 0..3 { _ = state.admit(Visitor("fee", ["pay"], false)) }
+  state.send_away(Counter(1), state.call(Counter(1), noon), :missing_paper("voucher"))
+  state.send_away(Counter(1), state.call(Counter(1), noon), :missed_call)
+
+  state.begin_day(time.Date { year: 2027, month: 3, day: 31 })
+  expect state.visitors.all().keys() == [1, 2, 3]
+  state.begin_day(time.Date { year: 2027, month: 4, day: 1 })
+  expect state.visitors.all().keys() == [1]
+  state.begin_day(time.Date { year: 9999, month: 12, day: 31 })
+  expect state.welcome_back(1) == "pay"
+}

@@ -1,12 +1,13 @@
 // One visitor's way through the office. Other modules can change a Visitor only by these methods.
+import time
 import server/store
 import ./line { max_overtakes, Overtakes, Waiter }
 import ./terms { Counter, Name, Number, Paper, Route }
 
-pub type Absence = missing_paper(Paper) | missed_call
+pub type Absence = missing_paper(Paper) | missed_call | overnight
 
 // A visitor has just one place, so they can't be at two counters.
-pub type Place = waiting | called(counter: Counter, since: Moment) | away(Absence)
+pub type Place = waiting | called(counter: Counter, since: Moment) | away(Absence, since: time.Date)
 
 pub type Visitor {
   pub readonly service: Name,
@@ -44,7 +45,9 @@ pub fn Visitor.call_to(edit self, counter: Counter, now: Moment) {
   @place = :called(counter, now)
 }
 
-pub fn Visitor.step_out(edit self, absence: Absence) { @place = :away(absence) }
+pub fn Visitor.step_out(edit self, absence: Absence, today: time.Date) {
+  @place = :away(absence, today)
+}
 
 // Puts the visitor back in the line of the same desk.
 pub fn Visitor.rejoin_line(edit self) { @place = :waiting }
