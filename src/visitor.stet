@@ -33,6 +33,24 @@ pub fn Visitor.as_waiter(self, number: Number) -> Waiter {
   Waiter { number, is_priority: @is_priority, overtakes: @overtakes_at(@desk()) }
 }
 
+// Whether the two differ in nothing but their place.
+pub spec fn Visitor.has_standing_of(self, other: Visitor) -> Bool {
+  @service == other.service
+    and @is_priority == other.is_priority
+    and @route == other.route
+    and identical(@overtakes, other.overtakes)
+}
+
+// Whether this is `other` after being overtaken once more.
+pub spec fn Visitor.is_overtaken_version_of(self, other: Visitor) -> Bool {
+  @is_priority == other.is_priority
+    and @route == other.route
+    and @place == other.place
+    and every desk: Name {
+      @overtakes_at(desk) == other.overtakes_at(desk) + if desk == @desk() { 1 } else { 0 }
+    }
+}
+
 pub fn Visitor.count_overtake(edit self) {
   require @overtakes_at(@desk()) < max_overtakes
 
