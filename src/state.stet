@@ -1,4 +1,6 @@
 // The saved queue, and the changes that can be made to it. A change that fails is discarded whole.
+part state_calls, state_rules
+
 import time
 import server/saved_state
 import server/store
@@ -54,71 +56,6 @@ pub State is store.Tables
 pub const database = saved_state.Database<State>.new()
 
 pub fn State.new() -> State { State {} }
-
-pub State is saved_state.Stored {
-  fn add_to_change(_before: State, edit after: State, edit _tx: saved_state.Tx) {
-    after.revision += 1
-  }
-
-  // This runs after every change, and nothing is saved if a rule is broken.
-  fn rules(before: State, after: State, edit tx: saved_state.Tx) {
-    stays_at_counter = after.all_edits(before, (was, now) => match (was.place, now.place) {
-      (:called(first, _), :called(second, _)) => first == second
-      else => true
-    })
-
-    tx.guard_rule("a number that's at one counter isn't called to another", stays_at_counter)
-
-    goes_in_order = after.all_edits(before, (was, now) => {
-      now.route == was.route
-        or (was.place is :called(_, _) and now.place is :waiting and now.route == was.route[1..])
-    })
-
-    tx.guard_rule("a visitor moves on by one desk, and only from a counter", goes_in_order)
-
-    keeps_standing = after.all_edits(before, (was, now) => {
-      now.is_priority == was.is_priority
-        and was.overtakes.all((desk, count) => now.overtakes_at(desk) >= count)
-    })
-
-    tx.guard_rule("priority never changes, and an overtaking is never forgotten", keeps_standing)
-
-    numbers_are_new = after.next_number >= before.next_number
-      and after.visitors.all_changes(before.visitors, (number, was, _) => {
-        was is not none or before.next_number <= number < after.next_number
-      })
-
-    tx.guard_rule("a number is never given twice", numbers_are_new)
-
-    calls_are_fair = after.visitors.all_changes(before.visitors, (number, was, now) => {
-      is_new_call = now?.place is some(:called(_, _)) and was?.place is not some(:called(_, _))
-      not is_new_call or is_fair_call(before, after, number)
-    })
-
-    tx.guard_rule("only priority visitors overtake, and each time is counted", calls_are_fair)
-  }
-}
-
-// Tests each visitor who is in both states, and has changed.
-fn State.all_edits(self, before: State, rule: fn(Visitor, Visitor) -> Bool) -> Bool {
-  @visitors.all_changes(before.visitors, (_, old_row, new_row) => match (old_row, new_row) {
-    (some(was), some(now)) => rule(was, now)
-    else => true
-  })
-}
-
-// This doesn't use line.stet, so that a slip there can't be in the rule too.
-fn is_fair_call(before: State, after: State, number: Number) -> Bool {
-  called = before.visitors.get(number) else return false
-  desk = called.desk()
-  seniors = before.visitors.all_with_key(it => it.line, desk).before(number).to_list()
-  called.place is :waiting and seniors.all(((senior_number, senior)) => {
-    called.is_priority
-      and not senior.is_priority
-      and after.visitors.get(senior_number) is some(now)
-      and now.overtakes_at(desk) == senior.overtakes_at(desk) + 1
-  })
-}
 
 // ## Visitors
 
@@ -207,107 +144,6 @@ pub fn State.open_counter(edit self, counter: Counter, desk: Name) {
 pub fn State.close_counter(edit self, counter: Counter) {
   if @number_at(counter) is some(number) { @edit_visitor(number, visitor => visitor.rejoin_line()) }
   @counters.remove(counter)
-}
-
-// Returns the number that the counter is to serve. If it has one already, that's called again.
-pub fn State.call(edit self, counter: Counter, now: Moment) -> Number {
-  open = @counters.get(counter) else fail Rejection.counter_closed
-  @number_at(counter) else @call_next(counter, open.desk, now)
-}
-
-spec fn State.waits_at(self, number: Number, desk: Name) -> Bool {
-  @visitors.row(number) is some(visitor) and visitor.place is :waiting and visitor.desk() == desk
-}
-
-fn State.call_next(edit self, counter: Counter, desk: Name, now: Moment) -> Number {
-  // Whoever is called was waiting at this desk, and so wasn't at any counter.
-  claim if succeeds { (old self).waits_at(result, desk) }
-  claim if succeeds { @visitors.row(result)?.place == some(:called(counter, now)) }
-
-  // Anyone who is passed is an ordinary visitor, passed by a priority one. Their count goes up, and
-  // its type stops at three.
-  claim if succeeds {
-    every number: Number {
-      if number < result and (old self).waits_at(number, desk) {
-        (old @visitors).row(result)?.is_priority == true
-          and (old @visitors).row(number) is some(was)
-          and @visitors.row(number) is some(passed)
-          and not was.is_priority
-          and passed.overtakes_at(desk) == was.overtakes_at(desk) + 1
-      }
-    }
-  }
-
-  // The call fails only if the line is empty.
-  claim if fails {
-    every number: Number { not (old self).waits_at(number, desk) }
-  }
-
-  waiters = @line_at(desk)
-  next = line.next_in(waiters) else fail Rejection.nobody_waiting
-  @count_overtakes(waiters, next.number)
-  @edit_visitor(next.number, visitor => visitor.call_to(counter, now))
-  next.number
-}
-
-fn State.line_at(self, desk: Name) -> List<Waiter> {
-  claim every waiter in result {
-    @waits_at(waiter.number, desk)
-      and @visitors.row(waiter.number) is some(visitor)
-      and waiter == visitor.as_waiter(waiter.number)
-  }
-
-  claim every number: Number {
-    if @waits_at(number, desk) {
-      any waiter in result { waiter.number == number }
-    }
-  }
-
-  claim has_no_repeats(result)
-
-  waiting = @visitors.all_with_key(it => it.line, desk).to_list()
-  waiting.map(((number, visitor)) => visitor.as_waiter(number))
-}
-
-spec fn has_no_repeats(waiters: [Waiter]) -> Bool {
-  every i in 0..waiters.size {
-    every j in 0..i { waiters[i].number != waiters[j].number }
-  }
-}
-
-// Counts one overtaking for each waiter who is senior to the number that's being called.
-fn State.count_overtakes(edit self, waiters: [Waiter], called: Number) {
-  proved require has_no_repeats(waiters)
-  claim every number: Number {
-    @counted(old self, number, number < called and waiters.any(waiter => waiter.number == number))
-  }
-
-  claim @next_number == old @next_number
-
-  for at, waiter in waiters {
-    invariant every number: Number {
-      @counted(
-        old self,
-        number,
-        number < called and waiters[..at].any(each => each.number == number),
-      )
-    }
-
-    if waiter.number < called {
-      @edit_visitor(waiter.number, visitor => visitor.count_overtake())
-    }
-  }
-}
-
-// Whether a number's row is as it was `before`, but with one more overtaking if it `was_passed`.
-spec fn State.counted(self, before: State, number: Number, was_passed: Bool) -> Bool {
-  if not was_passed {
-    return identical(@visitors.row(number), before.visitors.row(number))
-  }
-
-  before.visitors.row(number) is some(was)
-    and @visitors.row(number) is some(now)
-    and now.is_overtaken_version_of(was)
 }
 
 // Returns the visitor's next desk, or none if that was their last.

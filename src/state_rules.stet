@@ -1,0 +1,67 @@
+// What happens with every change to the State, and the rules that it has to follow.
+part of state
+
+pub State is saved_state.Stored {
+  fn add_to_change(_before: State, edit after: State, edit _tx: saved_state.Tx) {
+    after.revision += 1
+  }
+
+  // This runs after every change, and nothing is saved if a rule is broken.
+  fn rules(before: State, after: State, edit tx: saved_state.Tx) {
+    stays_at_counter = after.all_edits(before, (was, now) => match (was.place, now.place) {
+      (:called(first, _), :called(second, _)) => first == second
+      else => true
+    })
+
+    tx.guard_rule("a number that's at one counter isn't called to another", stays_at_counter)
+
+    goes_in_order = after.all_edits(before, (was, now) => {
+      now.route == was.route
+        or (was.place is :called(_, _) and now.place is :waiting and now.route == was.route[1..])
+    })
+
+    tx.guard_rule("a visitor moves on by one desk, and only from a counter", goes_in_order)
+
+    keeps_standing = after.all_edits(before, (was, now) => {
+      now.is_priority == was.is_priority
+        and was.overtakes.all((desk, count) => now.overtakes_at(desk) >= count)
+    })
+
+    tx.guard_rule("priority never changes, and an overtaking is never forgotten", keeps_standing)
+
+    numbers_are_new = after.next_number >= before.next_number
+      and after.visitors.all_changes(before.visitors, (number, was, _) => {
+        was is not none or before.next_number <= number < after.next_number
+      })
+
+    tx.guard_rule("a number is never given twice", numbers_are_new)
+
+    calls_are_fair = after.visitors.all_changes(before.visitors, (number, was, now) => {
+      is_new_call = now?.place is some(:called(_, _)) and was?.place is not some(:called(_, _))
+      not is_new_call or is_fair_call(before, after, number)
+    })
+
+    tx.guard_rule("only priority visitors overtake, and each time is counted", calls_are_fair)
+  }
+}
+
+// Tests each visitor who is in both states, and has changed.
+fn State.all_edits(self, before: State, rule: fn(Visitor, Visitor) -> Bool) -> Bool {
+  @visitors.all_changes(before.visitors, (_, old_row, new_row) => match (old_row, new_row) {
+    (some(was), some(now)) => rule(was, now)
+    else => true
+  })
+}
+
+// This doesn't use line.stet, so that a slip there can't be in the rule too.
+fn is_fair_call(before: State, after: State, number: Number) -> Bool {
+  called = before.visitors.get(number) else return false
+  desk = called.desk()
+  seniors = before.visitors.all_with_key(it => it.line, desk).before(number).to_list()
+  called.place is :waiting and seniors.all(((senior_number, senior)) => {
+    called.is_priority
+      and not senior.is_priority
+      and after.visitors.get(senior_number) is some(now)
+      and now.overtakes_at(desk) == senior.overtakes_at(desk) + 1
+  })
+}
