@@ -29,6 +29,18 @@ fn for_log(command: Command) -> LogLine {
 
 // Carries out a command on a draft of the State, and returns the reply.
 pub fn run(edit state: State, office: Office, command: Command, now: Moment) -> Text {
+  claim if succeeds { state.follows(old state) }
+
+  // While someone is away, no command touches their number but their own RETURN or CANCEL.
+  claim if succeeds {
+    every number: Number {
+      is_own = command == :welcome_back(number) or command == :cancel(number)
+      if not is_own and (old state.visitors).row(number)?.place is some(:away(_, _)) {
+        identical(state.visitors.row(number), (old state.visitors).row(number))
+      }
+    }
+  }
+
   match command {
     :ticket(service, is_priority) => {
       "OK {state.admit(Visitor(service, office.route(service), is_priority))}"

@@ -183,21 +183,57 @@ pub fn State.send_away(edit self, counter: Counter, number: Number, absence: Abs
 
 // Closes every counter, and has everyone in the hall step out with their seniority.
 pub fn State.begin_day(edit self, today: time.Date) {
+  claim @follows(old self)
+
+  // However many nights pass, someone who was sent back for a paper isn't forgotten.
+  claim every number: Number {
+    if (old @visitors).row(number) is some(was) and was.place is :away(:missing_paper(_), _) {
+      @visitors.row(number) is some(now) and now.has_standing_of(was) and now.place is :away(_, _)
+    }
+  }
+
   // If the date followed a clock that was set back, as after a power cut, then correcting the clock
   // would clear the hall in the middle of the day.
   if today <= @today { return }
 
-  if today.plus_days(-days_kept) is some(earliest_kept) {
-    lapsed = @visitors.all_by(it => it.lapsing).before(earliest_kept)
-    for number in lapsed.limit(max_lapses_per_night).keys() { @visitors.remove(number) }
-  }
-
-  last_day = @today
-  for number in @hall().keys() {
-    @edit_visitor(number, visitor => visitor.step_out(:overnight, last_day))
-  }
-
+  if today.plus_days(-days_kept) is some(earliest_kept) { @drop_lapsed(earliest_kept) }
+  @clear_hall()
   @counters.clear()
   @paces.clear()
   @today = today
+}
+
+fn State.drop_lapsed(edit self, earliest_kept: time.Date) {
+  claim every number: Number {
+    identical(@visitors.row(number), (old @visitors).row(number))
+      or (@visitors.row(number) is none and (old self).may_lapse(number))
+  }
+
+  lapsed = @visitors.all_by(it => it.lapsing).before(earliest_kept).keys()
+  for number in lapsed.first_items(max_lapses_per_night) { @visitors.remove(number) }
+}
+
+spec fn State.may_lapse(self, number: Number) -> Bool {
+  @visitors.row(number)?.place is some(:away(:missed_call | :overnight, _))
+}
+
+fn State.clear_hall(edit self) {
+  claim @only_stepped_out(old self)
+
+  last_day = @today
+  for number in @hall().keys() {
+    invariant @only_stepped_out(old self)
+
+    @edit_visitor(number, visitor => visitor.step_out(:overnight, last_day))
+  }
+}
+
+spec fn State.only_stepped_out(self, before: State) -> Bool {
+  every number: Number {
+    match (before.visitors.row(number), @visitors.row(number)) {
+      (some(was), some(now)) =>
+        now.has_standing_of(was) and (now.place == was.place or now.place is :away(_, _))
+      (was, now) => was is none and now is none
+    }
+  }
 }

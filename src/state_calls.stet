@@ -3,6 +3,8 @@ part of state
 
 // Returns the number that the counter is to serve. If it has one already, that's called again.
 pub fn State.call(edit self, counter: Counter, now: Moment) -> Number {
+  claim if succeeds { @follows(old self) }
+
   open = @counters.get(counter) else fail Rejection.counter_closed
   @number_at(counter) else @call_next(counter, open.desk, now)
 }

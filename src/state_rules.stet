@@ -13,28 +13,35 @@ pub State is saved_state.Stored {
       else => true
     })
 
-    tx.guard_rule("a number that's at one counter isn't called to another", stays_at_counter)
+    kept_stays_at_counter =
+      tx.keeps_rule("a number that's at one counter isn't called to another", stays_at_counter)
+    proved require kept_stays_at_counter
 
     goes_in_order = after.all_edits(before, (was, now) => {
       now.route == was.route
         or (was.place is :called(_, _) and now.place is :waiting and now.route == was.route[1..])
     })
 
-    tx.guard_rule("a visitor moves on by one desk, and only from a counter", goes_in_order)
+    kept_goes_in_order =
+      tx.keeps_rule("a visitor moves on by one desk, and only from a counter", goes_in_order)
+    proved require kept_goes_in_order
 
     keeps_standing = after.all_edits(before, (was, now) => {
       now.is_priority == was.is_priority
         and was.overtakes.all((desk, count) => now.overtakes_at(desk) >= count)
     })
 
-    tx.guard_rule("priority never changes, and an overtaking is never forgotten", keeps_standing)
+    kept_keeps_standing =
+      tx.keeps_rule("priority never changes, and an overtaking is never forgotten", keeps_standing)
+    proved require kept_keeps_standing
 
     numbers_are_new = after.next_number >= before.next_number
       and after.visitors.all_changes(before.visitors, (number, was, _) => {
         was is not none or before.next_number <= number < after.next_number
       })
 
-    tx.guard_rule("a number is never given twice", numbers_are_new)
+    kept_numbers_are_new = tx.keeps_rule("a number is never given twice", numbers_are_new)
+    proved require kept_numbers_are_new
 
     calls_are_fair = after.visitors.all_changes(before.visitors, (number, was, now) => {
       is_new_call = now?.place is some(:called(_, _)) and was?.place is not some(:called(_, _))
@@ -64,4 +71,23 @@ fn is_fair_call(before: State, after: State, number: Number) -> Bool {
       and after.visitors.get(senior_number) is some(now)
       and now.overtakes_at(desk) == senior.overtakes_at(desk) + 1
   })
+}
+
+// All that the proved rules need to know about a change.
+pub spec fn State.follows(self, before: State) -> Bool {
+  @next_number >= before.next_number and every number: Number {
+    match (before.visitors.row(number), @visitors.row(number)) {
+      (some(was), some(now)) => is_fair_edit(was, now)
+      (none, some(_)) => before.next_number <= number < @next_number
+      (_, none) => true
+    }
+  }
+}
+
+spec fn is_fair_edit(was: Visitor, now: Visitor) -> Bool {
+  (if was.place is :called(first, _) and now.place is :called(second, _) { first == second })
+    and (now.route == was.route
+      or (was.place is :called(_, _) and now.place is :waiting and now.route == was.route[1..]))
+    and now.is_priority == was.is_priority
+    and every desk, count in was.overtakes { now.overtakes_at(desk) >= count }
 }
