@@ -13,6 +13,7 @@ import server/saved_state
 import ./live
 import ./night
 import ./office { Office }
+import ./seats
 import ./state { database }
 import ./talk
 
@@ -66,7 +67,8 @@ fn main() {
   with saved_state.Store = database.open_in(data, saved_state.Options {}) {
     night.begin_new_day(office)
     check_desks(office)
-    with live.Boards = live.Shelf.new(office) {
+    gallery = seats.Gallery.new(talk.options.effective_max_connections())
+    with live.Boards = live.Shelf.new(office), seats.Seats = take gallery {
       database.upkeep().run(() => serve(options.listen, office, tokens))
     }
   }

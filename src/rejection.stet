@@ -5,6 +5,7 @@ pub type Rejection =
   | bad_token
   | try_later  // Too many wrong tokens have come from this address.
   | staff_only
+  | too_many_watchers
   | no_such_service
   | no_such_desk
   | counter_closed

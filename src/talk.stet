@@ -9,12 +9,15 @@ import ./live { Boards, Edition }
 import ./office { Office }
 import ./protocol { View }
 import ./rejection { Rejection }
+import ./seats { Seat, Seats }
 import ./staff { Clerk }
 
 const max_line_size = 1_024
 
 pub const options: listener.Options = listener.Options {
   evict_when_full: :any_idle,
+  max_per_address: 200,  // This applies only once three quarters of the connections are taken.
+  files_per_connection: 0,
   read_timeout: 30s,
   request_read_timeout: 30s,
   shutdown_timeout: 4s,
@@ -25,7 +28,7 @@ pub const options: listener.Options = listener.Options {
 data Watch { view: View, seen: Edition }
 
 // What the server remembers about a connection.
-data Session { clerk: Clerk? = none, watch: Watch? = none }
+type Session { clerk: Clerk? = none, watch: Watch? = none, seat: Seat? = none }
 
 fn Session.signed_in_clerk(self) -> Clerk { @clerk else fail Rejection.staff_only }
 
@@ -107,6 +110,10 @@ fn respond(
       "OK"
     }
     :watch(view) => {
+      if session.clerk is none and session.seat is none {
+        session.seat = Seats.reserve() else fail Rejection.too_many_watchers
+      }
+
       session.watch = Watch { view, seen: look(edit connection, office, view) }
       connection.idle_timeout = forever  // It may only listen. TCP keepalive drops a dead one.
       "OK"

@@ -1,0 +1,137 @@
+#!/usr/bin/env python3
+"""Runs the built server at its limits, for what a simulation can't show: speed and real sockets."""
+import json
+import os
+import resource
+import socket
+import subprocess
+import time
+
+TOKEN = os.urandom(16).hex()
+PORT = int(os.environ["PORT"])
+HALL = 2000
+
+servers = []
+addresses = (f"127.0.{a}.{b}" for a in range(1, 255) for b in range(1, 255))
+
+
+def start(max_files):
+    server = subprocess.Popen(
+        [os.environ["PROGRAM"], "--listen", f"127.0.0.1:{PORT}", "--office", "office.json"],
+        env={**os.environ, "STAFF_TOKENS": f"sita:{TOKEN}"},
+        stdout=subprocess.PIPE,
+        stderr=open("server.log", "a"),
+        preexec_fn=lambda: resource.setrlimit(resource.RLIMIT_NOFILE, (max_files, max_files)),
+    )
+    servers.append(server)
+    assert server.stdout.readline().startswith(b"listening"), "the server didn't start"
+    return server
+
+
+class Client:
+    def __init__(self):
+        # Each has its own address, as a phone would, since one address can't fill the server.
+        self.socket = socket.create_connection(("127.0.0.1", PORT), 60, (next(addresses), 0))
+        self.lines = self.socket.makefile()
+
+    def read_until(self, *prefixes):
+        lines = []
+        while not lines or not lines[-1].startswith(prefixes):
+            line = self.lines.readline()
+            assert line, "the server closed the connection"
+            lines.append(line.rstrip())
+        return lines
+
+    def ask(self, request):
+        self.socket.sendall(f"{request}\n".encode())
+        return self.read_until("OK", "ERR")
+
+
+def connect(request):
+    client = Client()
+    assert client.ask(request)[-1] == "OK", request
+    return client
+
+
+def write_office():
+    # Everyone takes the longest route at one desk, which makes the most work for the forecast. The
+    # office's clock is set near noon, so that midnight can't clear the hall during the test.
+    now = time.gmtime()
+    office = {
+        "closing": "17:00",
+        "utc_offset_minutes": 720 - now.tm_hour * 60 - now.tm_min,
+        "desks": {"verify": {"minutes": 240}},
+        "services": {"long": ["verify"] * 20},
+    }
+    with open("office.json", "w") as file:
+        json.dump(office, file)
+
+
+def check_full_hall():
+    server = start(max_files=1024)
+    clerk = connect(f"STAFF {TOKEN}")
+    for counter in (1, 2, 3):
+        assert clerk.ask(f"OPEN {counter} verify") == ["OK"]
+    for number in range(1, HALL + 1):
+        lane = " priority" if number % 2 == 0 else ""
+        assert clerk.ask(f"TICKET long{lane}") == [f"OK {number}"]
+    assert clerk.ask("TICKET long") == ["ERR full"]
+
+    displays = [connect("WATCH") for _ in range(20)]
+    phones = [connect("WATCH 2") for _ in range(200)]
+    began = time.monotonic()
+    assert clerk.ask("CALL 1") == ["OK 2"]
+    for phone in phones:
+        phone.read_until("VISITOR 2 called counter=1 ")
+    for display in displays:
+        display.read_until("COUNTER 1 desk=verify serving=2")
+        assert sum(line.startswith("VISITOR") for line in display.read_until("END")) == HALL
+    took = time.monotonic() - began
+    print(f"a call reached 200 phones and 20 displays in {took:.2f} s")
+    assert took < 10
+
+    server.kill()
+    server.wait()
+
+
+def fill(request, refusal):
+    """Returns the clients whose request was accepted, up to the first that's refused."""
+    clients = []
+    while (reply := (client := Client()).ask(request)[-1]) == "OK":
+        clients.append(client)
+    assert reply == refusal, reply
+    return clients
+
+
+def check_crowd_after_kill():
+    server = start(max_files=128)
+    clerk = connect(f"STAFF {TOKEN}")
+    assert clerk.ask("CALL 1") == ["OK 2"]
+    assert clerk.ask("CALL 2") == ["OK 4"]
+
+    # Phones watch until no more may, and then others ask once and go silent until the server is
+    # full. A clerk keeps their connection, and another can still get in.
+    watchers = fill("WATCH 1999", "ERR too_many_watchers")
+    askers = fill("STATUS 1999", "ERR too_many_clients")
+    assert len(watchers) > len(askers) > 0
+    time.sleep(6)
+    assert connect(f"STAFF {TOKEN}").ask("CALL 3") == ["OK 6"]
+    assert clerk.ask("SKIP 1 2") == ["OK"]
+    assert clerk.ask("CALL 1") == ["OK 1"]
+
+    # A phone that leaves makes room for another to watch.
+    watchers[0].socket.shutdown(socket.SHUT_RDWR)
+    time.sleep(1)
+    connect("WATCH 1999")
+
+    server.terminate()
+    assert server.wait(timeout=20) == 0
+
+
+try:
+    write_office()
+    check_full_hall()
+    check_crowd_after_kill()
+finally:
+    for server in servers:
+        server.kill()
