@@ -5,6 +5,11 @@ part of state
 pub fn State.call(edit self, counter: Counter, now: Moment) -> Number {
   claim if succeeds { @follows(old self) }
 
+  // The number that's announced is at this counter, and at no other.
+  claim if succeeds {
+    @visitors.row(result)?.place is some(:called(at, _)) and at == counter
+  }
+
   open = @counters.get(counter) else fail Rejection.counter_closed
   @number_at(counter) else @call_next(counter, open.desk, now)
 }
