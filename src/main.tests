@@ -338,3 +338,31 @@ test "a clock that's set back and then corrected doesn't clear the hall" {
     }
   })
 }
+
+test "a midnight that can't be saved is tried again" {
+  with_server(() => {
+    run_all("clerk", ["OPEN 1 pay", "TICKET fee", "TICKET fee", "CALL 1", "SKIP 1 1"])
+    set_disk_fault(:full)
+    move_clock(10h)
+    wait(10s)
+    expect status(2).starts_with("VISITOR 2 waiting")
+
+    set_disk_fault(:ok)
+    wait(10s)
+    expect status(1) == "VISITOR 1 away reason=missed_call desk=pay lane=ordinary"
+    expect status(2) == "VISITOR 2 away reason=overnight desk=pay lane=ordinary"
+    expect send("clerk", "SHOW 2") == "OK service=fee route=pay"
+  })
+}
+
+test "a malformed question is refused, and one that isn't text closes the connection" {
+  with_server(() => {
+    for request in ["STATUS", "STATUS 0", "STATUS one", "WATCH 1 2", "BOARD 1", "STAFF"] {
+      expect send("phone", request) == "ERR bad_arguments"
+    }
+
+    reply = write_bytes("phone", concat(["STATUS ", [0xff], "\n"]), 1s)
+    expect reply.bytes() == "ERR unknown_command\n"
+    expect reply.is_closed()
+  })
+}
