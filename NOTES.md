@@ -27,3 +27,27 @@ SPEC.md is a short brief. These are the readings that the owner should confirm.
 7. Only staff can change the queue, or see which paper I'm missing.
 
 ## Other rules
+- The next to be called is the most senior priority visitor, unless someone senior to them has been
+  overtaken three times at that desk. Then, or if no priority visitor waits, it's the most senior.
+- The count of overtakings isn't reset by going away, or by a second visit to the same desk.
+- Staff decide who has priority, when they give the number. The board shows the lane, but nobody's
+  name, service or paper.
+- Any signed-in clerk may act at any counter. The log says who gave each command.
+- The forecast assumes that nobody else arrives, returns or leaves. A step that overruns always has a
+  quarter of the desk's pace left. Minutes are rounded up, and refreshed every 5 to 10 seconds.
+- A desk's pace is the average of today's last ten finished steps, without the longest and the
+  shortest. The office file's minutes stand in for steps that haven't happened yet.
+- Closing time stops nothing: numbers can still be given and called, and their outlook is `late`.
+- At midnight every counter closes, and everyone in the hall becomes `away`, with their seniority.
+  The date never goes back with the clock, so after a clock that ran ahead is corrected, the hall
+  isn't cleared again until that date has passed.
+- A number that's away for a missed call or overnight lapses after 30 days. One that's away for a
+  paper never does.
+- The hall holds 2,000 people, and `TICKET` and `RETURN` get `ERR full` beyond that. `TICKET` also
+  does once 100,000 applications are unfinished. A service has at most 20 steps, and a paper's
+  description at most 600 bytes.
+- The public may watch on three quarters of the connections, and signed-in clients on any. One that
+  neither watches nor signs in is closed after a minute of silence, or sooner if the server is full.
+- An unknown command or a refused token closes the connection.
+- The office file is read at startup. A visitor keeps the route that they were given, so the server
+  won't start if the file lacks a desk that a saved visitor or an open counter needs.
