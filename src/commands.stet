@@ -1,6 +1,7 @@
 // Carries out the commands of the staff.
 import server/rules
 import ./office { Office }
+import ./promises
 import ./protocol { Command }
 import ./rejection { Rejection }
 import ./staff { Clerk }
@@ -30,6 +31,7 @@ fn for_log(command: Command) -> LogLine {
 // Carries out a command on a draft of the State, and returns the reply.
 pub fn run(edit state: State, office: Office, command: Command, now: Moment) -> Text {
   claim if succeeds { state.follows(old state) }
+  claim if succeeds { promises.ends_only_when_over(old state, command, state) }
 
   // While someone is away, no command touches their number but their own RETURN or CANCEL.
   claim if succeeds {

@@ -185,6 +185,13 @@ pub fn State.send_away(edit self, counter: Counter, number: Number, absence: Abs
 pub fn State.begin_day(edit self, today: time.Date) {
   claim @follows(old self)
 
+  // A night drops only someone who missed a call or a night, and has been away for over 30 days.
+  claim every number: Number {
+    if (old @visitors).row(number) is some(was) and @visitors.row(number) is none {
+      has_lapsed(was, today)
+    }
+  }
+
   // However many nights pass, someone who was sent back for a paper isn't forgotten.
   claim every number: Number {
     if (old @visitors).row(number) is some(was) and was.place is :away(:missing_paper(_), _) {
@@ -206,15 +213,20 @@ pub fn State.begin_day(edit self, today: time.Date) {
 fn State.drop_lapsed(edit self, earliest_kept: time.Date) {
   claim every number: Number {
     identical(@visitors.row(number), (old @visitors).row(number))
-      or (@visitors.row(number) is none and (old self).may_lapse(number))
+      or (@visitors.row(number) is none and (old self).was_away_before(number, earliest_kept))
   }
 
   lapsed = @visitors.all_by(it => it.lapsing).before(earliest_kept).keys()
-  for number in lapsed.first_items(max_lapses_per_night) { @visitors.remove(number) }
+  for number in lapsed.first_items(max_lapses_per_night) {
+    // A proof doesn't know how an index orders dates, so each one is compared here too.
+    if @visitors.get(number)?.place is some(:away(_, since)) and since < earliest_kept {
+      @visitors.remove(number)
+    }
+  }
 }
 
-spec fn State.may_lapse(self, number: Number) -> Bool {
-  @visitors.row(number)?.place is some(:away(:missed_call | :overnight, _))
+spec fn State.was_away_before(self, number: Number, date: time.Date) -> Bool {
+  @visitors.row(number)?.place is some(:away(:missed_call | :overnight, since)) and since < date
 }
 
 fn State.clear_hall(edit self) {

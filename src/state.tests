@@ -51,6 +51,26 @@ test "a number can't be given again" {
   expect not is_allowed(state => state.visitors.put(5, Visitor("fee", ["pay"], false)))
 }
 
+test "a number can't be dropped along with a change to someone else, or at night without lapsing" {
+  expect is_allowed(state => state.cancel(3))
+  expect not is_allowed(state => {
+    state.cancel(3)
+    state.cancel(4)
+  })
+
+  expect not is_allowed(state => {
+    _ = state.finish_step(Counter(1), 1, noon)
+    state.cancel(3)
+  })
+
+  tomorrow = time.Date { year: 1970, month: 1, day: 2 }
+  expect is_allowed(state => state.begin_day(tomorrow))
+  expect not is_allowed(state => {
+    state.begin_day(tomorrow)
+    state.cancel(3)
+  })
+}
+
 test "a call can't pass anyone unfairly, or without counting it" {
   expect is_allowed(state => { _ = state.call(Counter(2), noon) })
   expect not is_allowed(

@@ -43,6 +43,19 @@ pub State is saved_state.Stored {
     kept_numbers_are_new = tx.keeps_rule("a number is never given twice", numbers_are_new)
     proved require kept_numbers_are_new
 
+    leaves_alone = after.visitors.all_changes(before.visitors, (number, was, now) => {
+      match (was, now) {
+        (some(visitor), none) if after.today != before.today => has_lapsed(visitor, after.today)
+        (some(_), none) =>
+          after.visitors.all_changes(before.visitors, (other, _, _) => other == number)
+        else => true
+      }
+    })
+
+    kept_leaves_alone =
+      tx.keeps_rule("a number leaves in a change of its own, or lapses at night", leaves_alone)
+    proved require kept_leaves_alone
+
     calls_are_fair = after.visitors.all_changes(before.visitors, (number, was, now) => {
       is_new_call = now?.place is some(:called(_, _)) and was?.place is not some(:called(_, _))
       not is_new_call or is_fair_call(before, after, number)
@@ -58,6 +71,13 @@ fn State.all_edits(self, before: State, rule: fn(Visitor, Visitor) -> Bool) -> B
     (some(was), some(now)) => rule(was, now)
     else => true
   })
+}
+
+// This doesn't use `days_kept` or the index of those who may lapse, so that a slip in either can't
+// be in the rule too.
+fn has_lapsed(visitor: Visitor, today: time.Date) -> Bool {
+  visitor.place is :away(:missed_call | :overnight, since)
+    and today.day_number() - since.day_number() > 30
 }
 
 // This doesn't use line.stet, so that a slip there can't be in the rule too.
@@ -79,7 +99,9 @@ pub spec fn State.follows(self, before: State) -> Bool {
     match (before.visitors.row(number), @visitors.row(number)) {
       (some(was), some(now)) => is_fair_edit(was, now)
       (none, some(_)) => before.next_number <= number < @next_number
-      (_, none) => true
+      (some(was), none) if @today != before.today => has_lapsed(was, @today)
+      (some(_), none) => @visitors.differs_only_at(before.visitors, number)
+      (none, none) => true
     }
   }
 }
