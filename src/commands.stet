@@ -33,6 +33,18 @@ pub fn run(edit state: State, office: Office, command: Command, now: Moment) -> 
   claim if succeeds { state.follows(old state) }
   claim if succeeds { promises.ends_only_when_over(old state, command, state) }
 
+  claim if succeeds { promises.calls_only_from_line(old state, command, state) }
+  claim if succeeds { promises.passes_only_with_priority(old state, state) }
+  claim if succeeds { promises.counts_just_the_passed(old state, state) }
+  claim if succeeds { promises.holds_back_only_at_limit(old state, state) }
+  claim if command is :call(counter) {
+    if succeeds {
+      promises.announces(state, counter, result)
+    } else {
+      not promises.has_line(old state, counter)
+    }
+  }
+
   // While someone is away, no command touches their number but their own RETURN or CANCEL.
   claim if succeeds {
     every number: Number {

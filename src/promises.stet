@@ -3,11 +3,10 @@
 // code.
 import ./protocol { Command }
 import ./state { State }
-import ./terms { Counter, Number }
-import ./visitor { Visitor }
+import ./terms { Counter, Name, Number }
 
-spec fn is_at(visitor: Visitor, counter: Counter) -> Bool {
-  visitor.place is :called(at, _) and at == counter
+spec fn is_at(state: State, number: Number, counter: Counter) -> Bool {
+  state.visitors.row(number)?.place is some(:called(at, _)) and at == counter
 }
 
 // My number leaves the queue exactly when it's canceled, or my last desk has finished with me.
@@ -16,9 +15,100 @@ pub spec fn ends_only_when_over(before: State, command: Command, after: State) -
     if before.visitors.row(me) is some(was) {
       is_finished = command is :done(counter, number)
         and number == me
-        and is_at(was, counter)
+        and is_at(before, me, counter)
         and was.route.size == 1
       (after.visitors.row(me) is none) == (is_finished or command == :cancel(me))
+    }
+  }
+}
+
+// ## Calls
+
+spec fn is_in_line(state: State, number: Number, desk: Name) -> Bool {
+  state.visitors.row(number) is some(visitor)
+    and visitor.place is :waiting
+    and visitor.route[0] == desk
+}
+
+spec fn has_priority(state: State, number: Number) -> Bool {
+  state.visitors.row(number)?.is_priority == true
+}
+
+spec fn times_overtaken(state: State, number: Number, desk: Name) -> Int {
+  visitor = state.visitors.row(number) else return 0
+  visitor.overtakes.get(desk) else 0
+}
+
+// Whether `number` went from this desk's line to a counter.
+spec fn was_called(before: State, after: State, number: Number, desk: Name) -> Bool {
+  is_in_line(before, number, desk) and after.visitors.row(number)?.place is some(:called(_, _))
+}
+
+// Whether someone is waiting for this counter.
+pub spec fn has_line(state: State, counter: Counter) -> Bool {
+  state.counters.row(counter) is some(open)
+    and any number: Number { is_in_line(state, number, open.desk) }
+}
+
+// I get to a counter only by its CALL, from the line of its desk, and as the only one called.
+pub spec fn calls_only_from_line(before: State, command: Command, after: State) -> Bool {
+  every me: Number {
+    if after.visitors.row(me)?.place is some(:called(counter, _))
+        and not is_at(before, me, counter) {
+      command == :call(counter)
+        and before.counters.row(counter) is some(open)
+        and is_in_line(before, me, open.desk)
+        and every other: Number {
+          if is_at(after, other, counter) { other == me }
+        }
+    }
+  }
+}
+
+// The number in the reply to a CALL is at that counter.
+pub spec fn announces(after: State, counter: Counter, reply: Text) -> Bool {
+  any number: Number { is_at(after, number, counter) and reply == "OK {number}" }
+}
+
+// Whether a later number was called from the line that I was waiting in.
+pub spec fn was_passed(before: State, after: State, me: Number, desk: Name) -> Bool {
+  is_in_line(before, me, desk)
+    and any later: Number { later > me and was_called(before, after, later, desk) }
+}
+
+// Only a priority visitor passes me, and only if I'm an ordinary one.
+pub spec fn passes_only_with_priority(before: State, after: State) -> Bool {
+  every me: Number, later: Number, desk: Name {
+    if is_in_line(before, me, desk) and later > me and was_called(before, after, later, desk) {
+      has_priority(before, later) and not has_priority(before, me)
+    }
+  }
+}
+
+// My count at a desk goes up by one each time that I'm passed there, and at no other time.
+pub spec fn counts_just_the_passed(before: State, after: State) -> Bool {
+  every me: Number, desk: Name {
+    if after.visitors.row(me) is not none {
+      times_overtaken(after, me, desk)
+        == times_overtaken(before, me, desk)
+          + if was_passed(before, after, me, desk) { 1 } else { 0 }
+    }
+  }
+}
+
+// If I have priority, an ordinary visitor is called from my line only for the sake of someone
+// senior to me who has been passed three times there.
+pub spec fn holds_back_only_at_limit(before: State, after: State) -> Bool {
+  every me: Number, called: Number, desk: Name {
+    if is_in_line(before, me, desk)
+        and has_priority(before, me)
+        and was_called(before, after, called, desk)
+        and not has_priority(before, called) {
+      any senior: Number {
+        senior < me
+          and is_in_line(before, senior, desk)
+          and times_overtaken(before, senior, desk) == 3
+      }
     }
   }
 }

@@ -82,6 +82,27 @@ test "a call can't pass anyone unfairly, or without counting it" {
   })
 }
 
+test "an overtaking can't be counted for someone who wasn't passed" {
+  expect not is_allowed(state => state.edit_visitor(3, visitor => visitor.count_overtake()))
+
+  // Number 4 is called past 2 and 3. Number 1 is senior too, but isn't waiting.
+  expect not is_allowed(state => {
+    _ = state.call(Counter(2), noon)
+    state.edit_visitor(1, visitor => visitor.count_overtake())
+  })
+
+  expect not is_allowed(state => {
+    state.edit_visitor(2, visitor => visitor.call_to(Counter(2), noon))
+    state.edit_visitor(3, visitor => visitor.count_overtake())
+  })
+
+  expect not is_allowed(state => {
+    var newcomer = Visitor("fee", ["pay"], false)
+    newcomer.count_overtake()
+    _ = state.admit(newcomer)
+  })
+}
+
 test "a full hall takes nobody else until someone leaves, and a returner loses nothing by that" {
   var state = State.new()
   state.open_counter(Counter(1), "pay")

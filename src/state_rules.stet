@@ -62,6 +62,7 @@ pub State is saved_state.Stored {
     })
 
     tx.guard_rule("only priority visitors overtake, and each time is counted", calls_are_fair)
+    tx.guard_rule("an overtaking is counted only if it happened", counts_are_true(before, after))
   }
 }
 
@@ -90,6 +91,22 @@ fn is_fair_call(before: State, after: State, number: Number) -> Bool {
       and not senior.is_priority
       and after.visitors.get(senior_number) is some(now)
       and now.overtakes_at(desk) == senior.overtakes_at(desk) + 1
+  })
+}
+
+// Whether each count that has changed went up by one, for someone who waits behind a new call.
+fn counts_are_true(before: State, after: State) -> Bool {
+  at_counters = after.visitors.all_by(it => it.counter).to_list()
+  new_calls =
+    at_counters.filter(((number, _)) => before.visitors.get(number)?.place is some(:waiting))
+  after.visitors.all_changes(before.visitors, (number, was, new_row) => {
+    now = new_row else return true
+    now.overtakes.all((desk, count) => {
+      is_passed = now.place is :waiting
+        and now.desk() == desk
+        and new_calls.any(((later, called)) => later > number and called.desk() == desk)
+      count <= (was?.overtakes_at(desk) else 0) + if is_passed { 1 } else { 0 }
+    })
   })
 }
 
