@@ -31,18 +31,27 @@ fn for_log(command: Command) -> LogLine {
 // Carries out a command on a draft of the State, and returns the reply.
 pub fn run(edit state: State, office: Office, command: Command, now: Moment) -> Text {
   claim if succeeds { state.follows(old state) }
+  claim if succeeds { promises.admits(old state, office, command, state, result) }
+  claim if succeeds { promises.moves_on_only_when_done(old state, command, state) }
   claim if succeeds { promises.ends_only_when_over(old state, command, state) }
-
+  claim if succeeds { promises.spares_bystanders(old state, command, state) }
+  claim if succeeds { promises.keeps_seniority(old state, command, state) }
   claim if succeeds { promises.calls_only_from_line(old state, command, state) }
   claim if succeeds { promises.passes_only_with_priority(old state, state) }
   claim if succeeds { promises.counts_just_the_passed(old state, state) }
   claim if succeeds { promises.holds_back_only_at_limit(old state, state) }
-  claim if command is :call(counter) {
-    if succeeds {
+
+  // A server that refused everything would keep those promises, so these say what it can't refuse.
+  claim match command {
+    :call(counter) => if succeeds {
       promises.announces(state, counter, result)
     } else {
       not promises.has_line(old state, counter)
     }
+    :done(counter, number) | :send_away(counter, number, _) =>
+      succeeds == promises.is_at(old state, number, counter)
+    :welcome_back(number) => if promises.is_away(old state, number) { succeeds or fails :full }
+    else => true
   }
 
   // While someone is away, no command touches their number but their own RETURN or CANCEL.

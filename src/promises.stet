@@ -1,12 +1,50 @@
 // What a command may do to the queue, in a visitor's terms. `commands.run` is proved to keep each
 // of these whenever it succeeds. They're written from NOTES.md, and call none of the commands'
 // code.
+import ./office { Office }
 import ./protocol { Command }
 import ./state { State }
 import ./terms { Counter, Name, Number }
 
-spec fn is_at(state: State, number: Number, counter: Counter) -> Bool {
+pub spec fn is_at(state: State, number: Number, counter: Counter) -> Bool {
   state.visitors.row(number)?.place is some(:called(at, _)) and at == counter
+}
+
+// ## Arriving, moving on and leaving
+
+// A TICKET puts one new number in the line of its service's first desk, with the priority that the
+// clerk gave.
+pub spec fn admits(
+  before: State,
+  office: Office,
+  command: Command,
+  after: State,
+  reply: Text,
+) -> Bool {
+  if command is :ticket(service, is_priority) {
+    number = before.next_number
+    after.visitors.row(number) is some(visitor)
+      and visitor.service == service
+      and office.services.get(service) == some(visitor.route)
+      and visitor.is_priority == is_priority
+      and visitor.place is :waiting
+      and after.next_number > number
+      and reply == "OK {number}"
+  }
+}
+
+// A DONE, at the counter that I'm at, puts me in the line of my next desk. Nothing else moves me
+// on.
+pub spec fn moves_on_only_when_done(before: State, command: Command, after: State) -> Bool {
+  every me: Number {
+    if before.visitors.row(me) is some(was) and after.visitors.row(me) is some(now) {
+      if command is :done(counter, number) and number == me {
+        is_at(before, me, counter) and now.route == was.route[1..] and now.place is :waiting
+      } else {
+        now.route == was.route
+      }
+    }
+  }
 }
 
 // My number leaves the queue exactly when it's canceled, or my last desk has finished with me.
@@ -20,6 +58,55 @@ pub spec fn ends_only_when_over(before: State, command: Command, after: State) -
       (after.visitors.row(me) is none) == (is_finished or command == :cancel(me))
     }
   }
+}
+
+// A command leaves me exactly as I was, unless it names me, closes my counter or calls from my
+// line.
+pub spec fn spares_bystanders(before: State, command: Command, after: State) -> Bool {
+  every me: Number {
+    is_concerned = match command {
+      :ticket(_, _) => me == before.next_number
+      :open(_, _) => false
+      :close(counter) => is_at(before, me, counter)
+      :call(counter) =>
+        before.counters.row(counter) is some(open) and is_in_line(before, me, open.desk)
+      :done(_, number) | :send_away(_, number, _) | :welcome_back(number) | :cancel(number) =>
+        number == me
+    }
+
+    is_concerned or identical(after.visitors.row(me), before.visitors.row(me))
+  }
+}
+
+// ## Going away and coming back
+
+// A SENDBACK or a SKIP changes nothing about me but my place, and nor does a RETURN, or the closing
+// of my counter. My number is my seniority, so I'm back where I was in the same desk's line.
+pub spec fn keeps_seniority(before: State, command: Command, after: State) -> Bool {
+  match command {
+    :send_away(counter, me, absence) => is_at(before, me, counter)
+      and keeps_standing(before, after, me)
+      and after.visitors.row(me)?.place == some(:away(absence, before.today))
+    :welcome_back(me) => is_away(before, me) and is_back_in_line(before, after, me)
+    :close(counter) => every me: Number {
+      if is_at(before, me, counter) { is_back_in_line(before, after, me) }
+    }
+    else => true
+  }
+}
+
+pub spec fn is_away(state: State, number: Number) -> Bool {
+  state.visitors.row(number)?.place is some(:away(_, _))
+}
+
+spec fn keeps_standing(before: State, after: State, me: Number) -> Bool {
+  before.visitors.row(me) is some(was)
+    and after.visitors.row(me) is some(now)
+    and now.has_standing_of(was)
+}
+
+spec fn is_back_in_line(before: State, after: State, me: Number) -> Bool {
+  keeps_standing(before, after, me) and after.visitors.row(me)?.place is some(:waiting)
 }
 
 // ## Calls
