@@ -10,6 +10,7 @@ import tasks
 import server/config
 import server/listener
 import server/saved_state
+import ./histories
 import ./live
 import ./night
 import ./office { Office }

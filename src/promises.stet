@@ -99,13 +99,13 @@ pub spec fn is_away(state: State, number: Number) -> Bool {
   state.visitors.row(number)?.place is some(:away(_, _))
 }
 
-spec fn keeps_standing(before: State, after: State, me: Number) -> Bool {
+pub spec fn keeps_standing(before: State, after: State, me: Number) -> Bool {
   before.visitors.row(me) is some(was)
     and after.visitors.row(me) is some(now)
     and now.has_standing_of(was)
 }
 
-spec fn is_back_in_line(before: State, after: State, me: Number) -> Bool {
+pub spec fn is_back_in_line(before: State, after: State, me: Number) -> Bool {
   keeps_standing(before, after, me) and after.visitors.row(me)?.place is some(:waiting)
 }
 

@@ -61,9 +61,15 @@ pub fn State.new() -> State { State {} }
 
 // Returns everyone who is waiting or at a counter, by number.
 pub fn State.hall(self) -> Map<Number, Visitor> {
+  claim every number: Number { result.has(number) == @is_in_hall(number) }
+
   waiting = @visitors.all_by(it => it.line).to_list()
   called = @visitors.all_by(it => it.counter).to_list()
   Map.of_pairs((waiting + called).sorted_by(((number, _)) => number))
+}
+
+spec fn State.is_in_hall(self, number: Number) -> Bool {
+  @visitors.row(number)?.place is some(:waiting | :called(_, _))
 }
 
 fn State.check_room_in_hall(self) {
@@ -194,8 +200,15 @@ pub fn State.begin_day(edit self, today: time.Date) {
 
   // However many nights pass, someone who was sent back for a paper isn't forgotten.
   claim every number: Number {
-    if (old @visitors).row(number) is some(was) and was.place is :away(:missing_paper(_), _) {
-      @visitors.row(number) is some(now) and now.has_standing_of(was) and now.place is :away(_, _)
+    if (old @visitors).row(number)?.place is some(:away(:missing_paper(_), _)) {
+      identical(@visitors.row(number), (old @visitors).row(number))
+    }
+  }
+
+  // Nobody else loses their standing either, and nobody is left in a line or at a closed counter.
+  claim every number: Number {
+    if (old @visitors).row(number) is some(was) and @visitors.row(number) is some(now) {
+      now.has_standing_of(was) and if today > old @today { now.place is :away(_, _) }
     }
   }
 
@@ -231,10 +244,13 @@ spec fn State.was_away_before(self, number: Number, date: time.Date) -> Bool {
 
 fn State.clear_hall(edit self) {
   claim @only_stepped_out(old self)
+  claim every number: Number { not @is_in_hall(number) }
 
   last_day = @today
-  for number in @hall().keys() {
+  numbers = @hall().keys()
+  for at, number in numbers {
     invariant @only_stepped_out(old self)
+    invariant every i in 0..at { not @is_in_hall(numbers[i]) }
 
     @edit_visitor(number, visitor => visitor.step_out(:overnight, last_day))
   }
@@ -243,8 +259,8 @@ fn State.clear_hall(edit self) {
 spec fn State.only_stepped_out(self, before: State) -> Bool {
   every number: Number {
     match (before.visitors.row(number), @visitors.row(number)) {
-      (some(was), some(now)) =>
-        now.has_standing_of(was) and (now.place == was.place or now.place is :away(_, _))
+      (some(was), some(now)) => identical(now, was)
+        or (before.is_in_hall(number) and now.has_standing_of(was) and now.place is :away(_, _))
       (was, now) => was is none and now is none
     }
   }

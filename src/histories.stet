@@ -1,0 +1,79 @@
+// Proves the spec's rules over every history of the queue, of any length. Nothing calls this code.
+import time
+import ./commands
+import ./office { Office }
+import ./promises
+import ./protocol { Command }
+import ./state { State }
+import ./terms { Name, Number }
+
+// All that can change the queue. Each command has its own office, since the file may be edited.
+pub type Event = command(Office, Command, now: Moment) | night(time.Date)
+
+// A command that's refused is discarded whole, as the store does.
+fn after(before: State, event: Event) -> State {
+  var state = copy before
+  match event {
+    :command(office, command, now) => {
+      _ = commands.run(edit state, office, command, now) catch _ { return copy before }
+    }
+    :night(today) => state.begin_day(today)
+  }
+
+  state
+}
+
+// From the day that the office opens, later numbers are called past me at most three times at a
+// desk. This counts the calls themselves, so it doesn't trust the count that the queue keeps.
+pub fn passed_at_most_three_times(events: [Event], me: Number, desk: Name) -> ProofOnly<Bool> {
+  claim result
+
+  var state = State.new()
+  spec var times = 0
+  for event in events {
+    invariant every number: Number {
+      if state.visitors.row(number) is not none { number < state.next_number }
+    }
+
+    invariant times <= match state.visitors.row(me) {
+      some(visitor) => visitor.overtakes_at(desk)
+      none => if me < state.next_number { 3 } else { 0 }
+    }
+
+    next = after(state, event)
+    spec times += if promises.was_passed(state, next, me, desk) { 1 } else { 0 }
+    state = next
+  }
+
+  proof_only(times <= 3)
+}
+
+// If I'm sent back for a paper, then whatever happens before my RETURN or CANCEL, and however many
+// nights pass, a RETURN that's accepted puts me in the same desk's line with the same standing.
+pub fn comes_back_as_they_left(
+  start: State,
+  office: Office,
+  send_back: Command,
+  meanwhile: [Event],
+  now: Moment,
+) -> ProofOnly<Bool> fails nothing {
+  claim result
+
+  :send_away(_, me, :missing_paper(_)) = send_back else return proof_only(true)
+  var state = copy start
+  _ = commands.run(edit state, office, send_back, now) catch _ { return proof_only(true) }
+
+  for event in meanwhile {
+    invariant state.visitors.row(me)?.place is some(:away(:missing_paper(_), _))
+    invariant promises.keeps_standing(start, state, me)
+
+    if event is :command(_, :welcome_back(number) | :cancel(number), _) and number == me { break }
+    state = after(state, event)
+  }
+
+  _ = commands.run(edit state, office, :welcome_back(me), now) catch reason {
+    return proof_only(reason is :full)
+  }
+
+  proof_only(promises.is_back_in_line(start, state, me))
+}
