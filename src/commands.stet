@@ -12,6 +12,11 @@ import ./visitor { Visitor }
 // Returns the reply once the change is on disk. The log says who did what, so that a supervisor can
 // see who gave a priority number.
 pub fn save(clerk: Clerk, office: Office, command: Command) -> Text {
+  // A clerk is told only what this command gave in a change that was saved.
+  claim if succeeds {
+    any run(_, _, given, _) returned reply { given == command and reply == result }
+  }
+
   database.change(rules.no_caller(), (state, tx) => {
     reply = run(edit state, office, command, tx.now)
     tx.log_after_commit("{clerk.name}: {for_log(command)}: {reply}")

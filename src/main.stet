@@ -10,6 +10,7 @@ import tasks
 import server/config
 import server/listener
 import server/saved_state
+import ./commands
 import ./histories
 import ./live
 import ./night
@@ -17,6 +18,10 @@ import ./office { Office }
 import ./seats
 import ./state { database }
 import ./talk
+
+// The queue is changed in just two places, so what's proved of `commands.run` and `State.begin_day`
+// covers all that's saved. `commands.save` takes a Clerk.
+claim never uses saved_state.Database.change except [commands.save, night.begin_new_day]
 
 data Options is cli.Cli {
   listen: net.Address,  // where clerks, displays and phones connect

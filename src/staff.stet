@@ -8,6 +8,10 @@ import ./rejection { Rejection }
 pub type Clerk { pub readonly name: Text }
 
 pub fn sign_in(socket: net.Conn, token: Str, tokens: config.Tokens) -> Clerk {
+  claim if succeeds {
+    auth_throttle.verify_token_text(socket, token, tokens) returned :valid(_)
+  }
+
   match auth_throttle.verify_token_text(socket, token, tokens) {
     :valid(name) => Clerk { name }
     :invalid => fail Rejection.bad_token
