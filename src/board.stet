@@ -1,12 +1,14 @@
 // The public view of the queue at one moment. A phone is sent its own line of the very board that
 // the displays show, so the two can't disagree.
 import time
+import server/store
 import ./forecast { Estimate, Staffing }
 import ./office { Office }
 import ./outlook { outlook_for }
+import ./pace { Pace }
 import ./protocol { View }
-import ./state { State }
-import ./terms { Name, Number }
+import ./state { OpenCounter, State }
+import ./terms { Counter, Name, Number }
 import ./visitor { Visitor }
 
 pub type Board {
@@ -16,8 +18,20 @@ pub type Board {
 }
 
 pub fn Board.new(state: Frozen<State>, office: Office, now: Moment) -> Board {
-  hall = state.hall()
-  staffing = staffing_of(state, office)
+  (text, visitor_lines) = draw(state.hall(), state.counters, state.paces, office, now)
+  Board { state, text, visitor_lines }
+}
+
+// Returns the board, and each visitor's line of it. This isn't given anyone who is away, so it
+// can't give away their paper, and privacy.stet's proof doesn't have to look inside it.
+fn draw(
+  hall: Map<Number, Visitor>,
+  counters: store.Table<Counter, OpenCounter>,
+  paces: store.Table<Name, Pace>,
+  office: Office,
+  now: Moment,
+) -> (Text, Map<Number, Text>) {
+  staffing = staffing_of(counters, paces, office)
   estimates = forecast.project(hall, staffing, now)
   until_closing = office.until_closing(now)
 
@@ -25,12 +39,17 @@ pub fn Board.new(state: Frozen<State>, office: Office, now: Moment) -> Board {
   var text =
     "BOARD time={hours_and_minutes(office.time_at(now))} closing={hours_and_minutes(closing)}\n"
   for desk, staff in staffing {
-    waiting = state.visitors.count_by(it => it.line, desk)
+    waiting = hall.count((_, visitor) => visitor.place is :waiting and visitor.desk() == desk)
     text.add("DESK {desk} counters={staff.counters} waiting={waiting} pace={minutes(staff.pace)}\n")
   }
 
-  for (counter, open) in state.counters.all().to_list() {
-    serving = if state.number_at(counter) is some(number) { " serving={number}" } else { "" }
+  var at_counters = Map<Counter, Number>()
+  for number, visitor in hall {
+    if visitor.place is :called(counter, _) { at_counters[counter] = number }
+  }
+
+  for (counter, open) in counters.all().to_list() {
+    serving = if at_counters.get(counter) is some(number) { " serving={number}" } else { "" }
     text.add("COUNTER {counter} desk={open.desk}{serving}\n")
   }
 
@@ -42,7 +61,7 @@ pub fn Board.new(state: Frozen<State>, office: Office, now: Moment) -> Board {
   }
 
   text.add("END\n")
-  Board { state, text, visitor_lines }
+  (text, visitor_lines)
 }
 
 // Returns one visitor's line, even if they're away or their application is over.
@@ -60,13 +79,18 @@ pub fn Board.differs_from(self, other: Board, view: View) -> Bool {
   }
 }
 
-fn staffing_of(state: State, office: Office) -> Map<Name, Staffing> {
+fn staffing_of(
+  counters: store.Table<Counter, OpenCounter>,
+  paces: store.Table<Name, Pace>,
+  office: Office,
+) -> Map<Name, Staffing> {
   var staffing = Map<Name, Staffing>()
   for name, desk in office.desks {
-    staffing[name] = Staffing { counters: 0, pace: state.pace_at(name).average(1m * desk.minutes) }
+    pace = paces.get(name) else Pace.new()
+    staffing[name] = Staffing { counters: 0, pace: pace.average(1m * desk.minutes) }
   }
 
-  for open in state.counters.all().values() { staffing[open.desk].counters += 1 }
+  for open in counters.all().values() { staffing[open.desk].counters += 1 }
 
   staffing
 }

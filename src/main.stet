@@ -15,6 +15,7 @@ import ./histories
 import ./live
 import ./night
 import ./office { Office }
+import ./privacy
 import ./seats
 import ./state { database }
 import ./talk

@@ -48,7 +48,7 @@ pub type State {
     store.Table(max_rows: max_visitors),
 
   pub readonly counters: store.Table<Counter, OpenCounter> = store.Table(),
-  paces: store.Table<Name, Pace> = store.Table(),
+  pub readonly paces: store.Table<Name, Pace> = store.Table(),
 }
 
 pub State is store.Tables
@@ -61,11 +61,19 @@ pub fn State.new() -> State { State {} }
 
 // Returns everyone who is waiting or at a counter, by number.
 pub fn State.hall(self) -> Map<Number, Visitor> {
+  Map.of_pairs(@hall_numbers().map(number => {
+    (number, @visitors.get(number) else panic("an index has only numbers that are in the table"))
+  }))
+}
+
+pub fn State.hall_numbers(self) -> List<Number> {
+  claim result.strictly_sorted((a, b) => a < b)
   claim every number: Number { result.has(number) == @is_in_hall(number) }
 
-  waiting = @visitors.all_by(it => it.line).to_list()
-  called = @visitors.all_by(it => it.counter).to_list()
-  Map.of_pairs((waiting + called).sorted_by(((number, _)) => number))
+  var numbers = @visitors.all_by(it => it.line).keys() + @visitors.all_by(it => it.counter).keys()
+  numbers.sort()
+  numbers.dedup()  // Nobody is listed twice, but a proof doesn't know that of an index.
+  numbers
 }
 
 spec fn State.is_in_hall(self, number: Number) -> Bool {
@@ -126,9 +134,7 @@ fn State.edit_visitor(edit self, number: Number, change: fn(edit Visitor)) {
 
 // ## Counters
 
-pub fn State.pace_at(self, desk: Name) -> Pace { @paces.get(desk) else Pace.new() }
-
-pub fn State.number_at(self, counter: Counter) -> Number? {
+fn State.number_at(self, counter: Counter) -> Number? {
   (number, _) = try @visitors.find(it => it.counter, counter)
   number
 }
@@ -156,7 +162,7 @@ pub fn State.close_counter(edit self, counter: Counter) {
 pub fn State.finish_step(edit self, counter: Counter, number: Number, now: Moment) -> Name? {
   var visitor = @visitor_at(counter, number)
   :called(_, since) = visitor.place else panic("the visitor is at a counter")
-  var pace = @pace_at(visitor.desk())
+  var pace = @paces.get(visitor.desk()) else Pace.new()
   pace.record(now - since)
   @paces.put(visitor.desk(), pace)
 
@@ -247,7 +253,7 @@ fn State.clear_hall(edit self) {
   claim every number: Number { not @is_in_hall(number) }
 
   last_day = @today
-  numbers = @hall().keys()
+  numbers = @hall_numbers()
   for at, number in numbers {
     invariant @only_stepped_out(old self)
     invariant every i in 0..at { not @is_in_hall(numbers[i]) }
