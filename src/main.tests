@@ -1,8 +1,8 @@
 // These tests run the real main on a simulated network, disk and clock.
 import tasks
 import server/scenarios {
-  checkpoint, move_clock, power_loss, send_sigterm, set_disk_fault, start, start_command, wait,
-  write_bytes, write_bytes_until, write_file,
+  checkpoint, close, move_clock, power_loss, send_sigterm, set_disk_fault, start, start_command,
+  wait, write_bytes, write_bytes_until, write_file,
 }
 
 with scenarios
@@ -365,4 +365,49 @@ test "a malformed question is refused, and one that isn't text closes the connec
     expect reply.bytes() == "ERR unknown_command\n"
     expect reply.is_closed()
   })
+}
+
+// Plays a day and a night in which number 1 is missing this paper. Returns all that the public is
+// sent, whether they ask or watch, and all that's logged.
+fn public_view_of(paper: Str) -> Text {
+  var heard = ""
+  with_server(() => {
+    run_all("clerk", ["OPEN 1 verify", "TICKET passport", "TICKET passport", "CALL 1"])
+    since = checkpoint()
+    heard.add(send("display", "WATCH") + send("mine", "WATCH 1") + send("theirs", "WATCH 2"))
+
+    for step in ["SENDBACK 1 1 {paper}", "CALL 1", "night", "RETURN 2", "restart", "RETURN 1"] {
+      match step {
+        "night" => {
+          move_clock(12h)
+          wait(10s)
+        }
+        "restart" => {
+          power_loss()
+          start([])
+          for client in ["clerk", "phone", "display", "mine", "theirs"] { close(client) }
+          heard.add(send("display", "WATCH") + send("mine", "WATCH 1") + send("theirs", "WATCH 2"))
+        }
+        else => run_all("clerk", [step])
+      }
+
+      for watcher in ["display", "mine", "theirs"] { heard.add("\n{watcher}: {pushed(watcher)}") }
+      for request in [
+        "BOARD", "STATUS 1", "STATUS 3", "SHOW 1", "SHOW 3", "RETURN 1", "SENDBACK 1 1 photo",
+      ] {
+        heard.add("\n{request}: {send("phone", request)}")
+      }
+    }
+
+    heard.add(since.log_lines().filter(line => line.contains("sita")).join("\n"))
+    expect since.places_reached(paper) == []
+  })
+
+  heard
+}
+
+test "the public can't tell which paper is missing, from any reply or push" {
+  heard = public_view_of("photo")
+  expect heard.contains("mine: VISITOR 1 away reason=missing_paper")
+  expect public_view_of("नागरिकता".repeat(25)) == heard
 }
