@@ -1,8 +1,8 @@
 // These tests run the real main on a simulated network, disk and clock.
 import tasks
 import server/scenarios {
-  checkpoint, close, move_clock, power_loss, send_sigterm, set_disk_fault, start, start_command,
-  wait, write_bytes, write_bytes_until, write_file,
+  checkpoint, close, kill, move_clock, power_loss, send_sigterm, set_disk_fault, start,
+  start_command, wait, write_bytes, write_bytes_until, write_file,
 }
 
 with scenarios
@@ -157,6 +157,117 @@ test "whatever fails, a step that was confirmed is kept, and no number is lost o
   })
 }
 
+// Returns the open counters, and where each of the first four numbers is.
+fn whereabouts(connection: Str) -> Text {
+  counters = send(connection, "BOARD").lines().filter(line => line.starts_with("COUNTER"))
+  visitors = [1, 2, 3, 4].map(number => send(connection, "STATUS {number}"))
+  (
+    counters.map(line => copy line.cut_text(" serving=").0)
+      + visitors.map(line => copy line.trim_suffix("\nOK").cut_text(" lane=").0)
+  ).join("\n")
+}
+
+test "whatever fails, a command is kept whole or not at all, as its reply says" {
+  set_time_limit(120s)
+  (request, edits) = each(
+    ("TICKET fee", "ERR no_such_number -> VISITOR 4 waiting desk=pay"),
+    ("OPEN 3 pay", "VISITOR 1 -> COUNTER 3 desk=pay\nVISITOR 1"),
+    ("CLOSE 1", "COUNTER 1 desk=verify\n -> ; 2 called counter=1 -> 2 waiting"),
+    ("CALL 2", "3 waiting -> 3 called counter=2"),
+    ("SENDBACK 1 2 voucher", "2 called counter=1 -> 2 away reason=missing_paper"),
+    ("SKIP 1 2", "2 called counter=1 -> 2 away reason=missed_call"),
+    ("RETURN 1", "1 away reason=missing_paper -> 1 waiting"),
+    ("CANCEL 3", "3 waiting desk=verify -> 3 gone"),
+  )
+  with_server(() => {
+    run_all("clerk", ["OPEN 1 verify", "OPEN 2 verify", "TICKET passport", "TICKET passport"])
+    run_all("clerk", ["TICKET passport", "CALL 1", "SENDBACK 1 1 photo", "CALL 1"])
+    before = whereabouts("clerk")
+    var after = copy before
+    for each_edit in edits.split_text("; ") {
+      (was, becomes) = each_edit.cut_text(" -> ")
+      expect before.contains(was)
+      after = after.replace(was, becomes else "")
+    }
+
+    reply = simulate(() => send("clerk", request))
+    shown = whereabouts("later")
+    if reply.starts_with("OK") {
+      expect shown == after
+    } else if reply == "ERR not_saved" {
+      expect shown == before
+    } else {
+      expect reply is "" | "ERR maybe_saved"
+      expect shown == before or shown == after
+    }
+
+    // What has been shown is on the disk, and is a sound base for the next change.
+    run_all("later", ["OPEN 2 verify"])
+    power_loss()
+    start([])
+    expect whereabouts("last") == shown
+  })
+}
+
+// Gives number 1 to an ordinary visitor, and numbers 2 to 5 to priority visitors.
+fn line_up_for_overtaking(connection: Str) {
+  run_all(connection, ["OPEN 1 pay", "TICKET fee"])
+  run_all(connection, List.filled(4, "TICKET fee priority"))
+}
+
+fn serve_in_order(connection: Str, numbers: [Int]) {
+  sign_in(connection)
+  for number in numbers {
+    expect send(connection, "CALL 1") == "OK {number}"
+    expect send(connection, "DONE 1 {number}") == "OK finished"
+  }
+}
+
+test "a count of overtakings outlasts every kind of restart, and a night" {
+  with_server(() => {
+    line_up_for_overtaking("first")
+    serve_in_order("first", [2])
+    kill()
+    start([])
+    serve_in_order("second", [3])
+    send_sigterm()
+    move_clock(24h)
+    start([])
+    run_all("third", ["OPEN 1 pay", "RETURN 5", "RETURN 4", "RETURN 1"])
+    serve_in_order("third", [4])
+    power_loss()
+    start([])
+    serve_in_order("fourth", [1, 5])
+  })
+}
+
+test "whatever fails, a CALL that's sent again counts its overtaking just once" {
+  with_server(() => {
+    line_up_for_overtaking("clerk")
+    serve_in_order("clerk", [2])
+    _ = simulate(() => send("clerk", "CALL 1"))
+    serve_in_order("later", [3, 4, 1, 5])
+  })
+}
+
+test "whatever fails at midnight, everyone keeps their number and their paper" {
+  with_server(() => {
+    run_all("clerk", ["OPEN 1 pay", "TICKET fee", "TICKET fee", "TICKET fee", "CALL 1"])
+    run_all("clerk", ["SENDBACK 1 1 voucher", "CALL 1"])
+    simulate(() => {
+      move_clock(10h)
+      wait(6s)
+    })
+
+    wait(6s)
+    sign_in("morning")
+    expect send("morning", "SHOW 1") == "OK service=fee route=pay paper=voucher"
+    expect send("morning", "CALL 1") == "ERR counter_closed"
+    run_all("morning", ["OPEN 1 pay", "TICKET fee", "RETURN 3", "RETURN 2", "RETURN 1"])
+    serve_in_order("morning", [1, 2, 3, 4])
+  })
+}
+
 // Returns a visitor's line.
 fn status(number: Int) -> Text { send("phone", "STATUS {number}").trim_suffix("\nOK") }
 
@@ -259,6 +370,21 @@ test "a phone is told of each change to its own line, and of nothing else" {
       == "VISITOR 1 called counter=1 desk=pay lane=ordinary call_in=0 done_in=4 outlook=ok"
     run_all("clerk", ["DONE 1 1"])
     expect pushed("mine") == "VISITOR 1 gone"
+  })
+}
+
+test "a phone isn't told of a call that couldn't be saved" {
+  with_server(() => {
+    run_all("clerk", ["OPEN 1 pay", "OPEN 2 pay", "TICKET fee"])
+    expect send("mine", "WATCH 1").ends_with("OK")
+    set_disk_fault(:full)
+    expect send("clerk", "CALL 1") == "ERR not_saved"
+    expect pushed("mine") == ""
+
+    set_disk_fault(:ok)
+    expect send("clerk", "CALL 2") == "OK 1"
+    expect pushed("mine")
+      == "VISITOR 1 called counter=2 desk=pay lane=ordinary call_in=0 done_in=4 outlook=ok"
   })
 }
 
