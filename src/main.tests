@@ -1,4 +1,6 @@
 // These tests run the real main on a simulated network, disk and clock.
+import fake_net
+import net
 import tasks
 import server/scenarios {
   checkpoint, close, kill, move_clock, power_loss, send_sigterm, set_disk_fault, start,
@@ -110,6 +112,34 @@ test "only staff can change the queue, and the log says who did" {
     expect send("door", "TICKET fee priority") == "OK 1"
     expect since.was_logged("sita")
     expect since.places_reached(token) == []
+  })
+}
+
+// Sends the lines on a new connection from this address, since a scene's own clients are all local.
+// Returns all that comes back.
+fn send_from(address: Str, lines: Str) -> Text {
+  fake_net.at(address)
+  socket = net.connect("127.0.0.1", 8090)
+  _ = Net.write(socket, lines)
+  _ = tasks.sleep(20ms)
+
+  var received = List<u8>()
+  _ = Net.read(socket, edit received, 1_024)
+  received.utf8_lossy()
+}
+
+test "an address that keeps guessing is told to try later, and that locks no clerk out" {
+  with_server(() => {
+    for _ in 0..30 {
+      expect send_from("8.8.8.8", "STAFF guess\n") == "ERR bad_token\n"
+    }
+
+    expect send_from("8.8.8.8", "STAFF guess\nSTAFF {token}\nTICKET fee\n") == "ERR try_later\n"
+
+    expect send_from("8.8.4.4", "STAFF guess\n") == "ERR bad_token\n"
+    expect send_from("8.8.8.8", "STAFF {token}\nTICKET fee\n") == "OK\nOK 1\n"
+    wait(2s)
+    expect send_from("8.8.8.8", "STAFF guess\n") == "ERR bad_token\n"
   })
 }
 
