@@ -133,3 +133,30 @@ test "a number lapses after 30 days away, unless it's waiting for a paper" {
   state.begin_day(time.Date { year: 9999, month: 12, day: 31 })
   expect state.welcome_back(1) == "pay"
 }
+
+test "a night with a date that isn't later changes nothing" {
+  var state = State.new()
+  state.begin_day(time.Date { year: 2027, month: 3, day: 2 })
+  state.open_counter(Counter(1), "pay")
+  _ = state.admit(Visitor("fee", ["pay"], false))
+
+  state.begin_day(time.Date { year: 2027, month: 3, day: each(1, 2) })
+  expect state.today.day == 2
+  expect state.call(Counter(1), noon) == 1
+}
+
+test "100,000 unfinished applications stop new ones, but not a return, until some lapse" {
+  set_time_limit(120s)
+  var state = State.new(), absent = Visitor("fee", ["pay"], false)
+  absent.step_out(:missed_call, state.today)
+  for number in 1..100_000 { state.visitors.put(number, absent) }
+  state.next_number = 100_000
+
+  expect state.admit(Visitor("fee", ["pay"], false)) == 100_000
+  expect state.admit(Visitor("fee", ["pay"], false)) fails :full
+  expect state.welcome_back(1) == "pay"
+
+  state.begin_day(time.Date { year: 1970, month: 3, day: 1 })
+  expect state.visitors.size() == 90_000
+  expect state.admit(Visitor("fee", ["pay"], false)) == 100_001
+}
