@@ -64,8 +64,9 @@ pub fn comes_back_as_they_left(
   _ = commands.run(edit state, office, send_back, now) catch _ { return proof_only(true) }
 
   for event in meanwhile {
+    // I'm still away for the paper, with the standing that I left with.
     invariant state.visitors.row(me)?.place is some(:away(:missing_paper(_), _))
-    invariant promises.keeps_standing(start, state, me)
+      and promises.keeps_standing(start, state, me)
 
     if event is :command(_, :welcome_back(number) | :cancel(number), _) and number == me { break }
     state = after(state, event)

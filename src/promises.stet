@@ -60,16 +60,17 @@ pub spec fn ends_only_when_over(before: State, command: Command, after: State) -
   }
 }
 
-// A command leaves me exactly as I was, unless it names me, closes my counter or calls from my
-// line.
+// A command leaves me exactly as I was, unless it names me, closes my counter, calls me, or calls
+// someone past me. If I'm passed, I stay in the line.
 pub spec fn spares_bystanders(before: State, command: Command, after: State) -> Bool {
   every me: Number {
     is_concerned = match command {
       :ticket(_, _) => me == before.next_number
       :open(_, _) => false
       :close(counter) => is_at(before, me, counter)
-      :call(counter) =>
-        before.counters.row(counter) is some(open) and is_in_line(before, me, open.desk)
+      :call(counter) => before.counters.row(counter) is some(open)
+        and (was_called(before, after, me, open.desk)
+          or (was_passed(before, after, me, open.desk) and is_in_line(after, me, open.desk)))
       :done(_, number) | :send_away(_, number, _) | :welcome_back(number) | :cancel(number) =>
         number == me
     }
