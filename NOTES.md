@@ -25,6 +25,7 @@ SPEC.md is a short brief. These are the readings that the owner should confirm.
 5. My phone and the hall's displays show the same queue.
 6. If the forecast has me finishing after closing time, I'm warned.
 7. Only staff can change the queue, or see which paper I'm missing.
+8. My number stays in the queue until my last desk is done, a clerk cancels it, or it lapses.
 
 ## Other rules
 - The next to be called is the most senior priority visitor, unless someone senior to them has been
@@ -42,7 +43,8 @@ SPEC.md is a short brief. These are the readings that the owner should confirm.
   The date never goes back with the clock, so after a clock that ran ahead is corrected, the hall
   isn't cleared again until that date has passed.
 - A number that's away for a missed call or overnight lapses after 30 days. One that's away for a
-  paper never does.
+  paper never does. The days are counted by the machine's clock, so one that runs ahead makes
+  numbers lapse early.
 - The hall holds 2,000 people, and `TICKET` and `RETURN` get `ERR full` beyond that. `TICKET` also
   does once 100,000 applications are unfinished. A service has at most 20 steps, and a paper's
   description at most 600 bytes.

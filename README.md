@@ -85,23 +85,54 @@ src/rejection.stet lists the words that follow `ERR`, apart from `not_saved`, `m
 That's safe for all but `TICKET`, which may give a second number.
 
 ## What's proved, and what's tested
-These are proved, taking the store's word for what its tables do:
-- No change takes a number from one counter straight to another. A new call picks someone who was
-  waiting, and the number that it returns is at the counter that called.
+The proofs start from a command that has been parsed, and take the store's word for what its tables
+do and for discarding a change that fails. They cover the calls that return, so they don't rule out
+a panic.
+
+**Proved of every command and every night** (src/promises.stet, src/state.stet):
+- A number gets to a counter only by that counter's `CALL`, from the line of its desk, and never
+  straight from another counter or to one that's taken. The number in the reply is at that counter.
+  A `CALL` isn't refused if the counter is open and someone waits for it.
 - A call passes a more senior visitor in that line only if they're ordinary and the one called has
-  priority. Each time is counted, the count never goes down, and it can't exceed three for a desk.
-  The picking rule holds a priority visitor back only for someone at that limit, and always picks
-  someone if anyone waits.
-- Being sent away and returning change nothing but a visitor's place: not their number, which is
-  their seniority, nor their desk. While they're away no command touches them but their own `RETURN`
-  or `CANCEL`, and no night drops someone who is away for a paper.
-- A visitor moves on by one desk at a time, and only from a counter. No number is given twice.
+  priority. A visitor's count goes up exactly when they're passed. An ordinary visitor is called
+  while a priority one waits only for the sake of someone senior who has been passed three times.
+- `SENDBACK`, `SKIP`, `RETURN`, `CLOSE` and a night change nothing about a visitor but their place:
+  not their number, which is their seniority, nor their desk, priority or count.
+- `TICKET` gives a number that was never given, with the route and priority that were asked for. A
+  visitor moves on by one desk at a time, and only by a `DONE` at their counter. `DONE`, `SENDBACK`
+  and `SKIP` are accepted exactly when that number is at that counter.
+- A number leaves the queue only by its own `CANCEL`, by the `DONE` of its last desk, or at night
+  after more than 30 days away for a missed call or overnight.
+- A command leaves a visitor exactly as they were, unless it names them, closes their counter, calls
+  them or passes them.
+- Only two functions save changes: the night's, and one that needs a clerk whose token was accepted.
+
+**Proved of every sequence of commands and nights** (src/histories.stet):
+- Starting from an empty office, later numbers are called past a visitor at most three times at a
+  desk.
+- Whatever happens to others while someone is away for a paper, their `RETURN` puts them in the same
+  desk's line with the same seniority, or gets `ERR full`. That `full` is only said of a hall with
+  2,000 people is only tested.
+
+**Proved of the board** (src/privacy.stet, src/outlook.stet):
+- `SENDBACK` saves the paper only in its visitor's record. The board, each visitor's line and whether
+  either has changed don't depend on which papers are missing. That the connection sends the public
+  nothing else, and that no later command gives a paper away, is only tested, by playing one day with
+  two different papers. Neither looks at how long a reply takes.
 - Given an estimate and the time until closing, the outlook is `late` exactly when the estimate runs
   past closing, and `ok` exactly when every desk is staffed and there's a quarter to spare.
 
-The store also checks on every change that no call was unfair, and that no counter has two numbers.
+**Checked on every change,** by the store, which saves nothing otherwise: that no call was unfair,
+that no overtaking is counted unless it happened, and that no counter has two numbers. Its other
+rules, in src/state_rules.stet, are both checked and proved.
 
-The rest is only tested. That includes the forecast (against the real queue, played out), the time
-until closing, parsing and replies (against a plain model), sign-in, that phones and displays agree,
-and that confirmed commands survive crashes and disk faults. test/full_hall.py runs the built server
-with 2,000 visitors of 20 steps each, where a call reaches 220 watchers in about 0.3 s.
+**Only tested:**
+- The forecast and its warnings, against the real queue played out from random halls in the middle of
+  a day, and the time until closing.
+- Parsing, the other replies and refusals, and which counters are open, against a plain model.
+- That a number does lapse after its 30 days, and that midnight comes at the right time.
+- Checking tokens and the limit on guesses, and that phones and displays agree.
+- That each command, each count of overtakings and a midnight survive crashes and disk faults.
+
+test/full_hall.py runs the built server with 2,000 visitors of 20 steps each, where a call reaches
+220 watchers in about 0.3 s.
