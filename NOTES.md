@@ -52,7 +52,7 @@ SPEC.md is a short brief. These are the readings that the owner should confirm.
   neither watches nor signs in is closed after a minute of silence, or sooner if the server is full.
 - An unknown command or a refused token closes the connection.
 - A public address may try 30 wrong tokens, and then one every 2 seconds. Beyond that it gets
-  `ERR try_later`. A token of 16 bytes or more is always checked, and an address on a private network
-  is never limited, so it's the tokens' randomness that keeps the hall's Wi-Fi out.
+  `ERR try_later`. A token of 16 bytes or more is always checked, and an address on a private
+  network is never limited, so it's the tokens' randomness that keeps the hall's Wi-Fi out.
 - The office file is read at startup. A visitor keeps the route that they were given, so the server
   won't start if the file lacks a desk that a saved visitor or an open counter needs.

@@ -111,14 +111,14 @@ a panic.
 - Starting from an empty office, later numbers are called past a visitor at most three times at a
   desk.
 - Whatever happens to others while someone is away for a paper, their `RETURN` puts them in the same
-  desk's line with the same seniority, or gets `ERR full`. That `full` is only said of a hall with
-  2,000 people is only tested.
+  desk's line with the same seniority, or gets `ERR full`. Counting the hall, to tell whether it's
+  full, is only tested.
 
 **Proved of the board** (src/privacy.stet, src/outlook.stet):
-- `SENDBACK` saves the paper only in its visitor's record. The board, each visitor's line and whether
-  either has changed don't depend on which papers are missing. That the connection sends the public
-  nothing else, and that no later command gives a paper away, is only tested, by playing one day with
-  two different papers. Neither looks at how long a reply takes.
+- `SENDBACK` saves the paper only in its visitor's record. The board, each visitor's line and
+  whether either has changed don't depend on which papers are missing. That the connection sends the
+  public nothing else, and that no later command gives a paper away, is only tested, by playing one
+  day with two different papers. Neither looks at how long a reply takes.
 - Given an estimate and the time until closing, the outlook is `late` exactly when the estimate runs
   past closing, and `ok` exactly when every desk is staffed and there's a quarter to spare.
 
@@ -127,8 +127,8 @@ that no overtaking is counted unless it happened, and that no counter has two nu
 rules, in src/state_rules.stet, are both checked and proved.
 
 **Only tested:**
-- The forecast and its warnings, against the real queue played out from random halls in the middle of
-  a day, and the time until closing.
+- The forecast and its warnings, against the real queue played out from random halls in the middle
+  of a day, and the time until closing.
 - Parsing, the other replies and refusals, and which counters are open, against a plain model.
 - That a number does lapse after its 30 days, and that midnight comes at the right time.
 - Checking tokens and the limit on guesses, and that phones and displays agree.
