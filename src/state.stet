@@ -211,12 +211,19 @@ pub fn State.begin_day(edit self, today: time.Date) {
     }
   }
 
-  // Nobody else loses their standing either, and nobody is left in a line or at a closed counter.
+  // Everyone in the hall keeps their standing, and is away from the day that has just ended. Those
+  // who were away already are left as they were, so nobody's 30 days start early.
   claim every number: Number {
     if (old @visitors).row(number) is some(was) and @visitors.row(number) is some(now) {
-      now.has_standing_of(was) and if today > old @today { now.place is :away(_, _) }
+      if today > old @today and (old self).is_in_hall(number) {
+        now.has_standing_of(was) and now.place == :away(:overnight, old @today)
+      } else {
+        identical(now, was)
+      }
     }
   }
+
+  claim @today == if today > old @today { today } else { old @today }
 
   // If the date followed a clock that was set back, as after a power cut, then correcting the clock
   // would clear the hall in the middle of the day.
@@ -266,7 +273,9 @@ spec fn State.only_stepped_out(self, before: State) -> Bool {
   every number: Number {
     match (before.visitors.row(number), @visitors.row(number)) {
       (some(was), some(now)) => identical(now, was)
-        or (before.is_in_hall(number) and now.has_standing_of(was) and now.place is :away(_, _))
+        or (before.is_in_hall(number)
+          and now.has_standing_of(was)
+          and now.place == :away(:overnight, before.today))
       (was, now) => was is none and now is none
     }
   }
