@@ -495,6 +495,24 @@ test "a clock that's set back and then corrected doesn't clear the hall" {
   })
 }
 
+// Moves the clock, and waits until the server has noticed.
+fn move_days(days: Int) {
+  move_clock(24h * days)
+  wait(10s)
+}
+
+// Nepal's own calendar is this far ahead, and is the one that a clerk is likeliest to type in.
+const days_to_bikram_sambat = 20_700
+
+test "a clock that's set to the year 2083 for a moment costs nobody their number" {
+  with_server(() => {
+    run_all("clerk", ["OPEN 1 pay", "TICKET fee", "CALL 1", "SKIP 1 1"])
+    move_days(days_to_bikram_sambat)
+    move_days(-days_to_bikram_sambat)
+    expect send("clerk", "RETURN 1") == "OK next=pay"
+  })
+}
+
 test "a midnight that can't be saved is tried again" {
   with_server(() => {
     run_all("clerk", ["OPEN 1 pay", "TICKET fee", "TICKET fee", "CALL 1", "SKIP 1 1"])
