@@ -197,10 +197,11 @@ pub fn State.send_away(edit self, counter: Counter, number: Number, absence: Abs
 pub fn State.begin_day(edit self, today: time.Date) {
   claim @follows(old self)
 
-  // A night drops only someone who missed a call or a night, and has been away for over 30 days.
+  // A night drops only someone who missed a call or a night, and had been away for 30 days by the
+  // day that has just ended. So no new date, however wrong, makes anyone lapse at once.
   claim every number: Number {
     if (old @visitors).row(number) is some(was) and @visitors.row(number) is none {
-      has_lapsed(was, today)
+      has_lapsed(was, old @today)
     }
   }
 
