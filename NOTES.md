@@ -43,8 +43,8 @@ SPEC.md is a short brief. These are the readings that the owner should confirm.
   The date never goes back with the clock, so after a clock that ran ahead is corrected, the hall
   isn't cleared again until that date has passed.
 - A number that's away for a missed call or overnight lapses after 30 days. One that's away for a
-  paper never does. The days are counted by the machine's clock, so one that runs ahead makes
-  numbers lapse early.
+  paper never does. If the date jumps, because the server was off or its clock is wrong, the days
+  that were skipped count only once the date has moved on again.
 - The hall holds 2,000 people, and `TICKET` and `RETURN` get `ERR full` beyond that. `TICKET` also
   does once 100,000 applications are unfinished. A service has at most 20 steps, and a paper's
   description at most 600 bytes.

@@ -230,7 +230,7 @@ pub fn State.begin_day(edit self, today: time.Date) {
   // would clear the hall in the middle of the day.
   if today <= @today { return }
 
-  if today.plus_days(-days_kept) is some(earliest_kept) { @drop_lapsed(earliest_kept) }
+  if @today.plus_days(1 - days_kept) is some(earliest_kept) { @drop_lapsed(earliest_kept) }
   @clear_hall()
   @counters.clear()
   @paces.clear()

@@ -157,6 +157,8 @@ test "100,000 unfinished applications stop new ones, but not a return, until som
   expect state.welcome_back(1) == "pay"
 
   state.begin_day(time.Date { year: 1970, month: 3, day: 1 })
+  expect state.visitors.size() == 100_000
+  state.begin_day(time.Date { year: 1970, month: 3, day: 2 })
   expect state.visitors.size() == 90_000
   expect state.admit(Visitor("fee", ["pay"], false)) == 100_001
 }
