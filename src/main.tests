@@ -513,6 +513,16 @@ test "a clock that's set to the year 2083 for a moment costs nobody their number
   })
 }
 
+test "the hall is still cleared at midnight after the clock was set to 2083 and corrected" {
+  with_server(() => {
+    move_days(days_to_bikram_sambat)
+    move_days(-days_to_bikram_sambat)
+    run_all("clerk", ["OPEN 1 pay", "TICKET fee"])
+    move_days(1)
+    expect status(1).starts_with("VISITOR 1 away reason=overnight")
+  })
+}
+
 test "a midnight that can't be saved is tried again" {
   with_server(() => {
     run_all("clerk", ["OPEN 1 pay", "TICKET fee", "TICKET fee", "CALL 1", "SKIP 1 1"])
