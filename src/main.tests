@@ -523,6 +523,43 @@ test "the hall is still cleared at midnight after the clock was set to 2083 and 
   })
 }
 
+// Puts one new visitor in line, has the date move on, and returns whether that cleared the hall.
+fn is_cleared_by(number: Int, move_date: fn()) -> Bool {
+  run_all("evening-{number}", ["OPEN 1 pay", "TICKET fee"])
+  move_date()
+  board = send("morning-{number}", "BOARD")
+  expect board.contains("VISITOR {number} ") == board.contains("COUNTER 1 ")
+  not board.contains("VISITOR")
+}
+
+test "whatever date the clock showed for a while, nobody is lost, and later nights clear the hall" {
+  set_time_limit(120s)
+  error = each(-days_to_bikram_sambat, -31, -1, 1, 2, 15, 31, days_to_bikram_sambat)
+  is_switched_off = each(false, true)
+  with_server(() => {
+    run_all("clerk", ["OPEN 1 pay", "TICKET fee", "CALL 1", "SKIP 1 1"])
+    move_days(error)
+    expect not is_cleared_by(2, () => move_days(-error))
+
+    // The office shuts for a night, for a festival, and for a night again.
+    var days_passed = 0
+    for i, days in [1, 14, 1] {
+      is_cleared = is_cleared_by(3 + i, () => {
+        if not is_switched_off { return move_days(days) }
+        power_loss()
+        move_clock(24h * days)
+        start([])
+      })
+
+      // The date that the clock showed too early has had its night already.
+      days_passed += days
+      expect is_cleared == (days_passed != error)
+    }
+
+    run_all("last", ["RETURN 1", "RETURN 2"])
+  })
+}
+
 test "a midnight that can't be saved is tried again" {
   with_server(() => {
     run_all("clerk", ["OPEN 1 pay", "TICKET fee", "TICKET fee", "CALL 1", "SKIP 1 1"])
