@@ -40,8 +40,9 @@ SPEC.md is a short brief. These are the readings that the owner should confirm.
   shortest. The office file's minutes stand in for steps that haven't happened yet.
 - Closing time stops nothing: numbers can still be given and called, and their outlook is `late`.
 - At midnight every counter closes, and everyone in the hall becomes `away`, with their seniority.
-  The date never goes back with the clock, so after a clock that ran ahead is corrected, the hall
-  isn't cleared again until that date has passed.
+- Setting the clock back doesn't clear the hall, and nor does putting it right again that day. While
+  it's behind the latest date that it has shown, nobody lapses, and a night is when its date moves on
+  by 1 to 14 days, except to that very date.
 - A number that's away for a missed call or overnight lapses after 30 days. One that's away for a
   paper never does. If the date jumps, because the server was off or its clock is wrong, the days
   that were skipped count only once the date has moved on again.

@@ -6,12 +6,12 @@ import ./state { database }
 
 const check_interval = 5s
 
-// Does nothing if the day has begun already. A failure is logged, and left for the next call.
+// Does nothing unless the date has changed. A failure is logged, and left for the next call.
 pub fn begin_new_day(office: Office) {
-  today = office.date_at(Clock.now())
-  if today <= database.state().today { return }
+  date = office.date_at(Clock.now())
+  if date == database.state().clock_date { return }
 
-  database.change(rules.no_caller(), (state, _) => state.begin_day(today)) catch e {
+  database.change(rules.no_caller(), (state, _) => state.begin_day(date)) catch e {
     Log.line("can't begin the day: {e}")
   }
 }

@@ -12,6 +12,7 @@ import ./visitor { Visitor }
 spec fn differ_only_in_papers(a: State, b: State) -> Bool {
   a.revision == b.revision
     and a.today == b.today
+    and a.clock_date == b.clock_date
     and a.next_number == b.next_number
     and identical(a.counters, b.counters)
     and identical(a.paces, b.paces)

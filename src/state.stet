@@ -19,6 +19,8 @@ const max_visitors = 100_000  // This includes those who are away.
 const days_kept = 30
 const max_lapses_per_night = 10_000  // This keeps the change short. Any others lapse later.
 
+const max_days_shut = 14  // This is longer than the Dashain holidays.
+
 pub data OpenCounter { desk: Name }
 
 pub data VisitorIndexes {
@@ -40,8 +42,12 @@ pub VisitorIndexes is store.Indexes<Number, Visitor> {
 
 pub type State {
   pub readonly revision: Int = 0,  // Counts the changes, to tell when a board is out of date.
-  pub readonly today: time.Date = time.Date { year: 1970, month: 1, day: 1 },
   pub readonly next_number: Number = 1,
+
+  // The latest date that the clock has ever shown, and the one that it showed last. They differ
+  // once it has been set back.
+  pub readonly today: time.Date = time.Date { year: 1970, month: 1, day: 1 },
+  pub readonly clock_date: time.Date = time.Date { year: 1970, month: 1, day: 1 },
 
   // Everyone whose application is unfinished.
   pub readonly visitors: store.Table<Number, Visitor, store.InMemory, VisitorIndexes> =
@@ -193,15 +199,24 @@ pub fn State.send_away(edit self, counter: Counter, number: Number, absence: Abs
 
 // ## Days
 
-// Closes every counter, and has everyone in the hall step out with their seniority.
-pub fn State.begin_day(edit self, today: time.Date) {
+// Whether a night has passed, now that the clock shows this date. A clock that's behind `today` is
+// either wrong now or was wrong before. Its midnights count in both cases, but it's taken to have
+// been corrected if it leaps ahead or returns to `today`, and that mustn't clear the hall.
+fn State.is_new_day(self, date: time.Date) -> Bool {
+  days_passed = date.day_number() - @clock_date.day_number()
+  date > @today or (date < @today and 1 <= days_passed <= max_days_shut)
+}
+
+// Notes the clock's date. On a new day, it closes every counter, and has everyone in the hall step
+// out with their seniority.
+pub fn State.begin_day(edit self, date: time.Date) {
   claim @follows(old self)
 
   // A night drops only someone who missed a call or a night, and had been away for 30 days by the
   // day that has just ended. So no new date, however wrong, makes anyone lapse at once.
   claim every number: Number {
     if (old @visitors).row(number) is some(was) and @visitors.row(number) is none {
-      has_lapsed(was, old @today)
+      has_lapsed(was, old @today) and date > old @today
     }
   }
 
@@ -216,7 +231,7 @@ pub fn State.begin_day(edit self, today: time.Date) {
   // who were away already are left as they were, so nobody's 30 days start early.
   claim every number: Number {
     if (old @visitors).row(number) is some(was) and @visitors.row(number) is some(now) {
-      if today > old @today and (old self).is_in_hall(number) {
+      if (old self).is_new_day(date) and (old self).is_in_hall(number) {
         now.has_standing_of(was) and now.place == :away(:overnight, old @today)
       } else {
         identical(now, was)
@@ -224,17 +239,21 @@ pub fn State.begin_day(edit self, today: time.Date) {
     }
   }
 
-  claim @today == if today > old @today { today } else { old @today }
+  claim @today == if date > old @today { date } else { old @today }
 
-  // If the date followed a clock that was set back, as after a power cut, then correcting the clock
-  // would clear the hall in the middle of the day.
-  if today <= @today { return }
+  if @is_new_day(date) {
+    if date > @today and @today.plus_days(1 - days_kept) is some(earliest_kept) {
+      @drop_lapsed(earliest_kept)
+    }
 
-  if @today.plus_days(1 - days_kept) is some(earliest_kept) { @drop_lapsed(earliest_kept) }
-  @clear_hall()
-  @counters.clear()
-  @paces.clear()
-  @today = today
+    @clear_hall()
+    @counters.clear()
+    @paces.clear()
+  }
+
+  // If `today` went back with the clock, then correcting that would make numbers lapse early.
+  if date > @today { @today = date }
+  @clock_date = date
 }
 
 fn State.drop_lapsed(edit self, earliest_kept: time.Date) {
