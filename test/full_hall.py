@@ -1,5 +1,6 @@
 #!/usr/bin/env python3
 """Runs the built server at its limits, for what a simulation can't show: speed and real sockets."""
+import contextlib
 import json
 import os
 import resource
@@ -128,10 +129,33 @@ def check_crowd_after_kill():
     assert server.wait(timeout=20) == 0
 
 
+@contextlib.contextmanager
+def small_server():
+    """Runs a server that has room for a few hundred connections. Number 1 is in its queue."""
+    server = start(max_files=512)
+    yield
+    server.kill()
+    server.wait()
+
+
+def count_free_seats():
+    return len(fill("WATCH 1", "ERR too_many_watchers"))
+
+
+def check_refused_watch():
+    with small_server():
+        seats = count_free_seats()
+    with small_server():
+        mistyped = Client()
+        assert mistyped.ask("WATCH 9999") == ["ERR no_such_number"]
+        assert count_free_seats() == seats
+
+
 try:
     write_office()
     check_full_hall()
     check_crowd_after_kill()
+    check_refused_watch()
 finally:
     for server in servers:
         server.kill()
