@@ -1,6 +1,7 @@
 #!/usr/bin/env python3
 """Runs the built server at its limits, for what a simulation can't show: speed and real sockets."""
 import contextlib
+import itertools
 import json
 import os
 import resource
@@ -151,10 +152,24 @@ def check_refused_watch():
         assert count_free_seats() == seats
 
 
+def check_only_public_watchers_hold_seats():
+    with small_server():
+        seats = count_free_seats()
+    sign_in = f"STAFF {TOKEN}"
+    requests = ["WATCH", "WATCH 1", "WATCH 9999", "WATCH x", "STATUS 1", sign_in]
+    for pair in itertools.product(requests, repeat=2):
+        with small_server():
+            client = Client()
+            accepted = [request for request in pair if client.ask(request)[-1] == "OK"]
+            is_seated = sign_in not in accepted and any("WATCH" in each for each in accepted)
+            assert count_free_seats() == seats - is_seated, pair
+
+
 try:
     write_office()
     check_full_hall()
     check_crowd_after_kill()
+    check_only_public_watchers_hold_seats()
     check_refused_watch()
 finally:
     for server in servers:
