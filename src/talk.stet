@@ -85,14 +85,13 @@ fn send_view(edit connection: listener.Connection, board: Board, view: View) {
   }
 }
 
-// Sends the view as it is now, and returns the edition that it came from.
-fn look(edit connection: listener.Connection, office: Office, view: View) -> Edition {
+// Returns the current edition, if it has this view.
+fn edition_with(view: View, office: Office) -> Edition {
   edition = live.current(office)
   if view is :one_visitor(number) and number >= edition.board.state.next_number {
     fail Rejection.no_such_number
   }
 
-  send_view(edit connection, edition.board, view)
   edition
 }
 
@@ -106,20 +105,23 @@ fn respond(
 ) -> Text {
   match request {
     :look(view) => {
-      _ = look(edit connection, office, view)
+      send_view(edit connection, edition_with(view, office).board, view)
       "OK"
     }
     :watch(view) => {
+      edition = edition_with(view, office)
       if session.clerk is none and session.seat is none {
         session.seat = Seats.reserve() else fail Rejection.too_many_watchers
       }
 
-      session.watch = Watch { view, seen: look(edit connection, office, view) }
+      send_view(edit connection, edition.board, view)
+      session.watch = Watch { view, seen: edition }
       connection.idle_timeout = forever  // It may only listen. TCP keepalive drops a dead one.
       "OK"
     }
     :sign_in(token) => {
       session.clerk = staff.sign_in(connection.socket, token, tokens)
+      session.seat = none  // Seats are for the public.
 
       // A clerk is silent for as long as a visitor takes, and mustn't lose the place to a phone.
       connection.idle_timeout = forever
