@@ -31,9 +31,10 @@ def start(max_files):
 
 
 class Client:
-    def __init__(self):
-        # Each has its own address, as a phone would, since one address can't fill the server.
-        self.socket = socket.create_connection(("127.0.0.1", PORT), 60, (next(addresses), 0))
+    def __init__(self, address=None):
+        # Unless it's given one, each has its own address, as a phone would.
+        source = (address or next(addresses), 0)
+        self.socket = socket.create_connection(("127.0.0.1", PORT), 60, source)
         self.lines = self.socket.makefile()
 
     def read_until(self, *prefixes):
@@ -165,12 +166,27 @@ def check_only_public_watchers_hold_seats():
             assert count_free_seats() == seats - is_seated, pair
 
 
+def watch_from(address):
+    """Returns as many watchers as this address can get."""
+    clients = []
+    while (client := Client(address)).ask("WATCH 1")[-1] == "OK":
+        clients.append(client)
+    return clients
+
+
+def check_one_greedy_address():
+    with small_server():
+        hoard = watch_from(next(addresses))
+        phones = [connect("WATCH 2") for _ in range(5)]
+
+
 try:
     write_office()
     check_full_hall()
     check_crowd_after_kill()
     check_only_public_watchers_hold_seats()
     check_refused_watch()
+    check_one_greedy_address()
 finally:
     for server in servers:
         server.kill()
