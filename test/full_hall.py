@@ -180,12 +180,30 @@ def check_one_greedy_address():
         phones = [connect("WATCH 2") for _ in range(5)]
 
 
+def check_addresses_share_seats():
+    with small_server():
+        seats = count_free_seats()
+
+    # Whoever came first, an address gets its share, as the phones behind one router need, and
+    # leaves as many for everyone else.
+    for phones, routers in itertools.product([0, 1, seats // 2], [1, 2, 4]):
+        with small_server():
+            watchers = [connect("WATCH 1") for _ in range(phones)]
+            for _ in range(routers):
+                free = seats - len(watchers)
+                hoard = watch_from(next(addresses))
+                assert len(hoard) == (free + 1) // 2, (phones, routers, free, len(hoard))
+                watchers += hoard
+            assert count_free_seats() == seats - len(watchers)
+
+
 try:
     write_office()
     check_full_hall()
     check_crowd_after_kill()
     check_only_public_watchers_hold_seats()
     check_refused_watch()
+    check_addresses_share_seats()
     check_one_greedy_address()
 finally:
     for server in servers:
