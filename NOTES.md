@@ -49,8 +49,10 @@ SPEC.md is a short brief. These are the readings that the owner should confirm.
 - The hall holds 2,000 people, and `TICKET` and `RETURN` get `ERR full` beyond that. `TICKET` also
   does once 100,000 applications are unfinished. A service has at most 20 steps, and a paper's
   description at most 600 bytes.
-- The public may watch on three quarters of the connections, and signed-in clients on any. One that
-  neither watches nor signs in is closed after a minute of silence, or sooner if the server is full.
+- The public may watch on three quarters of the connections, and signed-in clients on any. One
+  address, such as a router with phones behind it, gets at most half of what the others leave free.
+- A client that neither watches nor signs in is closed after a minute of silence, or sooner if the
+  server is full.
 - An unknown command or a refused token closes the connection.
 - A public address may try 30 wrong tokens, and then one every 2 seconds. Beyond that it gets
   `ERR try_later`. A token of 16 bytes or more is always checked, and an address on a private

@@ -3,18 +3,40 @@
 
 pub shared port Seats = Gallery { reserve, release }
 
-pub type Gallery { free: Int }
+// A client's address, as `Connection.source` gives it.
+pub type Source = u64
 
-// A quarter of the connections are left for clerks, and for clients that only ask.
-pub fn Gallery.new(max_connections: Int) -> Gallery { Gallery { free: max_connections * 3 / 4 } }
+// Counts connections, in all and by address.
+type Crowd { room: Int, by_source: Map<Source, Int> = Map() }
 
-// However its connection ends, a Seat is dropped, and that frees it.
-pub unique type Seat {} cleanup Seats.release()
+// An address may hold only as many as it leaves for the others, so it can't shut them out.
+fn Crowd.has_room_for(self, source: Source) -> Bool { (@by_source.get(source) else 0) < @room }
 
-fn Gallery.reserve(edit self) -> Seat? {
-  if @free == 0 { return none }
-  @free -= 1
-  Seat {}
+fn Crowd.add(edit self, source: Source) {
+  @room -= 1
+  @by_source.get_or_insert(source, 0) += 1
 }
 
-fn Gallery.release(edit self) { @free += 1 }
+fn Crowd.remove(edit self, source: Source) {
+  @room += 1
+  @by_source[source] -= 1
+  if @by_source[source] == 0 { @by_source.swap_remove(source) }
+}
+
+pub type Gallery { watchers: Crowd }
+
+// A quarter of the connections are left for clerks, and for clients that only ask.
+pub fn Gallery.new(max_connections: Int) -> Gallery {
+  Gallery { watchers: Crowd { room: max_connections * 3 / 4 } }
+}
+
+// However its connection ends, a Seat is dropped, and that frees it.
+pub unique type Seat { source: Source } cleanup Seats.release(source)
+
+fn Gallery.reserve(edit self, source: Source) -> Seat? {
+  if not @watchers.has_room_for(source) { return none }
+  @watchers.add(source)
+  Seat { source }
+}
+
+fn Gallery.release(edit self, source: Source) { @watchers.remove(source) }

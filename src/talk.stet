@@ -111,7 +111,7 @@ fn respond(
     :watch(view) => {
       edition = edition_with(view, office)
       if session.clerk is none and session.seat is none {
-        session.seat = Seats.reserve() else fail Rejection.too_many_watchers
+        session.seat = Seats.reserve(connection.source()) else fail Rejection.too_many_watchers
       }
 
       send_view(edit connection, edition.board, view)

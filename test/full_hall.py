@@ -132,9 +132,9 @@ def check_crowd_after_kill():
 
 
 @contextlib.contextmanager
-def small_server():
-    """Runs a server that has room for a few hundred connections. Number 1 is in its queue."""
-    server = start(max_files=512)
+def small_server(max_files=128):
+    """Runs a server that has room for few connections. Numbers 1 and 2 are in its queue."""
+    server = start(max_files)
     yield
     server.kill()
     server.wait()
