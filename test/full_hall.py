@@ -41,13 +41,21 @@ class Client:
         lines = []
         while not lines or not lines[-1].startswith(prefixes):
             line = self.lines.readline()
-            assert line, "the server closed the connection"
+            if not line:
+                raise ConnectionError("the server closed the connection")
             lines.append(line.rstrip())
         return lines
 
     def ask(self, request):
         self.socket.sendall(f"{request}\n".encode())
         return self.read_until("OK", "ERR")
+
+    def try_to_ask(self, request):
+        """Returns the reply's last line, or None if the server has closed the connection."""
+        try:
+            return self.ask(request)[-1]
+        except ConnectionError:
+            return None
 
 
 def connect(request):
@@ -197,6 +205,20 @@ def check_addresses_share_seats():
             assert count_free_seats() == seats - len(watchers)
 
 
+def check_phones_that_keep_asking():
+    with small_server():
+        watchers = fill("WATCH 1", "ERR too_many_watchers")
+        askers = []
+        for _ in watchers:
+            askers.append(Client())
+            askers[-1].try_to_ask("STATUS 1")
+        for _ in range(3):
+            time.sleep(2)
+            for client in askers:
+                client.try_to_ask("STATUS 1")
+        connect(f"STAFF {TOKEN}")
+
+
 try:
     write_office()
     check_full_hall()
@@ -205,6 +227,7 @@ try:
     check_refused_watch()
     check_addresses_share_seats()
     check_one_greedy_address()
+    check_phones_that_keep_asking()
 finally:
     for server in servers:
         server.kill()
