@@ -4,6 +4,7 @@ import contextlib
 import itertools
 import json
 import os
+import random
 import resource
 import socket
 import subprocess
@@ -219,6 +220,30 @@ def check_phones_that_keep_asking():
         connect(f"STAFF {TOKEN}")
 
 
+def check_no_crowd_locks_clerks_out():
+    requests = ["WATCH 1", "STATUS 1", "WATCH 9999", "STATUS x", "SHOW 1"]
+    for share_at_router, share_watching in itertools.product([1, 0.5, 0], [1, 0.5, 0]):
+        rng = random.Random(1)
+        router = next(addresses)
+        with small_server(max_files=1024):
+            crowd = []
+            for _ in range(800):  # That's more than the server has room for.
+                client = Client(router if rng.random() < share_at_router else None)
+                request = "WATCH 1" if rng.random() < share_watching else rng.choice(requests[1:])
+                client.try_to_ask(request)
+                crowd.append(client)
+            for client in crowd:
+                client.try_to_ask(rng.choice(requests))
+
+            # Clerks get in, even from behind the phones' router, and a newcomer gets an answer.
+            clerks = [Client(address) for address in [router, None] * 10]
+            for clerk in clerks:
+                assert clerk.ask(f"STAFF {TOKEN}") == ["OK"], (share_at_router, share_watching)
+            for clerk in clerks:
+                assert clerk.ask("SHOW 1")[-1].startswith("OK")
+            assert Client(router).ask("STATUS 1")[-1] == "OK"
+
+
 try:
     write_office()
     check_full_hall()
@@ -227,6 +252,7 @@ try:
     check_refused_watch()
     check_addresses_share_seats()
     check_one_greedy_address()
+    check_no_crowd_locks_clerks_out()
     check_phones_that_keep_asking()
 finally:
     for server in servers:
