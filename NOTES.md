@@ -52,7 +52,8 @@ SPEC.md is a short brief. These are the readings that the owner should confirm.
 - The public may watch on three quarters of the connections, and signed-in clients on any. One
   address, such as a router with phones behind it, gets at most half of what the others leave free.
 - A client that neither watches nor signs in is closed after a minute of silence, or sooner if the
-  server is full.
+  server is full. It's closed after any reply once three quarters of the connections are taken, or
+  its address has its half, so a clerk should sign in first.
 - An unknown command or a refused token closes the connection.
 - A public address may try 30 wrong tokens, and then one every 2 seconds. Beyond that it gets
   `ERR try_later`. A token of 16 bytes or more is always checked, and an address on a private

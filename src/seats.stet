@@ -1,7 +1,8 @@
-// Limits how many of the public may watch at once. A full listener makes room by ending an idle
-// connection, but never one that's watching, so without this a crowd could lock the clerks out.
+// Limits how many of the public may stay connected. A full listener makes room by ending an idle
+// connection, but never one that watches or keeps asking, so without this a crowd could lock the
+// clerks out.
 
-pub shared port Seats = Gallery { reserve, release }
+pub shared port Seats = Gallery { reserve, release, enter, leave, is_crowded }
 
 // A client's address, as `Connection.source` gives it.
 pub type Source = u64
@@ -23,11 +24,13 @@ fn Crowd.remove(edit self, source: Source) {
   if @by_source[source] == 0 { @by_source.swap_remove(source) }
 }
 
-pub type Gallery { watchers: Crowd }
+// Watchers are counted apart, so that those who only ask can't take their seats.
+pub type Gallery { watchers: Crowd, everyone: Crowd }
 
-// A quarter of the connections are left for clerks, and for clients that only ask.
+// A quarter of the connections are left for clerks, and for clients that ask once.
 pub fn Gallery.new(max_connections: Int) -> Gallery {
-  Gallery { watchers: Crowd { room: max_connections * 3 / 4 } }
+  room = max_connections * 3 / 4
+  Gallery { watchers: Crowd { room }, everyone: Crowd { room } }
 }
 
 // However its connection ends, a Seat is dropped, and that frees it.
@@ -40,3 +43,17 @@ fn Gallery.reserve(edit self, source: Source) -> Seat? {
 }
 
 fn Gallery.release(edit self, source: Source) { @watchers.remove(source) }
+
+// Every connection has one. Nobody is refused it, since a newcomer may be a clerk.
+pub unique type Presence { source: Source } cleanup Seats.leave(source)
+
+fn Gallery.enter(edit self, source: Source) -> Presence {
+  @everyone.add(source)
+  Presence { source }
+}
+
+fn Gallery.leave(edit self, source: Source) { @everyone.remove(source) }
+
+fn Gallery.is_crowded(self, presence: Presence) -> Bool {
+  not @everyone.has_room_for(presence.source)
+}

@@ -16,7 +16,6 @@ const max_line_size = 1_024
 
 pub const options: listener.Options = listener.Options {
   evict_when_full: :any_idle,
-  max_per_address: 200,  // This applies only once three quarters of the connections are taken.
   files_per_connection: 0,
   read_timeout: 30s,
   request_read_timeout: 30s,
@@ -32,11 +31,14 @@ type Session { clerk: Clerk? = none, watch: Watch? = none, seat: Seat? = none }
 
 fn Session.signed_in_clerk(self) -> Clerk { @clerk else fail Rejection.staff_only }
 
+fn Session.only_asks(self) -> Bool { @clerk is none and @seat is none }
+
 pub fn handle_connection(
   edit connection: listener.Connection,
   office: Office,
   tokens: config.Tokens,
 ) {
+  presence = Seats.enter(connection.source())
   var session = Session {}
   loop {
     line = next_line(edit connection, edit session)
@@ -55,6 +57,7 @@ pub fn handle_connection(
     }
 
     connection.send("{reply}\n")
+    if session.only_asks() and Seats.is_crowded(presence) { return }
   }
 }
 
@@ -110,7 +113,7 @@ fn respond(
     }
     :watch(view) => {
       edition = edition_with(view, office)
-      if session.clerk is none and session.seat is none {
+      if session.only_asks() {
         session.seat = Seats.reserve(connection.source()) else fail Rejection.too_many_watchers
       }
 

@@ -53,9 +53,13 @@ class Client:
 
     def try_to_ask(self, request):
         """Returns the reply's last line, or None if the server has closed the connection."""
+        if self.lines.closed:
+            return None
         try:
             return self.ask(request)[-1]
         except ConnectionError:
+            self.lines.close()
+            self.socket.close()
             return None
 
 
@@ -121,15 +125,20 @@ def check_crowd_after_kill():
     assert clerk.ask("CALL 1") == ["OK 2"]
     assert clerk.ask("CALL 2") == ["OK 4"]
 
-    # Phones watch until no more may, and then others ask once and go silent until the server is
-    # full. A clerk keeps their connection, and another can still get in.
-    watchers = fill("WATCH 1999", "ERR too_many_watchers")
-    askers = fill("STATUS 1999", "ERR too_many_clients")
-    assert len(watchers) > len(askers) > 0
+    # Phones ask once and go silent, and then others watch, until the server is full. A clerk keeps
+    # their connection, and another can still get in.
+    askers = [connect("STATUS 1999") for _ in range(40)]
+    watchers = fill("WATCH 1999", "ERR too_many_clients")
+    assert len(watchers) > 0
     time.sleep(6)
     assert connect(f"STAFF {TOKEN}").ask("CALL 3") == ["OK 6"]
     assert clerk.ask("SKIP 1 2") == ["OK"]
     assert clerk.ask("CALL 1") == ["OK 1"]
+
+    # Once the seats are taken, a phone that asks is answered and then disconnected.
+    watchers += fill("WATCH 1999", "ERR too_many_watchers")
+    assert len(watchers) > len(askers)
+    assert connect("STATUS 1999").try_to_ask("STATUS 1999") is None
 
     # A phone that leaves makes room for another to watch.
     watchers[0].socket.shutdown(socket.SHUT_RDWR)
@@ -234,6 +243,10 @@ def check_no_crowd_locks_clerks_out():
                 crowd.append(client)
             for client in crowd:
                 client.try_to_ask(rng.choice(requests))
+
+            # A connection that's closing keeps its place until its client stops sending. This
+            # wait is far too short for anyone to be evicted as idle.
+            time.sleep(0.3)
 
             # Clerks get in, even from behind the phones' router, and a newcomer gets an answer.
             clerks = [Client(address) for address in [router, None] * 10]
