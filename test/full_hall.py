@@ -18,9 +18,10 @@ servers = []
 addresses = (f"127.0.{a}.{b}" for a in range(1, 255) for b in range(1, 255))
 
 
-def start(max_files):
+def start(max_files, data="data"):
+    options = ["--listen", f"127.0.0.1:{PORT}", "--office", "office.json", "--data", data]
     server = subprocess.Popen(
-        [os.environ["PROGRAM"], "--listen", f"127.0.0.1:{PORT}", "--office", "office.json"],
+        [os.environ["PROGRAM"], *options],
         env={**os.environ, "STAFF_TOKENS": f"sita:{TOKEN}"},
         stdout=subprocess.PIPE,
         stderr=open("server.log", "a"),
@@ -151,11 +152,18 @@ def check_crowd_after_kill():
 
 @contextlib.contextmanager
 def small_server(max_files=128):
-    """Runs a server that has room for few connections. Numbers 1 and 2 are in its queue."""
-    server = start(max_files)
+    """Runs a server that has room for few connections, on the short queue."""
+    server = start(max_files, data="short")
     yield
     server.kill()
     server.wait()
+
+
+def write_short_queue():
+    with small_server():
+        clerk = connect(f"STAFF {TOKEN}")
+        for number in (1, 2):
+            assert clerk.ask("TICKET long") == [f"OK {number}"]
 
 
 def count_free_seats():
@@ -261,12 +269,13 @@ try:
     write_office()
     check_full_hall()
     check_crowd_after_kill()
-    check_only_public_watchers_hold_seats()
+    write_short_queue()
     check_refused_watch()
-    check_addresses_share_seats()
+    check_only_public_watchers_hold_seats()
     check_one_greedy_address()
-    check_no_crowd_locks_clerks_out()
+    check_addresses_share_seats()
     check_phones_that_keep_asking()
+    check_no_crowd_locks_clerks_out()
 finally:
     for server in servers:
         server.kill()
