@@ -15,6 +15,24 @@ SPEC.md is a short brief. These are the readings that the owner should confirm.
   another day. So numbers don't start again each morning.
 - **Does someone who missed their call keep their seniority too?** Yes, since they may have travelled
   for hours. An office that finds this abused can cancel the number.
+- **Should the pace include the time between visitors?** It's measured from `CALL` to `DONE`. With
+  steps of 4 minutes and gaps of 2, someone who couldn't finish was shown `ok` from 10:00 until
+  16:10. Measuring from call to call while people wait would warn sooner, but would count breaks.
+- **Should a very long step count toward the pace?** Only the single longest is left out. After a
+  two-hour power cut with three counters busy, a wait of 77 minutes was shown as 627, and 30 people
+  were wrongly `late`. Capping each step would stop that, but would hide a desk that really is slow.
+- **What should happen after the clock has been wrong?** The server can't tell that from having been
+  off. A date in the future clears the hall at once, and so does correcting a clock that began the
+  day in the past, and then each visitor needs a `RETURN`. If a future date is left over a midnight,
+  numbers lapse early. Once it's corrected, nobody lapses until that date comes. A clerk's command
+  to begin the day would avoid all that, but someone would have to give it each morning.
+- **Should short tokens be refused?** They get a warning at startup, and guesses from a private
+  network aren't limited. A four-digit token was guessed in under a second.
+- **Should clerks have a port of their own?** They share the public's. Phones that watch and ask
+  can't lock them out, but a deliberate flood from many addresses may, and about a dozen addresses
+  can take all the watchers' seats. A second port, on the wired network, would protect the clerks.
+- **Should a number that waits for a paper ever lapse?** It doesn't, so abandoned ones count toward
+  the limit of 100,000, and keep their desks in the office file, until a clerk cancels them.
 
 ## Rules that must always hold
 1. My number is never called to two counters at once.

@@ -11,8 +11,8 @@ finish before closing. NOTES.md has its rules, and the open questions.
     export TOKEN=$(od -An -N16 -tx1 /dev/urandom | tr -d ' \n')
     STAFF_TOKENS=sita:$TOKEN tmp/main --listen 127.0.0.1:7000 --office office.json --data data &
 
-`STAFF_TOKENS` has a `name:token` pair for each clerk, with commas between them. The queue is saved
-in the `--data` folder. Once it prints `listening`, try it from bash:
+`STAFF_TOKENS` has a `name:token` pair for each clerk, with commas between them. A token can't hold
+a space. The queue is saved in the `--data` folder. Once it prints `listening`, try it from bash:
 
     exec 3<>/dev/tcp/127.0.0.1/7000
     printf '%s\n' "STAFF $TOKEN" 'OPEN 1 officer' 'OPEN 2 collect' 'TICKET recommendation' \
@@ -40,6 +40,9 @@ Nepal's, unless it sets `utc_offset_minutes`.
 
 The protocol isn't encrypted. So connect clerks over the office's own wired network or through a TLS
 tunnel, and not over the public's Wi-Fi, where a token could be read.
+
+The hard limit on open files (`ulimit -Hn`) decides how many clients fit. Allow four for each phone
+that shares an address, as behind a router, so 8,192 for a full hall.
 
 ## The protocol
 A request is one line of UTF-8, of at most 1,024 bytes. Its reply ends with a line that starts with
@@ -102,7 +105,8 @@ a panic.
   visitor moves on by one desk at a time, and only by a `DONE` at their counter. `DONE`, `SENDBACK`
   and `SKIP` are accepted exactly when that number is at that counter.
 - A number leaves the queue only by its own `CANCEL`, by the `DONE` of its last desk, or at night
-  after more than 30 days away for a missed call or overnight.
+  after 30 days away for a missed call or overnight. Those days are counted by the machine's clock,
+  up to the day that has just ended, so one jump of the date can't use them up at once.
 - A command leaves a visitor exactly as they were, unless it names them, closes their counter, calls
   them or passes them.
 - Only two functions save changes: the night's, and one that needs a clerk whose token was accepted.
@@ -130,8 +134,11 @@ rules, in src/state_rules.stet, are both checked and proved.
 - The forecast and its warnings, against the real queue played out from random halls in the middle
   of a day, and the time until closing.
 - Parsing, the other replies and refusals, and which counters are open, against a plain model.
-- That a number does lapse after its 30 days, and that midnight comes at the right time.
+- That a number does lapse after its 30 days, and that midnight comes at the right time, even after
+  the clock was wrong.
 - Checking tokens and the limit on guesses, and that phones and displays agree.
+- That one address can't take every watcher's seat, and that a crowd of phones leaves room for the
+  clerks.
 - That each command, each count of overtakings and a midnight survive crashes and disk faults.
 
 test/full_hall.py runs the built server with 2,000 visitors of 20 steps each, where a call reaches
