@@ -20,7 +20,9 @@ const office_file = `
 
 const token = "5f0c1d7e9a2b4c6d8e0f1a3b5c7d9e1f"
 
-fn with_server(scene: fn()) {
+fn with_server(scene: fn()) { with_office(office_file, scene) }
+
+fn with_office(office: Str, scene: fn()) {
   scenarios.run(
     main,
     settings: [
@@ -30,7 +32,7 @@ fn with_server(scene: fn()) {
       "office.json",
       "STAFF_TOKENS=sita:{token}",
     ],
-    files: [("office.json", office_file)],
+    files: [("office.json", office)],
     scene,
   )
 }
@@ -631,4 +633,69 @@ test "the public can't tell which paper is missing, from any reply or push" {
   heard = public_view_of("photo")
   expect heard.contains("mine: VISITOR 1 away reason=missing_paper")
   expect public_view_of("नागरिकता".repeat(25)) == heard
+}
+
+// ## The pace
+
+// A step here is long beyond 23 minutes.
+const one_desk_file = `
+  {"closing": "17:00", "desks": {"verify": {"minutes": 4}}, "services": {"id": ["verify"]}}
+  `
+
+// Sends a clerk's request when the office's clock shows this time, and returns the reply. A request
+// arrives a millisecond or two late, which could round a step down by a second, so this clock gains
+// 3 ms a minute.
+fn send_at(time: Duration, request: Str) -> Text {
+  in_nepal = Duration.from_ms(checkpoint().at % 24h.ms()) + 5h + 45m
+  move_clock(time + (time - 10h) / 20_000 - in_nepal)
+  send("clerk", request)
+}
+
+fn run_at(time: Duration, requests: [Str]) {
+  for request in requests { expect send_at(time, request).starts_with("OK") }
+}
+
+// Opens the counters and gives the numbers at 10:00, and then plays the scene.
+fn with_morning(counters: Size, numbers: Size, scene: fn()) {
+  with_office(one_desk_file, () => {
+    sign_in("clerk")
+    for counter in 1..=counters { run_at(10h, ["OPEN {counter} verify"]) }
+    run_at(10h, List.filled(numbers, "TICKET id"))
+    scene()
+  })
+}
+
+fn restart() {
+  power_loss()
+  start([])
+  close("clerk")
+  sign_in("clerk")
+}
+
+// Returns the desk's pace, and the forecast for the last number in the hall.
+fn forecast_at(time: Duration) -> Text {
+  lines = send_at(time, "BOARD").lines()
+  last = lines[lines.size - 3].replace(" waiting desk=verify lane=ordinary", "")
+  "{lines[1].cut_last(' ').1 else ""} {last}"
+}
+
+test "the time between visitors counts, so someone who can't finish today is warned" {
+  in_each_gap = each("nothing", "restart", "OPEN", "refusals")
+  with_morning(counters: 1, numbers: 80, () => {
+    for number in 1..=10 {
+      called = 10h + 6m * (number - 1)
+      run_at(called, ["CALL 1"])
+      run_at(called + 4m, ["DONE 1 {number}"])
+      match in_each_gap {
+        "restart" => restart()
+        "OPEN" => run_at(called + 4m, ["OPEN 1 verify"])
+        "refusals" => for verb in ["DONE", "SKIP"] {
+          expect send_at(called + 5m, "{verb} 1 {number}") == "ERR not_at_counter"
+        }
+        else => {}
+      }
+    }
+
+    expect forecast_at(10h + 58m) == "pace=6 VISITOR 80 call_in=414 done_in=420 outlook=late"
+  })
 }
