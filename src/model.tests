@@ -5,13 +5,14 @@ import random
 import server/saved_state
 import ./commands
 import ./office { Office }
+import ./pace { Pace }
 import ./protocol
 import ./state { State }
 
 const office_file = `
   {
     "closing": "17:00",
-    "desks": {"a": {"minutes": 1}, "b": {"minutes": 1}},
+    "desks": {"a": {"minutes": 1}, "b": {"minutes": 4}},
     "services": {"a": ["a"], "ab": ["a", "b"], "ba": ["b", "a"], "aba": ["a", "b", "a"]}
   }
   `
@@ -19,11 +20,48 @@ const office_file = `
 // A service's name spells its route. `counter` is 0 for someone who isn't at one.
 data Person { number: Int, is_priority: Bool, desks: Text, counter: Int = 0, is_away: Bool = false }
 
+// What a step's time depends on. Each Int is a counter.
+type Event = opened(Int) | called(Int) | freed(Int) | nobody_waits(desk: Text)
+
 data Model {
+  crowd: Int = 1_000,  // With this many people, one is canceled for each that would have come.
+  now: Moment = Moment.epoch(),
   issued: Int = 0,
   people: List<Person> = [],
   counters: Map<Int, Text> = Map(),
   overtakings: List<(Int, Text)> = [],  // Who was overtaken, and at which desk.
+  diary: List<(Moment, Event)> = [],
+  steps: List<(Text, Int)> = [],  // The desk and the seconds of each of today's steps that count.
+}
+
+fn Model.note(edit self, event: Event) { @diary.push((@now, event)) }
+
+fn Model.line(self, desk: Text) -> List<Person> {
+  @people.filter(p => p.counter == 0 and not p.is_away and p.desks.starts_with(desk))
+}
+
+// Reads back through the diary, to find when the step that has just finished began.
+fn Model.time_step(edit self, counter: Int, desk: Text) {
+  call = @diary.find_last_where(each => each.1 == :called(counter)) else panic("nobody was called")
+  before_call = @diary[..call].last_where(each => match each.1 {
+    :opened(at) | :called(at) | :freed(at) => at == counter
+    :nobody_waits(at) => at == desk
+  })
+
+  began = if before_call is some((freed, :freed(_))) { freed } else { @diary[call].0 }
+  seconds = (@now - began).seconds()
+  if seconds >= 0 { @steps.push((desk, seconds)) }
+}
+
+fn Model.pace(self, desk: Text, minutes: Int) -> Duration {
+  steps = List.filled(10, 60 * minutes) + @steps.filter(each => each.0 == desk).map(each => each.1)
+  1s * steps.last_items(10).sorted()[1..9].sum() / 8
+}
+
+fn Model.pass_night(edit self) {
+  @counters.clear()
+  @steps.clear()
+  for edit person in @people { person = Person { ..person, counter: 0, is_away: true } }
 }
 
 fn Model.may_pass(self, person: Person, senior: Person, desk: Text) -> Bool {
@@ -35,7 +73,7 @@ fn Model.call(edit self, counter: Int) -> Text {
   desk = @counters.get(counter) else return "ERR counter_closed"
   if @people.first_where(p => p.counter == counter) is some(same) { return "OK {same.number}" }
 
-  line = @people.filter(p => p.counter == 0 and not p.is_away and p.desks.starts_with(desk))
+  line = @line(desk)
   eligible = line.filter(p => line.all(q => q.number >= p.number or @may_pass(p, q, desk)))
   next = eligible.min_by(p => (not p.is_priority, p.number)) else return "ERR nobody_waiting"
   for person in line {
@@ -46,6 +84,7 @@ fn Model.call(edit self, counter: Int) -> Text {
     if person.number == next.number { person.counter = counter }
   }
 
+  @note(:called(counter))
   "OK {next.number}"
 }
 
@@ -54,8 +93,10 @@ fn Model.leave_counter(edit self, counter: Int, number: Int, is_done: Bool) -> T
     else return "ERR not_at_counter"
   @people[at].counter = 0
   @people[at].is_away = not is_done
+  @note(:freed(counter))
   if not is_done { return "OK" }
 
+  @time_step(counter, copy @people[at].desks[..1])
   rest = copy @people[at].desks[1..]
   @people[at].desks = rest
   @people.retain(p => p.desks != "")
@@ -64,11 +105,19 @@ fn Model.leave_counter(edit self, counter: Int, number: Int, is_done: Bool) -> T
 
 // Makes up a request, and carries it out. Returns it, and the reply that it should get.
 fn Model.step(edit self, edit rng: random.Rng) -> (Text, Text) {
+  for desk in ["a", "b"] {
+    if @line(desk).is_empty() { @note(:nobody_waits(desk)) }
+  }
+
   counter = 1 + rng.below(3)
   anyone = 1 + rng.below(@issued + 1)
   at_counter = @people.first_where(p => p.counter == counter)?.number else anyone
   number = if rng.below(8) == 0 { anyone } else { at_counter }
   match rng.below(24) {
+    0..=3 if @people.size >= @crowd => {
+      leaver = @people.remove(rng.below(@people.size))
+      ("CANCEL {leaver.number}", "OK")
+    }
     0..=3 => {
       service: Text = ["a", "ab", "ba", "aba"][rng.below(4)]
       is_priority = rng.below(5) < 2
@@ -78,6 +127,7 @@ fn Model.step(edit self, edit rng: random.Rng) -> (Text, Text) {
     }
     4..=5 => {
       desk: Text = ["a", "b"][rng.below(2)]
+      if not @counters.has(counter) { @note(:opened(counter)) }
       is_in_use = @counters.get_or_insert(counter, desk) != desk
       ("OPEN {counter} {desk}", if is_in_use { "ERR counter_in_use" } else { "OK" })
     }
@@ -113,21 +163,43 @@ fn Model.welcome_back(edit self, number: Int) -> Text {
   "OK next={person.desks[..1]}"
 }
 
+// Gives the model's next request to the real queue too.
+fn compare_step(edit model: Model, edit state: State, office: Office, edit rng: random.Rng) {
+  (request, expected) = model.step(edit rng)
+  :command(command) = protocol.parse(request) else panic("the model only makes commands")
+  before = copy state
+  reply = commands.run(edit state, office, command, model.now) catch reason { "ERR {reason.name}" }
+  expect "{request} -> {reply}" == "{request} -> {expected}"
+
+  var tx = saved_state.fake_tx("", Moment.epoch())
+  saved_state.run_rules(before, state, edit tx)
+  expect tx.broken_rule is none
+}
+
 test "every reply is the model's, and no rule refuses a fair change" (seed: u32) {
   office = json.decode<Office>(office_file)
   var rng = random.new(seed), model = Model {}, state = State.new()
-  for _ in 0..300 {
-    (request, expected) = model.step(edit rng)
-    :command(command) = protocol.parse(request) else panic("the model only makes commands")
-    before = copy state
-    reply = commands.run(edit state, office, command, Moment.epoch()) catch reason {
-      "ERR {reason.name}"
+  for _ in 0..300 { compare_step(edit model, edit state, office, edit rng) }
+}
+
+// The times between commands. A negative one is the clock being set back.
+const pauses = [0s, 0s, 0s, 400ms, 1s, 20s, 1m, 1m, 2m, -3m, 17m, 23m]
+
+// The crowd is small, so that lines often run out.
+test "after any commands, pauses and nights, each desk's pace is the model's" (seed: u32) {
+  office = json.decode<Office>(office_file)
+  var rng = random.new(seed), model = Model { crowd: 2 + rng.below(10) }, state = State.new()
+  for _ in 0..400 {
+    model.now += pauses[rng.below(pauses.size)]
+    compare_step(edit model, edit state, office, edit rng)
+    if rng.below(200) == 0 {
+      model.pass_night()
+      state.begin_day(state.today.plus_days(1) else panic("it's still 1970"))
     }
 
-    expect "{request} -> {reply}" == "{request} -> {expected}"
-
-    var tx = saved_state.fake_tx("", Moment.epoch())
-    saved_state.run_rules(before, state, edit tx)
-    expect tx.broken_rule is none
+    for name, desk in office.desks {
+      pace = state.paces.get(name) else Pace.new()
+      expect pace.average(1m * desk.minutes) == model.pace(name, desk.minutes)
+    }
   }
 }
