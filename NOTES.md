@@ -15,9 +15,6 @@ SPEC.md is a short brief. These are the readings that the owner should confirm.
   another day. So numbers don't start again each morning.
 - **Does someone who missed their call keep their seniority too?** Yes, since they may have travelled
   for hours. An office that finds this abused can cancel the number.
-- **Should the pace include the time between visitors?** It's measured from `CALL` to `DONE`. With
-  steps of 4 minutes and gaps of 2, someone who couldn't finish was shown `ok` from 10:00 until
-  16:10. Measuring from call to call while people wait would warn sooner, but would count breaks.
 - **Should a very long step count toward the pace?** Only the single longest is left out. After a
   two-hour power cut with three counters busy, a wait of 77 minutes was shown as 627, and 30 people
   were wrongly `late`. Capping each step would stop that, but would hide a desk that really is slow.
@@ -44,6 +41,8 @@ SPEC.md is a short brief. These are the readings that the owner should confirm.
 6. If the forecast has me finishing after closing time, I'm warned.
 7. Only staff can change the queue, or see which paper I'm missing.
 8. My number stays in the queue until my last desk is done, a clerk cancels it, or it lapses.
+9. While I wait, the ordinary time between one visitor and the next counts toward my forecast. Idle
+   time when nobody was waiting doesn't.
 
 ## Other rules
 - The next to be called is the most senior priority visitor, unless someone senior to them has been
@@ -56,6 +55,12 @@ SPEC.md is a short brief. These are the readings that the owner should confirm.
   quarter of the desk's pace left. Minutes are rounded up, and refreshed every 5 to 10 seconds.
 - A desk's pace is the average of today's last ten finished steps, without the longest and the
   shortest. The office file's minutes stand in for steps that haven't happened yet.
+- A step is timed in whole seconds, up to its `DONE`. It begins when its counter was last freed, if
+  that was by `DONE`, `SENDBACK` or `SKIP`, and the desk's line was never empty from just after that
+  until the `CALL`. Otherwise it begins at the `CALL`, as after a `CANCEL` of the counter's visitor.
+- `CLOSE` and midnight make a counter start afresh, so that its next step begins at the `CALL`. A
+  repeated `OPEN` or `CALL`, a refused command and a restart don't.
+- The time left for someone at a counter goes by their `CALL`.
 - Closing time stops nothing: numbers can still be given and called, and their outlook is `late`.
 - At midnight every counter closes, and everyone in the hall becomes `away`, with their seniority.
 - Setting the clock back doesn't clear the hall, and nor does putting it right again that day. While

@@ -47,8 +47,10 @@ fn Hall.play_morning(edit self, edit rng: random.Rng) {
       (8, some(entry)) => @send("SENDBACK {counter} {entry.key} photo", noon)
       (9, some(entry)) => @send("SKIP {counter} {entry.key}", noon)
       (_, some(entry)) => {
+        // The step takes its usual time, with any gap before it, so the desk's pace stays the same.
         :called(_, since) = entry.value.place else panic("they're at the counter")
-        @send("DONE {counter} {entry.key}", since + @pace_for(entry.value))
+        began = @state.counters.get(Counter(counter))?.gap_began else since
+        @send("DONE {counter} {entry.key}", began + @pace_for(entry.value))
       }
     }
   }

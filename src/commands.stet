@@ -88,7 +88,7 @@ pub fn run(edit state: State, office: Office, command: Command, now: Moment) -> 
       none => "OK finished"
     }
     :send_away(counter, number, absence) => {
-      state.send_away(counter, number, absence)
+      state.send_away(counter, number, absence, now)
       "OK"
     }
     :welcome_back(number) => "OK next={state.welcome_back(number)}"

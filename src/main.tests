@@ -699,3 +699,59 @@ test "the time between visitors counts, so someone who can't finish today is war
     expect forecast_at(10h + 58m) == "pace=6 VISITOR 80 call_in=414 done_in=420 outlook=late"
   })
 }
+
+test "a gap doesn't count if the counter was closed in it" {
+  with_morning(counters: 1, numbers: 80, () => {
+    for number in 1..=10 {
+      called = 10h + 6m * (number - 1)
+      run_at(called, ["CALL 1"])
+      run_at(called + 4m, ["DONE 1 {number}", "CLOSE 1", "OPEN 1 verify"])
+    }
+
+    expect forecast_at(10h + 58m) == "pace=4 VISITOR 80 call_in=276 done_in=280 outlook=ok"
+  })
+}
+
+test "a gap doesn't count if the line was empty for a moment of it" {
+  with_morning(counters: 1, numbers: 2, () => {
+    for i in 0..10 {
+      called = 10h + 6m * i
+      if i > 0 {
+        run_at(called - 1m, ["CANCEL {2 * i}", "TICKET id", "TICKET id"])
+      }
+
+      run_at(called, ["CALL 1"])
+      run_at(called + 4m, ["DONE 1 {2 * i + 1}"])
+    }
+
+    expect forecast_at(10h + 58m) == "pace=4 VISITOR 20 call_in=0 done_in=4 outlook=ok"
+  })
+}
+
+test "after someone is sent away, the next step is timed from then" {
+  (verb, paper) = each(("SKIP", ""), ("SENDBACK", "photo"))
+  with_morning(counters: 1, numbers: 80, () => {
+    for i in 0..10 {
+      called = 10h + 8m * i
+      if i > 0 {
+        run_at(called - 4m, ["CALL 1"])
+        run_at(called - 1m, ["{verb} 1 {2 * i} {paper}"])
+      }
+
+      run_at(called, ["CALL 1"])
+      run_at(called + 4m, ["DONE 1 {2 * i + 1}"])
+    }
+
+    expect forecast_at(11h + 16m) == "pace=5 VISITOR 80 call_in=300 done_in=305 outlook=tight"
+  })
+}
+
+test "the time left at a counter goes by the CALL, and not by the gap before it" {
+  with_morning(counters: 1, numbers: 3, () => {
+    run_at(10h, ["CALL 1"])
+    run_at(10h + 4m, ["DONE 1 1"])
+    run_at(10h + 6m, ["CALL 1"])
+    run_at(10h + 7m, ["TICKET id"])
+    expect forecast_at(10h + 7m) == "pace=4 VISITOR 4 call_in=7 done_in=11 outlook=ok"
+  })
+}

@@ -1,5 +1,5 @@
 // The saved queue, and the changes that can be made to it. A change that fails is discarded whole.
-part state_calls, state_rules
+part state_calls, state_rules, state_timing
 
 import time
 import server/saved_state
@@ -21,7 +21,13 @@ const max_lapses_per_night = 10_000  // This keeps the change short. Any others 
 
 const max_days_shut = 14  // This is longer than the Dashain holidays.
 
-pub data OpenCounter { desk: Name }
+pub data OpenCounter {
+  desk: Name,
+
+  // When the step that's under way began, or the next one if the counter is free. It's none if that
+  // step is timed from its CALL.
+  gap_began: Moment? = none,
+}
 
 pub data VisitorIndexes {
   line: store.Index<Name>,
@@ -127,8 +133,13 @@ pub fn State.welcome_back(edit self, number: Number) -> Name {
 }
 
 pub fn State.cancel(edit self, number: Number) {
-  if not @visitors.has(number) { fail Rejection.no_such_number }
+  visitor = @visitor(number)
   @visitors.remove(number)
+  match visitor.place {
+    :waiting => @drop_gaps_if_idle(visitor.desk())
+    :called(counter, _) => @drop_gap(counter)
+    :away(_, _) => {}
+  }
 }
 
 // Changes a visitor who is known to exist.
@@ -154,8 +165,10 @@ fn State.visitor_at(self, counter: Counter, number: Number) -> Visitor {
 }
 
 pub fn State.open_counter(edit self, counter: Counter, desk: Name) {
-  if @counters.get(counter) is some(open) and open.desk != desk { fail Rejection.counter_in_use }
-  @counters.put(counter, OpenCounter { desk })
+  match @counters.get(counter) {
+    some(open) => if open.desk != desk { fail Rejection.counter_in_use }
+    none => @counters.put(counter, OpenCounter { desk })
+  }
 }
 
 // Someone who was at the counter goes back to their place in the line.
@@ -168,33 +181,35 @@ pub fn State.close_counter(edit self, counter: Counter) {
 pub fn State.finish_step(edit self, counter: Counter, number: Number, now: Moment) -> Name? {
   var visitor = @visitor_at(counter, number)
   :called(_, since) = visitor.place else panic("the visitor is at a counter")
-  var pace = @paces.get(visitor.desk()) else Pace.new()
-  pace.record(now - since)
-  @paces.put(visitor.desk(), pace)
+  desk = visitor.desk()
+  next_desk: Name? = visitor.route.get(1)
+  @time_step(counter, desk, since, now)
 
-  if visitor.route.size == 1 {
+  if next_desk is none {
     @visitors.remove(number)
-    return none
+  } else {
+    visitor.move_to_next_desk()
+    @visitors.put(number, visitor)
   }
 
-  visitor.move_to_next_desk()
-  @visitors.put(number, visitor)
-  visitor.desk()
+  @begin_gap(counter, desk, now)
+  next_desk
 }
 
 // Frees the counter. The visitor is in no line until they come back.
-pub fn State.send_away(edit self, counter: Counter, number: Number, absence: Absence) {
+pub fn State.send_away(edit self, counter: Counter, number: Number, absence: Absence, now: Moment) {
   claim if succeeds {
     (old @visitors).row(number) is some(was)
-      and @visitors.row(number) is some(now)
-      and now.place is :away(_, _)
-      and now.has_standing_of(was)
+      and @visitors.row(number) is some(sent)
+      and sent.place is :away(_, _)
+      and sent.has_standing_of(was)
       and @visitors.differs_only_at(old @visitors, number)
   }
 
   var visitor = @visitor_at(counter, number)
   visitor.step_out(absence, @today)
   @visitors.put(number, visitor)
+  @begin_gap(counter, visitor.desk(), now)
 }
 
 // ## Days

@@ -107,7 +107,7 @@ test "a full hall takes nobody else until someone leaves, and a returner loses n
   var state = State.new()
   state.open_counter(Counter(1), "pay")
   _ = state.admit(Visitor("fee", ["pay"], false))
-  state.send_away(Counter(1), state.call(Counter(1), noon), :missing_paper("voucher"))
+  state.send_away(Counter(1), state.call(Counter(1), noon), :missing_paper("voucher"), noon)
   for _ in 0..max_in_hall { _ = state.admit(Visitor("fee", ["pay"], false)) }
 
   expect state.call(Counter(1), noon) == 2
@@ -123,8 +123,8 @@ test "a number lapses after 30 days away, unless it's waiting for a paper" {
   state.begin_day(time.Date { year: 2027, month: 3, day: 1 })
   state.open_counter(Counter(1), "pay")
   for _ in 0..3 { _ = state.admit(Visitor("fee", ["pay"], false)) }
-  state.send_away(Counter(1), state.call(Counter(1), noon), :missing_paper("voucher"))
-  state.send_away(Counter(1), state.call(Counter(1), noon), :missed_call)
+  state.send_away(Counter(1), state.call(Counter(1), noon), :missing_paper("voucher"), noon)
+  state.send_away(Counter(1), state.call(Counter(1), noon), :missed_call, noon)
 
   state.begin_day(time.Date { year: 2027, month: 3, day: 31 })
   expect state.visitors.all().keys() == [1, 2, 3]

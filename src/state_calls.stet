@@ -46,6 +46,7 @@ fn State.call_next(edit self, counter: Counter, desk: Name, now: Moment) -> Numb
   next = line.next_in(waiters) else fail Rejection.nobody_waiting
   @count_overtakes(waiters, next.number)
   @edit_visitor(next.number, visitor => visitor.call_to(counter, now))
+  @drop_gaps_if_idle(desk)
   next.number
 }
 
