@@ -755,3 +755,16 @@ test "the time left at a counter goes by the CALL, and not by the gap before it"
     expect forecast_at(10h + 7m) == "pace=4 VISITOR 4 call_in=7 done_in=11 outlook=ok"
   })
 }
+
+const three_calls = ["CALL 1", "CALL 2", "CALL 3"]
+const first_three_done = ["DONE 1 1", "DONE 2 2", "DONE 3 3"]
+
+test "a power cut that stops three counters sends nobody home" {
+  is_switched_off = each(false, true)
+  with_morning(counters: 3, numbers: 60, () => {
+    run_at(10h, three_calls)
+    if is_switched_off { restart() }
+    run_at(12h, first_three_done)
+    expect forecast_at(12h) == "pace=4 VISITOR 60 call_in=72 done_in=76 outlook=ok"
+  })
+}
