@@ -20,8 +20,13 @@ const office_file = `
 // A service's name spells its route. `counter` is 0 for someone who isn't at one.
 data Person { number: Int, is_priority: Bool, desks: Text, counter: Int = 0, is_away: Bool = false }
 
-// What a step's time depends on. Each Int is a counter.
-type Event = opened(Int) | called(Int) | freed(Int) | nobody_waits(desk: Text)
+// What the pace depends on. Each Int is a counter.
+type Event =
+  | opened(Int)
+  | called(Int)
+  | freed(Int)
+  | finished(Int, is_long: Bool)
+  | nobody_waits(desk: Text)
 
 data Model {
   crowd: Int = 1_000,  // With this many people, one is canceled for each that would have come.
@@ -40,17 +45,22 @@ fn Model.line(self, desk: Text) -> List<Person> {
   @people.filter(p => p.counter == 0 and not p.is_away and p.desks.starts_with(desk))
 }
 
-// Reads back through the diary, to find when the step that has just finished began.
+// Reads back through the diary, to find when this step began, and whether it counts.
 fn Model.time_step(edit self, counter: Int, desk: Text) {
   call = @diary.find_last_where(each => each.1 == :called(counter)) else panic("nobody was called")
   before_call = @diary[..call].last_where(each => match each.1 {
     :opened(at) | :called(at) | :freed(at) => at == counter
     :nobody_waits(at) => at == desk
+    :finished(_, _) => false
   })
 
   began = if before_call is some((freed, :freed(_))) { freed } else { @diary[call].0 }
   seconds = (@now - began).seconds()
-  if seconds >= 0 { @steps.push((desk, seconds)) }
+  is_long = seconds > 60 * if desk == "a" { 17 } else { 23 }
+  previous = @diary.last_where(each => each.1 is :opened(at) | :finished(at, _) and at == counter)
+  follows_long = previous is some((_, :finished(_, true)))
+  if seconds >= 0 and (follows_long or not is_long) { @steps.push((desk, seconds)) }
+  @note(:finished(counter, is_long))
 }
 
 fn Model.pace(self, desk: Text, minutes: Int) -> Duration {
@@ -182,7 +192,8 @@ test "every reply is the model's, and no rule refuses a fair change" (seed: u32)
   for _ in 0..300 { compare_step(edit model, edit state, office, edit rng) }
 }
 
-// The times between commands. A negative one is the clock being set back.
+// The times between commands. A negative one is the clock being set back, and the last two are the
+// most that a step can take at each desk without being long.
 const pauses = [0s, 0s, 0s, 400ms, 1s, 20s, 1m, 1m, 2m, -3m, 17m, 23m]
 
 // The crowd is small, so that lines often run out.
