@@ -15,9 +15,6 @@ SPEC.md is a short brief. These are the readings that the owner should confirm.
   another day. So numbers don't start again each morning.
 - **Does someone who missed their call keep their seniority too?** Yes, since they may have travelled
   for hours. An office that finds this abused can cancel the number.
-- **Should a very long step count toward the pace?** Only the single longest is left out. After a
-  two-hour power cut with three counters busy, a wait of 77 minutes was shown as 627, and 30 people
-  were wrongly `late`. Capping each step would stop that, but would hide a desk that really is slow.
 - **What should happen after the clock has been wrong?** The server can't tell that from having been
   off. A date in the future clears the hall at once, and so does correcting a clock that began the
   day in the past, and then each visitor needs a `RETURN`. If a future date is left over a midnight,
@@ -43,6 +40,8 @@ SPEC.md is a short brief. These are the readings that the owner should confirm.
 8. My number stays in the queue until my last desk is done, a clerk cancels it, or it lapses.
 9. While I wait, the ordinary time between one visitor and the next counts toward my forecast. Idle
    time when nobody was waiting doesn't.
+10. One long interruption never raises a desk's pace, however many counters it stops, unless a
+    counter's step before it was long too.
 
 ## Other rules
 - The next to be called is the most senior priority visitor, unless someone senior to them has been
@@ -53,13 +52,15 @@ SPEC.md is a short brief. These are the readings that the owner should confirm.
 - Any signed-in clerk may act at any counter. The log says who gave each command.
 - The forecast assumes that nobody else arrives, returns or leaves. A step that overruns always has a
   quarter of the desk's pace left. Minutes are rounded up, and refreshed every 5 to 10 seconds.
-- A desk's pace is the average of today's last ten finished steps, without the longest and the
+- A desk's pace is the average of today's last ten steps that count, without the longest and the
   shortest. The office file's minutes stand in for steps that haven't happened yet.
 - A step is timed in whole seconds, up to its `DONE`. It begins when its counter was last freed, if
   that was by `DONE`, `SENDBACK` or `SKIP`, and the desk's line was never empty from just after that
   until the `CALL`. Otherwise it begins at the `CALL`, as after a `CANCEL` of the counter's visitor.
-- `CLOSE` and midnight make a counter start afresh, so that its next step begins at the `CALL`. A
-  repeated `OPEN` or `CALL`, a refused command and a restart don't.
+- A step is *long* if it takes more than twice its desk's `minutes`, plus 15 minutes. It counts only
+  if that counter's previous finished step was long too. Only a `DONE` finishes a step.
+- `CLOSE` and midnight make a counter start afresh: its next step begins at the `CALL`, and has no
+  previous step. A repeated `OPEN` or `CALL`, a refused command and a restart don't.
 - The time left for someone at a counter goes by their `CALL`.
 - Closing time stops nothing: numbers can still be given and called, and their outlook is `late`.
 - At midnight every counter closes, and everyone in the hall becomes `away`, with their seniority.

@@ -83,6 +83,12 @@ fits:
 - `tight`: they would be late if things took a quarter longer.
 - `ok`
 
+The times go by each desk's `pace`, which is learned from its last ten steps. A step includes the
+gap since the counter's last visitor, if people were waiting throughout. The server can't tell an
+interruption from slow work. So it leaves out a step of more than twice the desk's `minutes` plus
+15, unless that counter's step before it was long too. That has two limits: a very slow desk shows
+one step later at each counter, and a short break counts as work.
+
 src/rejection.stet lists the words that follow `ERR`, apart from `not_saved`, `maybe_saved`,
 `line_too_long` and `too_many_clients`. After `maybe_saved` or a lost reply, send the command again.
 That's safe for all but `TICKET`, which may give a second number.

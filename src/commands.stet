@@ -83,7 +83,7 @@ pub fn run(edit state: State, office: Office, command: Command, now: Moment) -> 
       "OK"
     }
     :call(counter) => "OK {state.call(counter, now)}"
-    :done(counter, number) => match state.finish_step(counter, number, now) {
+    :done(counter, number) => match state.finish_step(counter, number, office.desks, now) {
       some(desk) => "OK next={desk}"
       none => "OK finished"
     }

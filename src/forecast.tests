@@ -1,4 +1,5 @@
 import random
+import ./office
 import ./state { State }
 import ./terms { Counter, Route }
 
@@ -66,13 +67,14 @@ test "the forecast comes true if nothing unforeseen happens" (seed: u32) {
     _ = state.admit(Visitor("any", route, rng.below(3) == 0))
   }
 
+  usual = Map.of(desks, desk => (desk, office.Desk { minutes: staffing[desk].pace.seconds() / 60 }))
   expected = project(state.hall(), staffing, noon)
   var time = 0m, seen = Set<Number>()
   while state.visitors.size() > 0 {
     for number, visitor in state.hall() {
       :called(counter, since) = visitor.place else continue
       if noon + time - since < staffing[visitor.desk()].pace { continue }
-      if state.finish_step(counter, number, noon + time) is none {
+      if state.finish_step(counter, number, usual, noon + time) is none {
         expect expected[number].done_in == time
       }
     }

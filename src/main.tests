@@ -768,3 +768,37 @@ test "a power cut that stops three counters sends nobody home" {
     expect forecast_at(12h) == "pace=4 VISITOR 60 call_in=72 done_in=76 outlook=ok"
   })
 }
+
+test "a step counts up to twice the desk's minutes plus 15, and not a second beyond" {
+  (took, pace) = each((23m, 9), (23m + 1s, 4))
+  with_morning(counters: 3, numbers: 60, () => {
+    run_at(10h, three_calls)
+    run_at(10h + took, first_three_done)
+    expect forecast_at(10h + took).starts_with("pace={pace} ")
+  })
+}
+
+test "a lunch between visitors is left out" {
+  with_morning(counters: 3, numbers: 60, () => {
+    run_at(10h, three_calls)
+    run_at(10h + 4m, first_three_done)
+    run_at(10h + 34m, three_calls)
+    run_at(10h + 38m, ["DONE 1 4", "DONE 2 5", "DONE 3 6"])
+    expect forecast_at(10h + 38m) == "pace=4 VISITOR 60 call_in=68 done_in=72 outlook=ok"
+  })
+}
+
+test "a desk that stays slow shows it" {
+  is_restarted = each(false, true)
+  with_morning(counters: 1, numbers: 30, () => {
+    for i, pace in [4, 4, 9, 14] {
+      called = 10h + 44m * i
+      run_at(called, ["CALL 1"])
+      if is_restarted { restart() }
+      run_at(called + 44m, ["DONE 1 {i + 1}"])
+      expect forecast_at(called + 44m).starts_with("pace={pace} ")
+    }
+
+    expect forecast_at(12h + 56m) == "pace=14 VISITOR 30 call_in=350 done_in=364 outlook=late"
+  })
+}

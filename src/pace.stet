@@ -9,6 +9,11 @@ pub Pace is store.Row
 
 pub fn Pace.new() -> Pace { Pace {} }
 
+// Whether a step took so long, in whole seconds, that it may have been interrupted.
+pub fn is_long(took: Duration, usual: Duration) -> Bool {
+  took.seconds() > (usual * 2 + 15m).seconds()
+}
+
 pub fn Pace.record(edit self, took: Duration) {
   seconds = Size.of(took.seconds()) else return  // The clock was set back, so this says nothing.
   if @latest_seconds.size == window { @latest_seconds.remove(0) }
@@ -16,8 +21,7 @@ pub fn Pace.record(edit self, took: Duration) {
 }
 
 // Averages the last ten steps, with `usual` standing in for those that haven't happened yet. The
-// longest and the shortest are left out, so one DONE that's forgotten over lunch doesn't give the
-// whole hall a false warning.
+// longest and the shortest are left out, so one odd step doesn't move the whole hall's forecast.
 pub fn Pace.average(self, usual: Duration) -> Duration {
   var steps = @latest_seconds.map(seconds => Duration.from_seconds(seconds))
   steps.grow_to(window, usual)

@@ -15,3 +15,12 @@ test average_after {
   List.filled(9, 12m)                       => 12m
   List.filled(30, 12m) + List.filled(9, 2m) => 2m
 }
+
+test is_long {
+  23m, 4m           => false
+  23m + 999ms, 4m   => false
+  23m + 1s, 4m      => true
+  -1h, 4m           => false
+  8h + 15m, 4h      => false
+  8h + 15m + 1s, 4h => true
+}

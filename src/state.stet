@@ -5,7 +5,8 @@ import time
 import server/saved_state
 import server/store
 import ./line { Waiter }
-import ./pace { Pace }
+import ./office { Desk }
+import ./pace { is_long, Pace }
 import ./rejection { Rejection }
 import ./terms { Counter, Name, Number }
 import ./visitor { Absence, Visitor }
@@ -27,6 +28,8 @@ pub data OpenCounter {
   // When the step that's under way began, or the next one if the counter is free. It's none if that
   // step is timed from its CALL.
   gap_began: Moment? = none,
+
+  was_last_step_long: Bool = false,
 }
 
 pub data VisitorIndexes {
@@ -178,12 +181,18 @@ pub fn State.close_counter(edit self, counter: Counter) {
 }
 
 // Returns the visitor's next desk, or none if that was their last.
-pub fn State.finish_step(edit self, counter: Counter, number: Number, now: Moment) -> Name? {
+pub fn State.finish_step(
+  edit self,
+  counter: Counter,
+  number: Number,
+  desks: Map<Name, Desk>,
+  now: Moment,
+) -> Name? {
   var visitor = @visitor_at(counter, number)
   :called(_, since) = visitor.place else panic("the visitor is at a counter")
   desk = visitor.desk()
   next_desk: Name? = visitor.route.get(1)
-  @time_step(counter, desk, since, now)
+  @time_step(counter, desk, 1m * desks[desk].minutes, since, now)
 
   if next_desk is none {
     @visitors.remove(number)

@@ -59,7 +59,7 @@ test "a number can't be dropped along with a change to someone else, or at night
   })
 
   expect not is_allowed(state => {
-    _ = state.finish_step(Counter(1), 1, noon)
+    _ = state.finish_step(Counter(1), 1, Map.of_pairs([("verify", Desk { minutes: 4 })]), noon)
     state.cancel(3)
   })
 

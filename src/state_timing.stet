@@ -29,9 +29,22 @@ fn State.drop_gap(edit self, counter: Counter) {
   @edit_counter(counter, open => { open.gap_began = none })
 }
 
-fn State.time_step(edit self, counter: Counter, desk: Name, called: Moment, now: Moment) {
+// A long step is taken for an interruption, and left out, unless its counter's last was long too.
+fn State.time_step(
+  edit self,
+  counter: Counter,
+  desk: Name,
+  usual: Duration,
+  called: Moment,
+  now: Moment,
+) {
   open = @counters.get(counter) else panic("a counter that has a visitor is open")
-  var pace = @paces.get(desk) else Pace.new()
-  pace.record(now - (open.gap_began else called))
-  @paces.put(desk, pace)
+  took = now - (open.gap_began else called)
+  if open.was_last_step_long or not is_long(took, usual) {
+    var pace = @paces.get(desk) else Pace.new()
+    pace.record(took)
+    @paces.put(desk, pace)
+  }
+
+  @counters.put(counter, OpenCounter { ..open, was_last_step_long: is_long(took, usual) })
 }
