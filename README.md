@@ -124,6 +124,15 @@ a panic.
   desk's line with the same seniority, or gets `ERR full`. Counting the hall, to tell whether it's
   full, is only tested.
 
+**Proved of the pace** (src/promises.stet, src/histories.stet):
+- A counter that's freed by `DONE`, `SENDBACK` or `SKIP` while someone waits for it is timed from
+  then. No other command undoes that, unless it closes the counter, cancels its visitor or leaves it
+  with nobody to serve. Starting from an empty office, a counter with nobody to serve is never timed.
+- A long step changes no pace, unless its counter's last finished step was long too. Any other
+  step's time becomes its desk's latest, unless a clock that was set back made it negative. No
+  command but `DONE` changes a pace. Keeping and averaging the ten steps is only tested, and so is
+  what a restart or a midnight does to the timing.
+
 **Proved of the board** (src/privacy.stet, src/outlook.stet):
 - `SENDBACK` saves the paper only in its visitor's record. The board, each visitor's line and
   whether either has changed don't depend on which papers are missing. That the connection sends the

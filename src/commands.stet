@@ -45,6 +45,13 @@ pub fn run(edit state: State, office: Office, command: Command, now: Moment) -> 
   claim if succeeds { promises.passes_only_with_priority(old state, state) }
   claim if succeeds { promises.counts_just_the_passed(old state, state) }
   claim if succeeds { promises.holds_back_only_at_limit(old state, state) }
+  claim if succeeds { promises.counts_gaps(old state, command, now, state) }
+  claim if succeeds {
+    promises.leaves_out_interruptions(old state, office, command, now, state)
+  }
+
+  claim if succeeds { promises.learns_only_from_steps(old state, command, state) }
+  claim if succeeds { promises.leaves_out_idle_time(old state, state) }
 
   // A server that refused everything would keep those promises, so these say what it can't refuse.
   claim match command {

@@ -78,3 +78,17 @@ pub fn comes_back_as_they_left(
 
   proof_only(promises.is_back_in_line(start, state, me))
 }
+
+// From the day that the office opens, no counter is being timed while it has nobody to serve.
+pub fn idle_time_never_counts(events: [Event]) -> ProofOnly<Bool> {
+  claim result
+
+  var state = State.new()
+  for event in events {
+    invariant promises.times_no_idle_counter(state)
+
+    state = after(state, event)
+  }
+
+  proof_only(promises.times_no_idle_counter(state))
+}

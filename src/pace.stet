@@ -3,7 +3,7 @@ import server/store
 
 const window = 10
 
-pub type Pace { latest_seconds: List<Size> = [] } where latest_seconds.size <= window
+pub type Pace { pub readonly latest_seconds: List<Size> = [] } where latest_seconds.size <= window
 
 pub Pace is store.Row
 

@@ -200,3 +200,88 @@ pub spec fn holds_back_only_at_limit(before: State, after: State) -> Bool {
     }
   }
 }
+
+// ## The pace
+
+spec fn is_busy(state: State, counter: Counter) -> Bool {
+  any number: Number { is_at(state, number, counter) }
+}
+
+spec fn gap_began(state: State, counter: Counter) -> Moment? {
+  state.counters.row(counter)?.gap_began
+}
+
+// A counter that's freed while I wait is timed from then. Its timing starts in no other way, and is
+// lost only if it closes, has nobody to serve, or has its visitor canceled.
+pub spec fn counts_gaps(before: State, command: Command, now: Moment, after: State) -> Bool {
+  every counter: Counter {
+    began = gap_began(after, counter)
+    if command is :done(at, _) | :send_away(at, _, _) and at == counter {
+      began == if has_line(after, counter) { some(now) } else { none }
+    } else {
+      is_lost = command == :close(counter)
+        or (command is :cancel(number) and is_at(before, number, counter))
+      if is_lost {
+        began is none
+      } else {
+        began == gap_began(before, counter) or (began is none and is_idle(after, counter))
+      }
+    }
+  }
+}
+
+spec fn is_idle(state: State, counter: Counter) -> Bool {
+  not is_busy(state, counter) and not has_line(state, counter)
+}
+
+// A counter that has nobody to serve isn't being timed.
+pub spec fn times_no_idle_counter(state: State) -> Bool {
+  opaque
+  every counter: Counter {
+    if is_idle(state, counter) { gap_began(state, counter) is none }
+  }
+}
+
+pub spec fn leaves_out_idle_time(before: State, after: State) -> Bool {
+  if times_no_idle_counter(before) { times_no_idle_counter(after) }
+}
+
+spec fn was_last_step_long(state: State, counter: Counter) -> Bool {
+  state.counters.row(counter)?.was_last_step_long == true
+}
+
+// A DONE adds its step's time to the desk's pace. But if it's the first long step in a row at its
+// counter, no pace changes at all.
+pub spec fn leaves_out_interruptions(
+  before: State,
+  office: Office,
+  command: Command,
+  now: Moment,
+  after: State,
+) -> Bool {
+  if command is :done(counter, number)
+      and before.visitors.row(number) is some(visitor)
+      and visitor.place is :called(_, called) {
+    seconds = (now - (gap_began(before, counter) else called)).seconds()
+    office.desks.get(visitor.route[0]) is some(desk)
+      and was_last_step_long(after, counter) == (seconds > 60 * (2 * desk.minutes + 15))
+      and if was_last_step_long(after, counter) and not was_last_step_long(before, counter) {
+        identical(after.paces, before.paces)
+      } else {
+        seconds < 0 or after.paces.row(visitor.route[0])?.latest_seconds.last() == some(seconds)
+      }
+  }
+}
+
+// Only a DONE changes a pace, and only a counter's own DONE or CLOSE changes whether its last step
+// was long.
+pub spec fn learns_only_from_steps(before: State, command: Command, after: State) -> Bool {
+  (command is :done(_, _) or identical(after.paces, before.paces)) and every counter: Counter {
+    if command == :close(counter) {
+      not was_last_step_long(after, counter)
+    } else {
+      (command is :done(at, _) and at == counter)
+        or was_last_step_long(after, counter) == was_last_step_long(before, counter)
+    }
+  }
+}

@@ -7,6 +7,7 @@ import server/store
 import ./line { Waiter }
 import ./office { Desk }
 import ./pace { is_long, Pace }
+import ./promises
 import ./rejection { Rejection }
 import ./terms { Counter, Name, Number }
 import ./visitor { Absence, Visitor }
@@ -101,6 +102,8 @@ fn State.check_room_in_hall(self) {
 }
 
 pub fn State.admit(edit self, visitor: Visitor) -> Number {
+  claim if succeeds { promises.leaves_out_idle_time(old self, self) }
+
   @check_room_in_hall()
   if @visitors.size() >= max_visitors { fail Rejection.full }
   number = @next_number
@@ -115,6 +118,8 @@ pub fn State.visitor(self, number: Number) -> Visitor {
 
 // Puts someone who was away back in line, and returns their desk.
 pub fn State.welcome_back(edit self, number: Number) -> Name {
+  claim if succeeds { promises.leaves_out_idle_time(old self, self) }
+
   // They wait under the same number, at the same desk, and nobody else is affected.
   claim if succeeds {
     (old @visitors).row(number) is some(was)
@@ -136,6 +141,8 @@ pub fn State.welcome_back(edit self, number: Number) -> Name {
 }
 
 pub fn State.cancel(edit self, number: Number) {
+  claim if succeeds { promises.leaves_out_idle_time(old self, self) }
+
   visitor = @visitor(number)
   @visitors.remove(number)
   match visitor.place {
@@ -188,6 +195,8 @@ pub fn State.finish_step(
   desks: Map<Name, Desk>,
   now: Moment,
 ) -> Name? {
+  claim if succeeds { promises.leaves_out_idle_time(old self, self) }
+
   var visitor = @visitor_at(counter, number)
   :called(_, since) = visitor.place else panic("the visitor is at a counter")
   desk = visitor.desk()
@@ -201,12 +210,16 @@ pub fn State.finish_step(
     @visitors.put(number, visitor)
   }
 
-  @begin_gap(counter, desk, now)
+  @begin_gap(counter, now)
+  prove @visitors.differs_only_at(old @visitors, number)
+  prove @counters.differs_only_at(old @counters, counter)
   next_desk
 }
 
 // Frees the counter. The visitor is in no line until they come back.
 pub fn State.send_away(edit self, counter: Counter, number: Number, absence: Absence, now: Moment) {
+  claim if succeeds { promises.leaves_out_idle_time(old self, self) }
+
   claim if succeeds {
     (old @visitors).row(number) is some(was)
       and @visitors.row(number) is some(sent)
@@ -218,7 +231,7 @@ pub fn State.send_away(edit self, counter: Counter, number: Number, absence: Abs
   var visitor = @visitor_at(counter, number)
   visitor.step_out(absence, @today)
   @visitors.put(number, visitor)
-  @begin_gap(counter, visitor.desk(), now)
+  @begin_gap(counter, now)
 }
 
 // ## Days

@@ -42,6 +42,8 @@ fn State.call_next(edit self, counter: Counter, desk: Name, now: Moment) -> Numb
     every number: Number { not (old self).waits_at(number, desk) }
   }
 
+  claim if succeeds { promises.leaves_out_idle_time(old self, self) }
+
   waiters = @line_at(desk)
   next = line.next_in(waiters) else fail Rejection.nobody_waiting
   @count_overtakes(waiters, next.number)

@@ -2,31 +2,57 @@
 // waiting for all of that.
 part of state
 
-fn State.has_line(self, desk: Name) -> Bool { @visitors.count_by(it => it.line, desk) > 0 }
+fn State.has_line(self, desk: Name) -> Bool {
+  claim result == any number: Number { @waits_at(number, desk) }
 
-// Changes a counter that is known to be open.
-fn State.edit_counter(edit self, counter: Counter, change: fn(edit OpenCounter)) {
-  if not @counters.update(counter, open => change(edit open)) { panic("the counter is open") }
+  @visitors.count_by(it => it.line, desk) > 0
+}
+
+fn State.known_counter(self, counter: Counter) -> OpenCounter {
+  @counters.get(counter) else panic("the counter was in use earlier in this change")
 }
 
 // Call this after the counter's visitor has moved on, since they may have rejoined the same line.
-fn State.begin_gap(edit self, counter: Counter, desk: Name, now: Moment) {
-  gap_began = if @has_line(desk) { some(now) } else { none }
-  @edit_counter(counter, open => { open.gap_began = gap_began })
+fn State.begin_gap(edit self, counter: Counter, now: Moment) {
+  open = @known_counter(counter)
+  gap_began = if @has_line(open.desk) { some(now) } else { none }
+  @counters.put(counter, OpenCounter { ..open, gap_began })
 }
 
 // Call this whenever someone leaves a line. If they were the last, its free counters are now idle.
 fn State.drop_gaps_if_idle(edit self, desk: Name) {
+  claim every counter: Counter { @dropped_gap_if_idle(old self, counter, desk) }
+
   if @has_line(desk) { return }
-  for (counter, open) in @counters.all().to_list() {
-    if open.desk == desk and open.gap_began is not none and @number_at(counter) is none {
+  counters = @counters.all().keys()
+  for at, counter in counters {
+    invariant every each: Counter {
+      @dropped_gap_if_idle(old self, each, desk)
+        or (not counters[..at].has(each) and @counters.row(each) == (old @counters).row(each))
+    }
+
+    if @counters.get(counter) is some(open)
+        and open.desk == desk
+        and open.gap_began is not none
+        and @number_at(counter) is none {
       @drop_gap(counter)
     }
   }
 }
 
+// Whether a counter is as it was `before`, but with no gap if it's idle at this desk.
+spec fn State.dropped_gap_if_idle(self, before: State, counter: Counter, desk: Name) -> Bool {
+  was = before.counters.row(counter) else return @counters.row(counter) is none
+  is_idle = was.desk == desk and every number: Number {
+    not before.waits_at(number, desk)
+      and not (before.visitors.row(number)?.place is some(:called(at, _)) and at == counter)
+  }
+
+  @counters.row(counter) == some(if is_idle { OpenCounter { ..was, gap_began: none } } else { was })
+}
+
 fn State.drop_gap(edit self, counter: Counter) {
-  @edit_counter(counter, open => { open.gap_began = none })
+  @counters.put(counter, OpenCounter { ..@known_counter(counter), gap_began: none })
 }
 
 // A long step is taken for an interruption, and left out, unless its counter's last was long too.
@@ -38,7 +64,7 @@ fn State.time_step(
   called: Moment,
   now: Moment,
 ) {
-  open = @counters.get(counter) else panic("a counter that has a visitor is open")
+  open = @known_counter(counter)
   took = now - (open.gap_began else called)
   if open.was_last_step_long or not is_long(took, usual) {
     var pace = @paces.get(desk) else Pace.new()
