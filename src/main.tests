@@ -1,5 +1,6 @@
 // These tests run the real main on a simulated network, disk and clock.
 import fake_net
+import io
 import net
 import tasks
 import server/scenarios {
@@ -801,4 +802,36 @@ test "a desk that stays slow shows it" {
 
     expect forecast_at(12h + 56m) == "pace=14 VISITOR 30 call_in=350 done_in=364 outlook=late"
   })
+}
+
+// ## Tokens
+
+// Returns the server's exit code with this STAFF_TOKENS, or none if it runs, in which case `secret`
+// has to sign in. If it exits, it has to say why, and do nothing else.
+fn exit_code_with(staff_tokens: Str, secret: Str) -> Int? {
+  var exit_code: Int? = none
+  scenarios.run(
+    main,
+    autostart: false,
+    settings: ["STAFF_TOKENS={staff_tokens}"],
+    files: [("office.json", office_file)],
+    () => {
+      since = checkpoint()
+      exit_code = start_command("--listen 127.0.0.1:8090 --office office.json").wait_for_exit(5s)
+      expect since.places_reached(secret) == [] and not since.output().contains(secret)
+      expect since.output().contains("listening") == (exit_code is none)
+      expect io.exists("data") == (exit_code is none)
+      if exit_code is none {
+        expect send("clerk", "STAFF {secret}") == "OK"
+      } else {
+        expect since.was_logged("at least 16 bytes")
+      }
+    },
+  )
+
+  exit_code
+}
+
+test "the server won't start with a token of four digits" {
+  expect exit_code_with("sita:4821", "4821") == 2
 }
