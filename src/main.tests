@@ -835,3 +835,19 @@ fn exit_code_with(staff_tokens: Str, secret: Str) -> Int? {
 test "the server won't start with a token of four digits" {
   expect exit_code_with("sita:4821", "4821") == 2
 }
+
+test "the server runs exactly when every token has 16 bytes, however the tokens are written" {
+  size = each(15, 16)
+  beginning = each("", "a:b:", "नेपाल")
+  secret = "{beginning}{"7".repeat(size - beginning.size)}"
+  staff_tokens = each(
+    "sita:{secret}",
+    "a-clerk-with-a-long-name:{secret}",
+    "sita:{token},ram:{secret}",
+    "sita:{secret},sita:{token}",
+    `{"SECRET": "a-clerk-with-a-long-name"}`.replace("SECRET", secret),
+    ` {"TOKEN": "sita", "SECRET": "ram"} `.replace("TOKEN", token).replace("SECRET", secret),
+    `{"SECRET": "sita"}`.replace("SECRET", secret.replace("7", `\u0037`)),
+  )
+  expect exit_code_with(staff_tokens, secret) == if size < 16 { some(2) } else { none }
+}
