@@ -20,8 +20,6 @@ SPEC.md is a short brief. These are the readings that the owner should confirm.
   day in the past, and then each visitor needs a `RETURN`. If a future date is left over a midnight,
   numbers lapse early. Once it's corrected, nobody lapses until that date comes. A clerk's command
   to begin the day would avoid all that, but someone would have to give it each morning.
-- **Should short tokens be refused?** They get a warning at startup, and guesses from a private
-  network aren't limited. A four-digit token was guessed in under a second.
 - **Should clerks have a port of their own?** They share the public's. Phones that watch and ask
   can't lock them out, but a deliberate flood from many addresses may, and about a dozen addresses
   can take all the watchers' seats. A second port, on the wired network, would protect the clerks.
@@ -42,6 +40,7 @@ SPEC.md is a short brief. These are the readings that the owner should confirm.
    time when nobody was waiting doesn't.
 10. One long interruption never raises a desk's pace, however many counters it stops, unless a
     counter's step before it was long too.
+11. The server never runs with a token shorter than 16 bytes.
 
 ## Other rules
 - The next to be called is the most senior priority visitor, unless someone senior to them has been
@@ -80,7 +79,7 @@ SPEC.md is a short brief. These are the readings that the owner should confirm.
   its address has its half, so a clerk should sign in first.
 - An unknown command or a refused token closes the connection.
 - A public address may try 30 wrong tokens, and then one every 2 seconds. Beyond that it gets
-  `ERR try_later`. A token of 16 bytes or more is always checked, and an address on a private
-  network is never limited, so it's the tokens' randomness that keeps the hall's Wi-Fi out.
+  `ERR try_later`. A right token is always accepted, and an address on a private network is never
+  limited, so it's the tokens' randomness that keeps the hall's Wi-Fi out.
 - The office file is read at startup. A visitor keeps the route that they were given, so the server
   won't start if the file lacks a desk that a saved visitor or an open counter needs.

@@ -12,7 +12,10 @@ finish before closing. NOTES.md has its rules, and the open questions.
     STAFF_TOKENS=sita:$TOKEN tmp/main --listen 127.0.0.1:7000 --office office.json --data data &
 
 `STAFF_TOKENS` has a `name:token` pair for each clerk, with commas between them. A token can't hold
-a space. The queue is saved in the `--data` folder. Once it prints `listening`, try it from bash:
+a space. If any token is shorter than 16 bytes, the server exits with code 2, before it listens or
+touches the data. A token must still be random, like the one above: a long phrase can be guessed too.
+
+The queue is saved in the `--data` folder. Once the server prints `listening`, try it from bash:
 
     exec 3<>/dev/tcp/127.0.0.1/7000
     printf '%s\n' "STAFF $TOKEN" 'OPEN 1 officer' 'OPEN 2 collect' 'TICKET recommendation' \

@@ -17,6 +17,7 @@ import ./night
 import ./office { Office }
 import ./privacy
 import ./seats
+import ./staff
 import ./state { database }
 import ./talk
 
@@ -69,7 +70,7 @@ fn main() {
   system.private_file_modes()  // so that this machine's other users can't read what it saves
   options = cli.read<Options>("queue-board")
   office = load_office()
-  tokens = config.tokens_from_env("STAFF_TOKENS")
+  tokens = staff.read_tokens()
   data: Path = options.data?.path() else "data"
   with saved_state.Store = database.open_in(data, saved_state.Options {}) {
     night.begin_new_day(office)

@@ -817,10 +817,11 @@ fn exit_code_with(staff_tokens: Str, secret: Str) -> Int? {
     files: [("office.json", office_file)],
     () => {
       since = checkpoint()
-      exit_code = start_command("--listen 127.0.0.1:8090 --office office.json").wait_for_exit(5s)
+      server = start_command("--listen 127.0.0.1:8090 --office office.json --data queue")
+      exit_code = server.wait_for_exit(5s)
       expect since.places_reached(secret) == [] and not since.output().contains(secret)
       expect since.output().contains("listening") == (exit_code is none)
-      expect io.exists("data") == (exit_code is none)
+      expect io.exists("queue") == (exit_code is none)
       if exit_code is none {
         expect send("clerk", "STAFF {secret}") == "OK"
       } else {

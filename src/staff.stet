@@ -1,8 +1,37 @@
 // Signing in. Anyone may look at the queue, but the rest takes a Clerk.
+import json
 import net
+import settings
 import server/auth_throttle
 import server/config
 import ./rejection { Rejection }
+
+const min_token_size = 16
+
+// The library keeps only each token's hash, and would merely warn of a short one.
+pub fn read_tokens() -> config.Tokens {
+  if settings.secret("STAFF_TOKENS") is some(setting)
+      and tokens_in(setting.expose()).any(token => token.size < min_token_size) {
+    // This names no clerk, since a name and a token may have been swapped.
+    fail config.invalid(
+      "STAFF_TOKENS",
+      "each token must be random, and at least {min_token_size} bytes long",
+    )
+  }
+
+  config.tokens_from_env("STAFF_TOKENS")
+}
+
+// Reads both forms that the library takes: `name:token` pairs, and JSON that maps tokens to names.
+fn tokens_in(setting: Str) -> List<Text> {
+  if not setting.trim_start().starts_with("\{") {
+    return setting.split(',').filter_map(pair => copy pair.cut(':').1)
+  }
+
+  names = json.try_decode<Map<Text, Text>>(setting)
+    else fail config.invalid("STAFF_TOKENS", "its JSON must map each token to a name")
+  names.keys()
+}
 
 // Only `sign_in` can make one.
 pub type Clerk { pub readonly name: Text }
