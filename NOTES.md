@@ -1,31 +1,5 @@
 # Notes
 
-## Open questions
-SPEC.md is a short brief. These are the readings that the owner should confirm.
-
-- **Is a desk the same as a counter?** Here a *desk* is one step of an application, with one line,
-  and any number of *counters* may serve that line. The limit on overtaking is kept for each desk,
-  so it holds at each of its counters too.
-- **How many times may someone be overtaken?** Three. It follows that once an ordinary visitor has
-  been overtaken three times, later priority visitors wait behind them, however long the line is.
-- **What counts as being overtaken?** Waiting at a desk while a priority visitor with a *later*
-  number is called there. Someone with an earlier number who comes back, or comes from another desk,
-  goes ahead by seniority, and that isn't counted.
-- **How long does seniority last?** For someone sent back for a paper, until they return, even on
-  another day. So numbers don't start again each morning.
-- **Does someone who missed their call keep their seniority too?** Yes, since they may have travelled
-  for hours. An office that finds this abused can cancel the number.
-- **What should happen after the clock has been wrong?** The server can't tell that from having been
-  off. A date in the future clears the hall at once, and so does correcting a clock that began the
-  day in the past, and then each visitor needs a `RETURN`. If a future date is left over a midnight,
-  numbers lapse early. Once it's corrected, nobody lapses until that date comes. A clerk's command
-  to begin the day would avoid all that, but someone would have to give it each morning.
-- **Should clerks have a port of their own?** They share the public's. Phones that watch and ask
-  can't lock them out, but a deliberate flood from many addresses may, and about a dozen addresses
-  can take all the watchers' seats. A second port, on the wired network, would protect the clerks.
-- **Should a number that waits for a paper ever lapse?** It doesn't, so abandoned ones count toward
-  the limit of 100,000, and keep their desks in the office file, until a clerk cancels them.
-
 ## Rules that must always hold
 1. My number is never called to two counters at once.
 2. If I'm sent back for a paper, I come back to the same desk with the seniority that I had.
@@ -43,9 +17,20 @@ SPEC.md is a short brief. These are the readings that the owner should confirm.
 11. The server never runs with a token shorter than 16 bytes.
 
 ## Other rules
+- A *desk* is one step of an application, with one line, and any number of *counters* may serve that
+  line. The limit on overtaking is kept for each desk, so it holds at each of its counters too.
+- Being overtaken is waiting at a desk while a priority visitor with a *later* number is called
+  there. Someone with an earlier number who comes back, or comes from another desk, goes ahead by
+  seniority, and that isn't counted.
+- Once an ordinary visitor has been overtaken three times, later priority visitors wait behind them,
+  however long the line is.
 - The next to be called is the most senior priority visitor, unless someone senior to them has been
   overtaken three times at that desk. Then, or if no priority visitor waits, it's the most senior.
 - The count of overtakings isn't reset by going away, or by a second visit to the same desk.
+- Someone who is sent back for a paper keeps their seniority until they return, even on another day.
+  So numbers don't start again each morning.
+- Someone who missed their call keeps their seniority too. An office that finds this abused can
+  cancel the number.
 - Staff decide who has priority, when they give the number. The board shows the lane, but nobody's
   name, service or paper.
 - Any signed-in clerk may act at any counter. The log says who gave each command.
@@ -56,22 +41,27 @@ SPEC.md is a short brief. These are the readings that the owner should confirm.
 - A step is timed in whole seconds, up to its `DONE`. It begins when its counter was last freed, if
   that was by `DONE`, `SENDBACK` or `SKIP`, and the desk's line was never empty from just after that
   until the `CALL`. Otherwise it begins at the `CALL`, as after a `CANCEL` of the counter's visitor.
+- A step whose time is negative, because the clock was set back, doesn't count and isn't long.
 - A step is *long* if it takes more than twice its desk's `minutes`, plus 15 minutes. It counts only
   if that counter's previous finished step was long too. Only a `DONE` finishes a step.
 - `CLOSE` and midnight make a counter start afresh: its next step begins at the `CALL`, and has no
   previous step. A repeated `OPEN` or `CALL`, a refused command and a restart don't.
 - The time left for someone at a counter goes by their `CALL`.
 - Closing time stops nothing: numbers can still be given and called, and their outlook is `late`.
-- At midnight every counter closes, and everyone in the hall becomes `away`, with their seniority.
+- The day follows the machine's clock, and no command begins it. At midnight every counter closes,
+  and everyone in the hall becomes `away`, with their seniority.
 - Setting the clock back doesn't clear the hall, and nor does putting it right again that day. While
   it's behind the latest date that it has shown, nobody lapses, and a night is when its date moves on
   by 1 to 14 days, except to that very date.
-- A number that's away for a missed call or overnight lapses after 30 days. One that's away for a
-  paper never does. If the date jumps, because the server was off or its clock is wrong, the days
-  that were skipped count only once the date has moved on again.
+- A number that's away for a missed call or overnight lapses after 30 days. If the date jumps,
+  because the server was off or its clock is wrong, the days that were skipped count only once the
+  date has moved on again.
+- A number that waits for a paper never lapses. An abandoned one counts toward the limit of 100,000,
+  and keeps its desks in the office file, until a clerk cancels it.
 - The hall holds 2,000 people, and `TICKET` and `RETURN` get `ERR full` beyond that. `TICKET` also
   does once 100,000 applications are unfinished. A service has at most 20 steps, and a paper's
   description at most 600 bytes.
+- Clerks share the public's port. Phones that watch and ask can't lock them out.
 - The public may watch on three quarters of the connections, and signed-in clients on any. One
   address, such as a router with phones behind it, gets at most half of what the others leave free.
 - A client that neither watches nor signs in is closed after a minute of silence, or sooner if the

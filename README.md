@@ -3,7 +3,7 @@
 A TCP server for an office where one application means visiting several desks in order. It picks
 who's next at each counter, carries each visitor's place from desk to desk, projects everyone's
 wait, and pushes the queue to hall displays and phones, with a warning for anyone who is unlikely to
-finish before closing. NOTES.md has its rules, and the open questions.
+finish before closing. NOTES.md has its rules.
 
 ## Running it
 
@@ -44,8 +44,29 @@ Nepal's, unless it sets `utc_offset_minutes`.
 The protocol isn't encrypted. So connect clerks over the office's own wired network or through a TLS
 tunnel, and not over the public's Wi-Fi, where a token could be read.
 
+Clerks share the public's port, so the office's network has to stop a deliberate flood. One from
+many addresses may keep clerks out, and about a dozen addresses can take all the watchers' seats.
+
 The hard limit on open files (`ulimit -Hn`) decides how many clients fit. Allow four for each phone
 that shares an address, as behind a router, so 8,192 for a full hall.
+
+### If the date is wrong
+The day follows the machine's clock, which has to show the Western date and not Bikram Sambat. The
+server can't tell a wrong date from having been off, so check `date` before you start it.
+
+- A date in the future clears the hall at once, as midnight does: the counters close, everyone
+  becomes `away` with their seniority, and the paces go back to the office file's. So does
+  correcting a clock that began the day in the past.
+- If a future date is left over a midnight, or moved further ahead, the days that it skipped count
+  toward the 30 that a number is kept after a missed call or a night. So those may lapse early.
+- Once a future date is corrected, nobody lapses until that date has passed. Midnights still clear
+  the hall, except the one that begins that very date, or after over 14 days switched off.
+
+To recover, correct the clock, and keep the data folder. The server needs no restart, and notices
+within 5 seconds. Then `OPEN` each counter again, and `RETURN` each visitor who is still there, in
+any order. Someone whose number lapsed needs a new `TICKET`. Until the wrong date has passed,
+`CANCEL` the numbers that are abandoned. If a morning finds the hall uncleared, `CLOSE` and `OPEN`
+each counter, and `SKIP` those who don't come when they're called.
 
 ## The protocol
 A request is one line of UTF-8, of at most 1,024 bytes. Its reply ends with a line that starts with
@@ -154,7 +175,9 @@ rules, in src/state_rules.stet, are both checked and proved.
 - Parsing, the other replies and refusals, and which counters are open, against a plain model.
 - That a number does lapse after its 30 days, and that midnight comes at the right time, even after
   the clock was wrong.
-- Checking tokens and the limit on guesses, and that phones and displays agree.
+- Each desk's pace, against that model, over random commands, pauses and nights.
+- Refusing to start with a short token, checking tokens and the limit on guesses.
+- That phones and displays agree.
 - That one address can't take every watcher's seat, and that a crowd of phones leaves room for the
   clerks.
 - That each command, each count of overtakings and a midnight survive crashes and disk faults.

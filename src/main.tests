@@ -526,6 +526,17 @@ test "the hall is still cleared at midnight after the clock was set to 2083 and 
   })
 }
 
+test "after a wrong date has cleared the hall, README.md's steps put everyone back in their place" {
+  with_server(() => {
+    run_all("clerk", ["OPEN 1 pay", "TICKET fee", "TICKET fee", "TICKET fee", "CALL 1"])
+    move_days(days_to_bikram_sambat)
+    move_days(-days_to_bikram_sambat)
+    expect send("clerk", "CALL 1") == "ERR counter_closed"
+    run_all("clerk", ["OPEN 1 pay", "RETURN 3", "RETURN 1", "RETURN 2"])
+    serve_in_order("clerk", [1, 2, 3])
+  })
+}
+
 // Puts one new visitor in line, has the date move on, and returns whether that cleared the hall.
 fn is_cleared_by(number: Int, move_date: fn()) -> Bool {
   run_all("evening-{number}", ["OPEN 1 pay", "TICKET fee"])
