@@ -13,7 +13,7 @@ finish before closing. NOTES.md has its rules.
 
 `STAFF_TOKENS` has a `name:token` pair for each clerk, with commas between them. A token can't hold
 a space. If any token is shorter than 16 bytes, the server exits with code 2, before it listens or
-touches the data. A token must still be random, like the one above: a long phrase can be guessed too.
+touches the data. A token must still be random, like the one above: a long phrase can be guessed.
 
 The queue is saved in the `--data` folder. Once the server prints `listening`, try it from bash:
 
@@ -151,7 +151,7 @@ a panic.
 **Proved of the pace** (src/promises.stet, src/histories.stet):
 - A counter that's freed by `DONE`, `SENDBACK` or `SKIP` while someone waits for it is timed from
   then. No other command undoes that, unless it closes the counter, cancels its visitor or leaves it
-  with nobody to serve. Starting from an empty office, a counter with nobody to serve is never timed.
+  with nobody to serve. From an empty office on, a counter with nobody to serve is never timed.
 - A long step changes no pace, unless its counter's last finished step was long too. Any other
   step's time becomes its desk's latest, unless a clock that was set back made it negative. No
   command but `DONE` changes a pace. Keeping and averaging the ten steps is only tested, and so is
@@ -175,7 +175,7 @@ rules, in src/state_rules.stet, are both checked and proved.
 - Parsing, the other replies and refusals, and which counters are open, against a plain model.
 - That a number does lapse after its 30 days, and that midnight comes at the right time, even after
   the clock was wrong.
-- Each desk's pace, against that model, over random commands, pauses and nights.
+- Each desk's pace, against the plain model, over random commands, pauses and nights.
 - Refusing to start with a short token, checking tokens and the limit on guesses.
 - That phones and displays agree.
 - That one address can't take every watcher's seat, and that a crowd of phones leaves room for the
