@@ -1,5 +1,9 @@
 # Notes
 
+## Open questions
+- Is the office file's limit of eight breaks counted before or after joining? It's counted after, as
+  at a counter, so nine that join into eight are accepted.
+
 ## Rules that must always hold
 1. My number is never called to two counters at once.
 2. If I'm sent back for a paper, I come back to the same desk with the seniority that I had.
@@ -11,10 +15,12 @@
 7. Only staff can change the queue, or see which paper I'm missing.
 8. My number stays in the queue until my last desk is done, a clerk cancels it, or it lapses.
 9. While I wait, the ordinary time between one visitor and the next counts toward my forecast. Idle
-   time when nobody was waiting doesn't.
+   time when nobody was waiting doesn't, and nor does a planned break between two visitors.
 10. One long interruption never raises a desk's pace, however many counters it stops, unless a
     counter's step before it was long too.
 11. The server never runs with a token shorter than 16 bytes.
+12. Nobody is newly called to a counter during its break, in the hall or in the forecast.
+13. Planning or removing a break changes nobody's place, seniority or count of overtakings.
 
 ## Other rules
 - A *desk* is one step of an application, with one line, and any number of *counters* may serve that
@@ -36,17 +42,27 @@
 - Any signed-in clerk may act at any counter. The log says who gave each command.
 - The forecast assumes that nobody else arrives, returns or leaves. A step that overruns always has a
   quarter of the desk's pace left. Minutes are rounded up, and refreshed every 5 to 10 seconds.
+- In the forecast, a counter begins no step during its breaks. A step begun earlier runs to its end,
+  and doesn't move the break. Work resumes when the break ends, even at `24:00`, and tomorrow has no
+  breaks. Of a desk's counters that could call at the same instant, the lowest-numbered calls first.
 - A desk's pace is the average of today's last ten steps that count, without the longest and the
   shortest. The office file's minutes stand in for steps that haven't happened yet.
 - A step is timed in whole seconds, up to its `DONE`. It begins when its counter was last freed, if
-  that was by `DONE`, `SENDBACK` or `SKIP`, and the desk's line was never empty from just after that
-  until the `CALL`. Otherwise it begins at the `CALL`, as after a `CANCEL` of the counter's visitor.
+  that was by `DONE`, `SENDBACK` or `SKIP`, the desk's line was never empty from just after that
+  until the `CALL`, and the counter was on no break in that time, even one that was then removed.
+  Otherwise it begins at the `CALL`, as after a `CANCEL` of the counter's visitor. A step that runs
+  into a break is timed like any other.
 - A step whose time is negative, because the clock was set back, doesn't count and isn't long.
 - A step is *long* if it takes more than twice its desk's `minutes`, plus 15 minutes. It counts only
   if that counter's previous finished step was long too. Only a `DONE` finishes a step.
 - `CLOSE` and midnight make a counter start afresh: its next step begins at the `CALL`, and has no
   previous step. A repeated `OPEN` or `CALL`, a refused command and a restart don't.
 - The time left for someone at a counter goes by their `CALL`.
+- A break is under way from its start, and over from its end. One whose start has passed takes effect
+  when it's planned, and changes nothing that has happened. One that's over isn't shown, joined or
+  counted, and its `UNBREAK` gets `ERR no_such_break`.
+- Breaks go by the time that the clock shows, whatever its date. If it's set back, a break that was
+  over comes round again, unless the counter has been given a break since it ended.
 - Closing time stops nothing: numbers can still be given and called, and their outlook is `late`.
 - The day follows the machine's clock, and no command begins it. At midnight every counter closes,
   and everyone in the hall becomes `away`, with their seniority.
