@@ -1,0 +1,59 @@
+// The times when a counter calls nobody. Here, a `time` is how long after midnight it is by the
+// office's clock.
+
+// A time that's written HH:MM, in minutes after midnight. The last is 24:00.
+pub type Minute = distinct Int where 0 <= it <= 24 * 60
+
+pub Minute is Shown {
+  fn text(self) -> Text {
+    "{(Int(self) / 60).zero_pad(2)}:{(Int(self) % 60).zero_pad(2)}"
+  }
+}
+
+pub fn Minute.read(text: Str) -> Minute? {
+  (hours, rest) = text.cut(':')
+  minutes = try rest
+  if hours.size != 2 or minutes.size != 2 { return none }
+  (hour, minute) = (try hours.parse_digits(10), try minutes.parse_digits(10))
+  if minute < 60 { Minute.of(60 * hour + minute) } else { none }
+}
+
+pub fn Minute.time(self) -> Duration { 1m * Int(self) }
+
+pub data Break { start: Minute, end: Minute } where start < end
+
+pub Break is Shown {
+  fn text(self) -> Text { "{@start}-{@end}" }
+}
+
+pub Break is FromText {
+  misfit = "must be like 13:00-13:30, from 00:00 to 24:00, with the earlier time first"
+
+  fn read(text: Str) -> Break? {
+    (first, second) = text.cut('-')
+    (start, end) = (try Minute.read(first), try Minute.read(try second))
+    if start < end { Break { start, end } } else { none }
+  }
+}
+
+pub fn Break.is_over(self, time: Duration) -> Bool { @end.time() <= time }
+
+pub fn Break.is_under_way(self, time: Duration) -> Bool { @start.time() <= time < @end.time() }
+
+pub fn not_over(breaks: [Break], time: Duration) -> List<Break> {
+  breaks.filter(each => not each.is_over(time))
+}
+
+// Joins the breaks that overlap or touch, and puts the earliest first.
+pub fn joined(breaks: [Break]) -> List<Break> {
+  var apart = List<Break>()
+  for next in breaks.sorted_by(each => each.start) {
+    if apart.last() is some(last) and next.start <= last.end {
+      apart[apart.size - 1] = Break { start: last.start, end: max(last.end, next.end) }
+    } else {
+      apart.push(next)
+    }
+  }
+
+  apart
+}
