@@ -2,6 +2,7 @@
 // the displays show, so the two can't disagree.
 import time
 import server/store
+import ./breaks
 import ./forecast { Estimate, Staffing }
 import ./office { Office }
 import ./outlook { outlook_for }
@@ -50,7 +51,9 @@ fn draw(
 
   for (counter, open) in counters.all().to_list() {
     serving = if at_counters.get(counter) is some(number) { " serving={number}" } else { "" }
-    text.add("COUNTER {counter} desk={open.desk}{serving}\n")
+    planned = breaks.not_over(open.breaks, office.since_midnight(now)).map(each => "{each}")
+    listed = if planned.is_empty() { "" } else { " breaks={planned.join(",")}" }
+    text.add("COUNTER {counter} desk={open.desk}{serving}{listed}\n")
   }
 
   var visitor_lines = Map<Number, Text>()

@@ -36,6 +36,9 @@ pub Break is FromText {
   }
 }
 
+// One counter's breaks.
+pub type Breaks = List<Break> where it.size <= 8
+
 pub fn Break.is_over(self, time: Duration) -> Bool { @end.time() <= time }
 
 pub fn Break.is_under_way(self, time: Duration) -> Bool { @start.time() <= time < @end.time() }

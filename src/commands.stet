@@ -103,6 +103,14 @@ pub fn run(edit state: State, office: Office, command: Command, now: Moment) -> 
       state.cancel(number)
       "OK"
     }
+    :plan_break(counter, planned) => {
+      state.plan_break(counter, planned, office.since_midnight(now))
+      "OK"
+    }
+    :remove_break(counter, start) => {
+      state.remove_break(counter, start, office.since_midnight(now))
+      "OK"
+    }
   }
 }
 

@@ -177,6 +177,14 @@ test "arguments are checked" {
     SENDBACK 1 1 -> ERR bad_arguments
     SENDBACK 1 1 {"x".repeat(601)} -> ERR bad_arguments
     SENDBACK 1 1 photo{Char(u8(27))}[2J -> ERR bad_arguments
+    BREAK 1 -> ERR bad_arguments
+    BREAK 0 11:00-12:00 -> ERR bad_arguments
+    BREAK 1 11:00-12:00 13:00-14:00 -> ERR bad_arguments
+    UNBREAK 1 -> ERR bad_arguments
+    UNBREAK 1 9:00 -> ERR bad_arguments
+    UNBREAK 1 24:01 -> ERR bad_arguments
+    UNBREAK 1 11:00-12:00 -> ERR bad_arguments
+    UNBREAK 1 24:00 -> ERR counter_closed
     call 1 -> ERR unknown_command
     """)
 }

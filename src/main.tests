@@ -195,7 +195,7 @@ fn whereabouts(connection: Str) -> Text {
   counters = send(connection, "BOARD").lines().filter(line => line.starts_with("COUNTER"))
   visitors = [1, 2, 3, 4].map(number => send(connection, "STATUS {number}"))
   (
-    counters.map(line => copy line.cut_text(" serving=").0)
+    counters.map(line => copy line)
       + visitors.map(line => copy line.trim_suffix("\nOK").cut_text(" lane=").0)
   ).join("\n")
 }
@@ -205,16 +205,19 @@ test "whatever fails, a command is kept whole or not at all, as its reply says" 
   (request, edits) = each(
     ("TICKET fee", "ERR no_such_number -> VISITOR 4 waiting desk=pay"),
     ("OPEN 3 pay", "VISITOR 1 -> COUNTER 3 desk=pay\nVISITOR 1"),
-    ("CLOSE 1", "COUNTER 1 desk=verify\n -> ; 2 called counter=1 -> 2 waiting"),
-    ("CALL 2", "3 waiting -> 3 called counter=2"),
-    ("SENDBACK 1 2 voucher", "2 called counter=1 -> 2 away reason=missing_paper"),
-    ("SKIP 1 2", "2 called counter=1 -> 2 away reason=missed_call"),
+    ("CLOSE 1", "COUNTER 1 desk=verify serving=2\n -> ; 2 called counter=1 -> 2 waiting"),
+    ("CALL 2", "3 waiting -> 3 called counter=2; breaks= -> serving=3 breaks="),
+    ("SENDBACK 1 2 voucher", "2 called counter=1 -> 2 away reason=missing_paper;  serving=2 -> "),
+    ("SKIP 1 2", "2 called counter=1 -> 2 away reason=missed_call;  serving=2 -> "),
     ("RETURN 1", "1 away reason=missing_paper -> 1 waiting"),
     ("CANCEL 3", "3 waiting desk=verify -> 3 gone"),
+    ("BREAK 2 16:30-17:00", "16:00-16:30 -> 16:00-17:00"),
+    ("UNBREAK 2 16:00", " breaks=16:00-16:30 -> "),
   )
   with_server(() => {
     run_all("clerk", ["OPEN 1 verify", "OPEN 2 verify", "TICKET passport", "TICKET passport"])
     run_all("clerk", ["TICKET passport", "CALL 1", "SENDBACK 1 1 photo", "CALL 1"])
+    run_all("clerk", ["BREAK 2 16:00-16:30"])
     before = whereabouts("clerk")
     var after = copy before
     for each_edit in edits.split_text("; ") {
@@ -812,6 +815,76 @@ test "a desk that stays slow shows it" {
     }
 
     expect forecast_at(12h + 56m) == "pace=14 VISITOR 30 call_in=350 done_in=364 outlook=late"
+  })
+}
+
+// ## Breaks
+
+const letters_file = `
+  {
+    "closing": "17:00",
+    "desks": {"verify": {"minutes": 4}, "officer": {"minutes": 10}},
+    "services": {"id": ["verify"], "letter": ["verify", "officer"]}
+  }
+  `
+
+// Sends the requests at 10:00, and then plays the scene.
+fn with_letters(requests: [Str], scene: fn()) {
+  with_office(letters_file, () => {
+    sign_in("clerk")
+    run_at(10h, requests)
+    scene()
+  })
+}
+
+// Returns the rest of the board's line that starts with these words.
+fn shown_at(time: Duration, words: Str) -> Text {
+  send_at(time, "BOARD").lines().filter_map(line => line.strip_prefix("{words} ")).join("\n")
+}
+
+test "a break is refused for the first reason that fits, and a counter has at most eight" {
+  with_letters([], () => {
+    for request in ["BREAK 1 11:00-12:00", "BREAK 1 09:00-10:00", "UNBREAK 1 11:00"] {
+      expect send("phone", request) == "ERR staff_only"
+      expect send_at(10h, request) == "ERR counter_closed"
+    }
+
+    run_at(10h, ["OPEN 1 verify"])
+    for times in ["9:00-11:00", "12:00-12:00", "23:00-24:01"] {
+      expect send("phone", "BREAK 1 {times}") == "ERR bad_arguments"
+      expect send_at(10h, "BREAK 1 {times}") == "ERR bad_arguments"
+    }
+
+    expect send_at(10h, "BREAK 1 09:00-10:00") == "ERR break_over"
+    for hour in 11..=18 { expect send_at(10h, "BREAK 1 {hour}:00-{hour}:10") == "OK" }
+    expect send_at(10h, "BREAK 1 09:00-10:00") == "ERR break_over"
+    expect send_at(10h, "BREAK 1 19:00-19:10") == "ERR too_many_breaks"
+    run_at(10h, ["BREAK 1 11:00-11:10", "BREAK 1 09:00-12:00"])
+    afternoon = "13:00-13:10,14:00-14:10,15:00-15:10,16:00-16:10,17:00-17:10,18:00-18:10"
+    expect shown_at(10h, "COUNTER 1") == "desk=verify breaks=09:00-12:10,{afternoon}"
+  })
+}
+
+test "a break that's over isn't shown, removed, joined or counted" {
+  with_letters(["OPEN 1 verify"], () => {
+    for hour in 11..=18 { run_at(10h, ["BREAK 1 {hour}:00-{hour}:10"]) }
+    move_clock(70m)
+    wait(5s)  // With no command, the board takes this long to be refreshed.
+    expect shown_at(11h + 10m, "COUNTER 1").starts_with("desk=verify breaks=12:00-12:10,")
+    expect send_at(11h + 10m, "UNBREAK 1 11:00") == "ERR no_such_break"
+    run_at(11h + 10m, ["BREAK 1 11:05-11:20"])
+    expect shown_at(11h + 10m, "COUNTER 1").starts_with("desk=verify breaks=11:05-11:20,12:00-")
+  })
+}
+
+test "breaks that three clerks plan at once are all kept" {
+  with_letters(["OPEN 1 verify"], () => {
+    for i in 0..3 { sign_in("clerk-{i}") }
+    times = ["11:00-12:00", "13:00-14:00", "12:00-13:00"]
+    replies =
+      simulate(only: [], () => tasks.map_index(3, i => send("clerk-{i}", "BREAK 1 {times[i]}")))
+    expect replies == ["OK", "OK", "OK"]
+    expect shown_at(10h, "COUNTER 1") == "desk=verify breaks=11:00-14:00"
   })
 }
 

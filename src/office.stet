@@ -36,6 +36,10 @@ pub fn Office.date_at(self, now: Moment) -> time.Date { time.date(@wall_clock(no
 
 pub fn Office.time_at(self, now: Moment) -> time.TimeOfDay { time.time_of_day(@wall_clock(now)) }
 
+pub fn Office.since_midnight(self, now: Moment) -> Duration {
+  1us * @wall_clock(now).micros().floor_mod(24h.micros())
+}
+
 pub fn Office.closing_time(self, date: time.Date) -> time.TimeOfDay {
   @closing_on.get(weekdays[date.weekday() - 1]) else @closing
 }

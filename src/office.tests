@@ -24,6 +24,16 @@ test until_closing {
   "2027-03-05T14:30:00+05:45" => 30m
 }
 
+fn since_midnight(now: Str) -> Duration {
+  json.decode<Office>(sample).since_midnight(time.parse(now) else panic("not a time"))
+}
+
+test since_midnight {
+  "2027-03-04T00:00:00+05:45"     => 0s
+  "2027-03-04T23:59:59.999+05:45" => 86_399_999ms
+  "1969-03-04T10:00:00+05:45"     => 10h
+}
+
 test "a misspelled weekday is refused" {
   expect json.try_decode<Office>(sample.utf8_lossy().replace("friday", "fri")) is none
 }

@@ -66,7 +66,7 @@ pub spec fn spares_bystanders(before: State, command: Command, after: State) -> 
   every me: Number {
     is_concerned = match command {
       :ticket(_, _) => me == before.next_number
-      :open(_, _) => false
+      :open(_, _) | :plan_break(_, _) | :remove_break(_, _) => false
       :close(counter) => is_at(before, me, counter)
       :call(counter) => before.counters.row(counter) is some(open)
         and (was_called(before, after, me, open.desk)

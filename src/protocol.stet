@@ -1,4 +1,5 @@
 // Parses a request, which is one line of words.
+import ./breaks { Break, Minute }
 import ./rejection { Rejection }
 import ./terms { Counter, Name, Number, Paper }
 import ./visitor { Absence }
@@ -18,6 +19,8 @@ pub type Command =
   | send_away(Counter, Number, Absence)
   | welcome_back(Number)
   | cancel(Number)
+  | plan_break(Counter, Break)
+  | remove_break(Counter, start: Minute)
 
 pub fn parse(line: [u8]) -> Request fails Rejection {
   text = line.utf8() else fail Rejection.unknown_command
@@ -47,13 +50,18 @@ fn parse_command(words: [Str]) -> Command {
     ["SKIP", at, who] => :send_away(counter(at), number(who), :missed_call)
     ["RETURN", who] => :welcome_back(number(who))
     ["CANCEL", who] => :cancel(number(who))
+    ["BREAK", at, times] =>
+      :plan_break(counter(at), Break.read(times) else fail Rejection.bad_arguments)
+    ["UNBREAK", at, start] =>
+      :remove_break(counter(at), Minute.read(start) else fail Rejection.bad_arguments)
     [verb, ..] if command_verbs.has(verb) => fail Rejection.bad_arguments
     else => fail Rejection.unknown_command
   }
 }
 
 const command_verbs = [
-  "TICKET", "OPEN", "CLOSE", "CALL", "DONE", "SENDBACK", "SKIP", "RETURN", "CANCEL",
+  "TICKET", "OPEN", "CLOSE", "CALL", "DONE", "SENDBACK", "SKIP", "RETURN", "CANCEL", "BREAK",
+  "UNBREAK",
 ]
 
 fn paper(words: [Str]) -> Paper { Paper.of(words.join(" ")) else fail Rejection.bad_arguments }

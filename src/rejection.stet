@@ -15,6 +15,9 @@ pub type Rejection =
   | no_such_number  // It was never given, or its application is over.
   | not_away
   | full  // The office has no room for another visitor.
+  | break_over
+  | too_many_breaks
+  | no_such_break  // None starts at that time, or it's over.
 
 // Such a client may be guessing tokens or speaking another protocol, so its later lines mustn't
 // run.

@@ -1,9 +1,10 @@
 // The saved queue, and the changes that can be made to it. A change that fails is discarded whole.
-part state_calls, state_rules, state_timing
+part state_breaks, state_calls, state_rules, state_timing
 
 import time
 import server/saved_state
 import server/store
+import ./breaks { Break, Breaks, Minute }
 import ./line { Waiter }
 import ./office { Desk }
 import ./pace { is_long, Pace }
@@ -31,6 +32,9 @@ pub data OpenCounter {
   gap_began: Moment? = none,
 
   was_last_step_long: Bool = false,
+
+  // These are joined, and in order. Nothing is saved when one ends, so some may be over.
+  breaks: Breaks = [],
 }
 
 pub data VisitorIndexes {
