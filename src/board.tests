@@ -78,7 +78,7 @@ fn Hall.play_afternoon(edit self) -> Map<Number, Visit> {
     }
 
     for counter in @state.counters.all().keys() {
-      number = @state.call(counter, now) catch :nobody_waiting { continue }
+      number = @state.call(counter, now, 12h + 1m * minute) catch :nobody_waiting { continue }
       if not visits.has(number) { visits[number] = Visit { called: minute } }
     }
 

@@ -89,7 +89,7 @@ pub fn run(edit state: State, office: Office, command: Command, now: Moment) -> 
       state.close_counter(counter)
       "OK"
     }
-    :call(counter) => "OK {state.call(counter, now)}"
+    :call(counter) => "OK {state.call(counter, now, office.since_midnight(now))}"
     :done(counter, number) => match state.finish_step(counter, number, office.desks, now) {
       some(desk) => "OK next={desk}"
       none => "OK finished"

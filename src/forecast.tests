@@ -80,7 +80,7 @@ test "the forecast comes true if nothing unforeseen happens" (seed: u32) {
     }
 
     for counter in state.counters.all().keys() {
-      number = state.call(counter, noon + time) catch :nobody_waiting { continue }
+      number = state.call(counter, noon + time, 12h + time) catch :nobody_waiting { continue }
       if seen.add(number) { expect expected[number].call_in == time }
     }
 

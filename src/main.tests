@@ -862,6 +862,7 @@ test "a break is refused for the first reason that fits, and a counter has at mo
     run_at(10h, ["BREAK 1 11:00-11:10", "BREAK 1 09:00-12:00"])
     afternoon = "13:00-13:10,14:00-14:10,15:00-15:10,16:00-16:10,17:00-17:10,18:00-18:10"
     expect shown_at(10h, "COUNTER 1") == "desk=verify breaks=09:00-12:10,{afternoon}"
+    expect send_at(10h, "CALL 1") == "ERR on_break"
   })
 }
 
@@ -885,6 +886,25 @@ test "breaks that three clerks plan at once are all kept" {
       simulate(only: [], () => tasks.map_index(3, i => send("clerk-{i}", "BREAK 1 {times[i]}")))
     expect replies == ["OK", "OK", "OK"]
     expect shown_at(10h, "COUNTER 1") == "desk=verify breaks=11:00-14:00"
+  })
+}
+
+test "a counter finishes with its visitor during a break, and calls nobody else until it ends" {
+  is_restarted = each(false, true)
+  with_letters(["OPEN 1 verify", "TICKET id", "TICKET id", "CALL 1", "BREAK 1 10:02-10:30"], () => {
+    expect send_at(10h + 3m, "CALL 1") == "OK 1"
+    expect shown_at(10h + 3m, "COUNTER 1") == "desk=verify serving=1 breaks=10:02-10:30"
+    expect send_at(10h + 4m, "DONE 1 1") == "OK finished"
+    expect send_at(10h + 4m, "CALL 1") == "ERR on_break"
+    expect shown_at(10h + 4m, "DESK verify") == "counters=1 waiting=1 pace=4"
+    if is_restarted {
+      move_clock(6m)
+      restart()
+    }
+
+    expect send_at(10h + 29m + 59s, "CALL 1") == "ERR on_break"
+    expect send_at(10h + 30m, "CALL 1") == "OK 2"
+    expect shown_at(10h + 30m, "COUNTER 1") == "desk=verify serving=2"
   })
 }
 

@@ -10,6 +10,7 @@ pub type Rejection =
   | no_such_desk
   | counter_closed
   | counter_in_use  // It's open for another desk.
+  | on_break
   | nobody_waiting
   | not_at_counter  // That number isn't the one at that counter.
   | no_such_number  // It was never given, or its application is over.

@@ -72,7 +72,7 @@ test "a number can't be dropped along with a change to someone else, or at night
 }
 
 test "a call can't pass anyone unfairly, or without counting it" {
-  expect is_allowed(state => { _ = state.call(Counter(2), noon) })
+  expect is_allowed(state => { _ = state.call(Counter(2), noon, 12h) })
   expect not is_allowed(
     state => state.edit_visitor(4, visitor => visitor.call_to(Counter(2), noon))
   )
@@ -87,7 +87,7 @@ test "an overtaking can't be counted for someone who wasn't passed" {
 
   // Number 4 is called past 2 and 3. Number 1 is senior too, but isn't waiting.
   expect not is_allowed(state => {
-    _ = state.call(Counter(2), noon)
+    _ = state.call(Counter(2), noon, 12h)
     state.edit_visitor(1, visitor => visitor.count_overtake())
   })
 
@@ -107,15 +107,15 @@ test "a full hall takes nobody else until someone leaves, and a returner loses n
   var state = State.new()
   state.open_counter(Counter(1), "pay")
   _ = state.admit(Visitor("fee", ["pay"], false))
-  state.send_away(Counter(1), state.call(Counter(1), noon), :missing_paper("voucher"), noon)
+  state.send_away(Counter(1), state.call(Counter(1), noon, 12h), :missing_paper("voucher"), noon)
   for _ in 0..max_in_hall { _ = state.admit(Visitor("fee", ["pay"], false)) }
 
-  expect state.call(Counter(1), noon) == 2
+  expect state.call(Counter(1), noon, 12h) == 2
   expect state.admit(Visitor("fee", ["pay"], false)) fails :full
   expect state.welcome_back(1) fails :full
   state.cancel(2)
   expect state.welcome_back(1) == "pay"
-  expect state.call(Counter(1), noon) == 1
+  expect state.call(Counter(1), noon, 12h) == 1
 }
 
 test "a number lapses after 30 days away, unless it's waiting for a paper" {
@@ -123,8 +123,8 @@ test "a number lapses after 30 days away, unless it's waiting for a paper" {
   state.begin_day(time.Date { year: 2027, month: 3, day: 1 })
   state.open_counter(Counter(1), "pay")
   for _ in 0..3 { _ = state.admit(Visitor("fee", ["pay"], false)) }
-  state.send_away(Counter(1), state.call(Counter(1), noon), :missing_paper("voucher"), noon)
-  state.send_away(Counter(1), state.call(Counter(1), noon), :missed_call, noon)
+  state.send_away(Counter(1), state.call(Counter(1), noon, 12h), :missing_paper("voucher"), noon)
+  state.send_away(Counter(1), state.call(Counter(1), noon, 12h), :missed_call, noon)
 
   state.begin_day(time.Date { year: 2027, month: 3, day: 31 })
   expect state.visitors.all().keys() == [1, 2, 3]
@@ -142,7 +142,7 @@ test "a night with a date that isn't later changes nothing" {
 
   state.begin_day(time.Date { year: 2027, month: 3, day: each(1, 2) })
   expect state.today.day == 2
-  expect state.call(Counter(1), noon) == 1
+  expect state.call(Counter(1), noon, 12h) == 1
 }
 
 test "100,000 unfinished applications stop new ones, but not a return, until some lapse" {

@@ -2,7 +2,8 @@
 part of state
 
 // Returns the number that the counter is to serve. If it has one already, that's called again.
-pub fn State.call(edit self, counter: Counter, now: Moment) -> Number {
+// `time` is what the office's clock shows `now`, counted from midnight.
+pub fn State.call(edit self, counter: Counter, now: Moment, time: Duration) -> Number {
   claim if succeeds { @follows(old self) }
 
   // The number that's announced is at this counter, and at no other.
@@ -11,7 +12,9 @@ pub fn State.call(edit self, counter: Counter, now: Moment) -> Number {
   }
 
   open = @counters.get(counter) else fail Rejection.counter_closed
-  @number_at(counter) else @call_next(counter, open.desk, now)
+  if @number_at(counter) is some(number) { return number }
+  if open.breaks.any(each => each.is_under_way(time)) { fail Rejection.on_break }
+  @call_next(counter, open.desk, now)
 }
 
 spec fn State.waits_at(self, number: Number, desk: Name) -> Bool {
