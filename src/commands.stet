@@ -82,7 +82,7 @@ pub fn run(edit state: State, office: Office, command: Command, now: Moment) -> 
     }
     :open(counter, desk) => {
       if not office.desks.has(desk) { fail Rejection.no_such_desk }
-      state.open_counter(counter, desk)
+      state.open_counter(counter, desk, office.breaks_left(now))
       "OK"
     }
     :close(counter) => {

@@ -908,6 +908,45 @@ test "a counter finishes with its visitor during a break, and calls nobody else 
   })
 }
 
+fn file_with_break(times: Str) -> Text {
+  letters_file.replace(`"closing"`, `"breaks": ["TIMES"], "closing"`).replace("TIMES", times)
+}
+
+test "a counter that opens gets the daily breaks that aren't over, as its own" {
+  with_office(file_with_break("13:00-13:30"), () => {
+    sign_in("clerk")
+    run_at(12h + 58m, ["OPEN 1 verify", "TICKET letter"])
+    expect shown_at(12h + 58m, "COUNTER 1") == "desk=verify breaks=13:00-13:30"
+
+    run_at(12h + 58m, ["OPEN 2 verify", "UNBREAK 1 13:00", "OPEN 1 verify"])
+    restart()
+    expect shown_at(12h + 58m, "COUNTER 1") == "desk=verify"
+    expect shown_at(12h + 58m, "COUNTER 2") == "desk=verify breaks=13:00-13:30"
+
+    run_at(13h + 10m, ["BREAK 1 15:00-16:00", "CLOSE 1", "OPEN 1 verify"])
+    expect send_at(13h + 10m, "CALL 1") == "ERR on_break"
+    expect shown_at(13h + 10m, "COUNTER 1") == "desk=verify breaks=13:00-13:30"
+    run_at(13h + 30m, ["OPEN 3 verify", "BREAK 1 15:00-24:00"])
+    expect shown_at(13h + 30m, "COUNTER 3") == "desk=verify"
+
+    move_days(1)
+    run_at(10h, ["OPEN 1 verify"])
+    expect shown_at(10h, "COUNTER") == "1 desk=verify breaks=13:00-13:30"
+  })
+}
+
+test "the server won't start with a bad daily break" {
+  with_server(() => {
+    send_sigterm()
+    write_file("bad.json", file_with_break("13:30-13:00"))
+
+    since = checkpoint()
+    server = start_command("--listen 127.0.0.1:8090 --office bad.json")
+    expect server.wait_for_exit(10s) == 2
+    expect since.was_logged("with the earlier time first")
+  })
+}
+
 // ## Tokens
 
 // Returns the server's exit code with this STAFF_TOKENS, or none if it runs, in which case `secret`

@@ -1,6 +1,7 @@
 // The office file, which describes the desks, the services and the hours.
 import json { Json }
 import time
+import ./breaks { Break, Breaks, joined, not_over }
 import ./rejection { Rejection }
 import ./terms { Name, Route }
 
@@ -19,9 +20,11 @@ pub data Office {
   closing: time.TimeOfDay,
   closing_on: Map<Weekday, time.TimeOfDay> = Map(),  // For days with other hours.
   utc_offset_minutes: time.Offset = 345,             // Nepal's is 5:45, all year.
+  breaks: List<Break> = [],                          // Each counter gets these when it opens.
 }
   where services.all((_, route) => route.all(desk => desks.has(desk))),
-    "a service goes to a desk that isn't among the desks"
+    "a service goes to a desk that isn't among the desks",
+    Breaks.of(joined(breaks)) is not none, "there are more than eight breaks"
 
 pub Office is Json
 
@@ -38,6 +41,11 @@ pub fn Office.time_at(self, now: Moment) -> time.TimeOfDay { time.time_of_day(@w
 
 pub fn Office.since_midnight(self, now: Moment) -> Duration {
   1us * @wall_clock(now).micros().floor_mod(24h.micros())
+}
+
+// Returns the daily breaks that aren't over.
+pub fn Office.breaks_left(self, now: Moment) -> Breaks {
+  not_over(joined(@breaks), @since_midnight(now))
 }
 
 pub fn Office.closing_time(self, date: time.Date) -> time.TimeOfDay {

@@ -37,3 +37,25 @@ test since_midnight {
 test "a misspelled weekday is refused" {
   expect json.try_decode<Office>(sample.utf8_lossy().replace("friday", "fri")) is none
 }
+
+// Returns the breaks of a counter that opens at 05:45, if the office file has these.
+fn daily_breaks(listed: Str) -> Text {
+  file = `{"closing": "17:00", "desks": {}, "services": {}, "breaks": LIST}`
+  office = json.try_decode<Office>(file.replace("LIST", listed)) else return "refused"
+  office.breaks_left(Moment.epoch()).map(each => "{each}").join(",")
+}
+
+test daily_breaks {
+  `[]`                           => ""
+  `["15:00-24:00", "13:15-14:00", "13:00-13:15"]` => "13:00-14:00,15:00-24:00"
+  `["04:00-04:30", "05:00-05:30", "05:30-06:00"]` => "05:00-06:00"
+  `["13:00-13:30", "lunch"]`     => "refused"
+  `[{"start": 780, "end": 810}]` => "refused"
+  `"13:00-13:30"`                => "refused"
+}
+
+test "an office has at most eight daily breaks, once they're joined" {
+  eight = List.filled_by(8, i => "{10 + i}:00-{10 + i}:10")
+  expect daily_breaks(json.encode(eight + [eight[0]])) == eight.join(",")
+  expect daily_breaks(json.encode(eight + ["19:00-19:10"])) == "refused"
+}

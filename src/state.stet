@@ -178,10 +178,10 @@ fn State.visitor_at(self, counter: Counter, number: Number) -> Visitor {
   fail Rejection.not_at_counter
 }
 
-pub fn State.open_counter(edit self, counter: Counter, desk: Name) {
+pub fn State.open_counter(edit self, counter: Counter, desk: Name, daily: Breaks = []) {
   match @counters.get(counter) {
     some(open) => if open.desk != desk { fail Rejection.counter_in_use }
-    none => @counters.put(counter, OpenCounter { desk })
+    none => @counters.put(counter, OpenCounter { desk, breaks: daily })
   }
 }
 
