@@ -43,6 +43,11 @@ pub fn Break.is_over(self, time: Duration) -> Bool { @end.time() <= time }
 
 pub fn Break.is_under_way(self, time: Duration) -> Bool { @start.time() <= time < @end.time() }
 
+// Whether it's under way at either time, or at any in between. The two may be in either order.
+pub fn Break.falls_between(self, one: Duration, other: Duration) -> Bool {
+  @start.time() <= max(one, other) and min(one, other) < @end.time()
+}
+
 pub fn not_over(breaks: [Break], time: Duration) -> List<Break> {
   breaks.filter(each => not each.is_over(time))
 }

@@ -104,11 +104,11 @@ pub fn run(edit state: State, office: Office, command: Command, now: Moment) -> 
       "OK"
     }
     :plan_break(counter, planned) => {
-      state.plan_break(counter, planned, office.since_midnight(now))
+      state.plan_break(counter, planned, now, office.since_midnight(now))
       "OK"
     }
     :remove_break(counter, start) => {
-      state.remove_break(counter, start, office.since_midnight(now))
+      state.remove_break(counter, start, now, office.since_midnight(now))
       "OK"
     }
   }

@@ -908,6 +908,54 @@ test "a counter finishes with its visitor during a break, and calls nobody else 
   })
 }
 
+// Three counters call at 10:00, finish at 10:04, call at 10:20 and finish at 10:24. Each is also
+// sent these requests, with its number for the #, at so many minutes past ten. They come after a
+// DONE in the same minute, and before a CALL. Returns the pace and the last forecast.
+fn forecast_after(requests: [(Int, Str)]) -> Text {
+  var shown = ""
+  with_morning(counters: 3, numbers: 60, () => {
+    for minute in 0..24 {
+      time = 10h + 1m * minute
+      if minute == 4 { run_at(time, first_three_done) }
+      for (at, request) in requests {
+        if at != minute { continue }
+        for counter in 1..=3 {
+          expect send_at(time, request.replace("#", "{counter}")).starts_with("OK")
+        }
+      }
+
+      if minute is 0 | 20 { run_at(time, three_calls) }
+    }
+
+    run_at(10h + 24m, ["DONE 1 4", "DONE 2 5", "DONE 3 6"])
+    shown = forecast_at(10h + 24m)
+  })
+
+  shown
+}
+
+test "a step begins at its CALL if there was a break in the gap before it" {
+  requests: List<(Int, Str)> = each(
+    [(4, "BREAK # 10:05-10:19")],
+    [(4, "BREAK # 10:05-11:00"), (20, "UNBREAK # 10:05")],
+    [(4, "BREAK # 10:05-10:10"), (12, "BREAK # 13:00-13:30")],
+    [(1, "BREAK # 10:02-10:30"), (4, "UNBREAK # 10:02")],
+    [(18, "BREAK # 09:00-10:20")],
+  )
+  expect forecast_after(requests) == "pace=4 VISITOR 60 call_in=68 done_in=72 outlook=ok"
+}
+
+test "a gap still counts if no break was under way in it" {
+  requests: List<(Int, Str)> = each(
+    [],
+    [(4, "BREAK # 10:05-11:00"), (4, "UNBREAK # 10:05")],
+    [(1, "BREAK # 10:02-10:04")],
+    [(4, "BREAK # 10:21-11:00"), (22, "CALL #")],
+    [(21, "BREAK # 10:05-11:00"), (22, "UNBREAK # 10:05")],
+  )
+  expect forecast_after(requests) == "pace=8 VISITOR 60 call_in=136 done_in=144 outlook=ok"
+}
+
 fn file_with_break(times: Str) -> Text {
   letters_file.replace(`"closing"`, `"breaks": ["TIMES"], "closing"`).replace("TIMES", times)
 }

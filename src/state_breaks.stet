@@ -1,20 +1,24 @@
-// Planning a counter's breaks.
+// Planning a counter's breaks. `time` is what the office's clock shows `now`, counted from
+// midnight.
 part of state
 
-pub fn State.plan_break(edit self, counter: Counter, planned: Break, time: Duration) {
-  var open = @counters.get(counter) else fail Rejection.counter_closed
+pub fn State.plan_break(edit self, counter: Counter, planned: Break, now: Moment, time: Duration) {
+  open = @counters.get(counter) else fail Rejection.counter_closed
   if planned.is_over(time) { fail Rejection.break_over }
-  open.breaks = Breaks.of(breaks.joined(breaks.not_over(open.breaks, time) + [planned]))
-    else fail Rejection.too_many_breaks
-  @counters.put(counter, open)
+  joined = breaks.joined(breaks.not_over(open.breaks, time) + [planned])
+  @set_breaks(counter, Breaks.of(joined) else fail Rejection.too_many_breaks, now, time)
 }
 
-pub fn State.remove_break(edit self, counter: Counter, start: Minute, time: Duration) {
-  var open = @counters.get(counter) else fail Rejection.counter_closed
+pub fn State.remove_break(edit self, counter: Counter, start: Minute, now: Moment, time: Duration) {
+  open = @counters.get(counter) else fail Rejection.counter_closed
   if not open.breaks.any(each => each.start == start and not each.is_over(time)) {
     fail Rejection.no_such_break
   }
 
-  open.breaks = open.breaks.filter(each => each.start != start)
-  @counters.put(counter, open)
+  @set_breaks(counter, open.breaks.filter(each => each.start != start), now, time)
+}
+
+fn State.set_breaks(edit self, counter: Counter, planned: Breaks, now: Moment, time: Duration) {
+  @drop_gap_if_rested(counter, now, time)
+  @counters.put(counter, OpenCounter { ..@known_counter(counter), breaks: planned })
 }

@@ -14,6 +14,7 @@ pub fn State.call(edit self, counter: Counter, now: Moment, time: Duration) -> N
   open = @counters.get(counter) else fail Rejection.counter_closed
   if @number_at(counter) is some(number) { return number }
   if open.breaks.any(each => each.is_under_way(time)) { fail Rejection.on_break }
+  @drop_gap_if_rested(counter, now, time)
   @call_next(counter, open.desk, now)
 }
 

@@ -1,5 +1,5 @@
 // Timing the steps that make a desk's pace. A step includes the gap before its CALL, if someone was
-// waiting for all of that.
+// waiting for all of that, and the counter had no break in it.
 part of state
 
 fn State.has_line(self, desk: Name) -> Bool {
@@ -53,6 +53,15 @@ spec fn State.dropped_gap_if_idle(self, before: State, counter: Counter, desk: N
 
 fn State.drop_gap(edit self, counter: Counter) {
   @counters.put(counter, OpenCounter { ..@known_counter(counter), gap_began: none })
+}
+
+// Nothing is saved when a break begins, so call this before a new CALL, and before any of the
+// counter's breaks is forgotten.
+fn State.drop_gap_if_rested(edit self, counter: Counter, now: Moment, time: Duration) {
+  open = @known_counter(counter)
+  freed = open.gap_began else return
+  has_rested = open.breaks.any(each => each.falls_between(time - (now - freed), time))
+  if has_rested and @number_at(counter) is none { @drop_gap(counter) }
 }
 
 // A long step is taken for an interruption, and left out, unless its counter's last was long too.
