@@ -956,6 +956,16 @@ test "a gap still counts if no break was under way in it" {
   expect forecast_after(requests) == "pace=8 VISITOR 60 call_in=136 done_in=144 outlook=ok"
 }
 
+test "breaks follow a clock that's set back, whatever its date" {
+  with_letters(["OPEN 1 verify", "TICKET id", "BREAK 1 10:10-10:20"], () => {
+    run_at(10h + 25m, ["TICKET id"])
+    expect shown_at(10h + 25m, "COUNTER 1") == "desk=verify"
+    move_days(each(0, -400))
+    expect send_at(10h + 15m, "CALL 1") == "ERR on_break"
+    expect send_at(10h + 9m, "CALL 1") == "OK 1"
+  })
+}
+
 fn file_with_break(times: Str) -> Text {
   letters_file.replace(`"closing"`, `"breaks": ["TIMES"], "closing"`).replace("TIMES", times)
 }

@@ -3,6 +3,7 @@
 import json
 import random
 import server/saved_state
+import ./board { Board }
 import ./commands
 import ./office { Office }
 import ./pace { Pace }
@@ -25,6 +26,7 @@ type Event =
   | opened(Int)
   | called(Int)
   | freed(Int)
+  | rested(Int)
   | finished(Int, is_long: Bool)
   | nobody_waits(desk: Text)
 
@@ -37,6 +39,9 @@ data Model {
   overtakings: List<(Int, Text)> = [],  // Who was overtaken, and at which desk.
   diary: List<(Moment, Event)> = [],
   steps: List<(Text, Int)> = [],  // The desk and the seconds of each of today's steps that count.
+  plans_breaks: Bool = false,
+  daily_minutes_off: List<Int> = [],
+  minutes_off: Map<Int, Set<Int>> = Map(),  // Each minute of the day that's in a counter's breaks.
 }
 
 fn Model.note(edit self, event: Event) { @diary.push((@now, event)) }
@@ -49,7 +54,7 @@ fn Model.line(self, desk: Text) -> List<Person> {
 fn Model.time_step(edit self, counter: Int, desk: Text) {
   call = @diary.find_last_where(each => each.1 == :called(counter)) else panic("nobody was called")
   before_call = @diary[..call].last_where(each => match each.1 {
-    :opened(at) | :called(at) | :freed(at) => at == counter
+    :opened(at) | :called(at) | :freed(at) | :rested(at) => at == counter
     :nobody_waits(at) => at == desk
     :finished(_, _) => false
   })
@@ -82,6 +87,7 @@ fn Model.may_pass(self, person: Person, senior: Person, desk: Text) -> Bool {
 fn Model.call(edit self, counter: Int) -> Text {
   desk = @counters.get(counter) else return "ERR counter_closed"
   if @people.first_where(p => p.counter == counter) is some(same) { return "OK {same.number}" }
+  if @minutes_off[counter].has(@minute()) { return "ERR on_break" }
 
   line = @line(desk)
   eligible = line.filter(p => line.all(q => q.number >= p.number or @may_pass(p, q, desk)))
@@ -120,6 +126,8 @@ fn Model.step(edit self, edit rng: random.Rng) -> (Text, Text) {
   }
 
   counter = 1 + rng.below(3)
+  if @plans_breaks and rng.below(4) == 0 { return @change_breaks(counter, edit rng) }
+
   anyone = 1 + rng.below(@issued + 1)
   at_counter = @people.first_where(p => p.counter == counter)?.number else anyone
   number = if rng.below(8) == 0 { anyone } else { at_counter }
@@ -137,7 +145,11 @@ fn Model.step(edit self, edit rng: random.Rng) -> (Text, Text) {
     }
     4..=5 => {
       desk: Text = ["a", "b"][rng.below(2)]
-      if not @counters.has(counter) { @note(:opened(counter)) }
+      if not @counters.has(counter) {
+        @note(:opened(counter))
+        @minutes_off[counter] = Set.of(@daily_minutes_off)
+      }
+
       is_in_use = @counters.get_or_insert(counter, desk) != desk
       ("OPEN {counter} {desk}", if is_in_use { "ERR counter_in_use" } else { "OK" })
     }
@@ -173,6 +185,66 @@ fn Model.welcome_back(edit self, number: Int) -> Text {
   "OK next={person.desks[..1]}"
 }
 
+// The minute of the day in Nepal.
+fn Model.minute(self) -> Int { (@now.seconds() / 60 + 345) % 1_440 }
+
+fn clock_face(minute: Int) -> Text { "{(minute / 60).zero_pad(2)}:{(minute % 60).zero_pad(2)}" }
+
+// A break is a run of minutes off. This returns the start and the end of each that isn't over.
+fn Model.breaks(self, counter: Int) -> List<(Int, Int)> {
+  off = @minutes_off[counter]
+  starts = off.filter(minute => not off.has(minute - 1)).keys().sorted()
+  lasts = off.filter(minute => not off.has(minute + 1)).keys().sorted()
+  List.filled_by(starts.size, i => (starts[i], lasts[i] + 1)).filter(each => each.1 > @minute())
+}
+
+fn Model.change_breaks(edit self, counter: Int, edit rng: random.Rng) -> (Text, Text) {
+  start = (@minute() - 8 + rng.below([20, 1_000][rng.below(2)])).clamp(0, 1_439)
+  if rng.below(4) > 0 {
+    end = min(start + 1 + rng.below(10), 1_440)
+    request = "BREAK {counter} {clock_face(start)}-{clock_face(end)}"
+    return (request, @plan_break(counter, start, end))
+  }
+
+  is_aimed = @counters.has(counter) and rng.below(3) > 0
+  chosen = if is_aimed and @breaks(counter).first() is some(next) { next.0 } else { start }
+  ("UNBREAK {counter} {clock_face(chosen)}", @remove_break(counter, chosen))
+}
+
+fn Model.plan_break(edit self, counter: Int, start: Int, end: Int) -> Text {
+  if not @counters.has(counter) { return "ERR counter_closed" }
+  if end <= @minute() { return "ERR break_over" }
+
+  var off = Set<Int>()
+  for each in @breaks(counter) + [(start, end)] {
+    for minute in each.0..each.1 { off.add(minute) }
+  }
+
+  before = replace(edit @minutes_off[counter], off)
+  if @breaks(counter).size <= 8 { return "OK" }
+  @minutes_off[counter] = before
+  "ERR too_many_breaks"
+}
+
+fn Model.remove_break(edit self, counter: Int, start: Int) -> Text {
+  if not @counters.has(counter) { return "ERR counter_closed" }
+  breaks = @breaks(counter)
+  (_, end) = breaks.first_where(each => each.0 == start) else return "ERR no_such_break"
+  @minutes_off[counter].retain(minute => not (start <= minute < end))
+  "OK"
+}
+
+// Looks at every counter in every minute that passes, to see if it's on a break.
+fn Model.watch_for(edit self, pause: Duration) {
+  first = @minute()
+  @now += pause
+  for minute in first..=@minute() {
+    for counter in @counters.keys() {
+      if @minutes_off[counter].has(minute) { @note(:rested(counter)) }
+    }
+  }
+}
+
 // Gives the model's next request to the real queue too.
 fn compare_step(edit model: Model, edit state: State, office: Office, edit rng: random.Rng) {
   (request, expected) = model.step(edit rng)
@@ -196,6 +268,13 @@ test "every reply is the model's, and no rule refuses a fair change" (seed: u32)
 // most that a step can take at each desk without being long.
 const pauses = [0s, 0s, 0s, 400ms, 1s, 20s, 1m, 1m, 2m, -3m, 17m, 23m]
 
+fn compare_paces(model: Model, state: State, office: Office) {
+  for name, desk in office.desks {
+    pace = state.paces.get(name) else Pace.new()
+    expect pace.average(1m * desk.minutes) == model.pace(name, desk.minutes)
+  }
+}
+
 // The crowd is small, so that lines often run out.
 test "after any commands, pauses and nights, each desk's pace is the model's" (seed: u32) {
   office = json.decode<Office>(office_file)
@@ -208,9 +287,35 @@ test "after any commands, pauses and nights, each desk's pace is the model's" (s
       state.begin_day(state.today.plus_days(1) else panic("it's still 1970"))
     }
 
-    for name, desk in office.desks {
-      pace = state.paces.get(name) else Pace.new()
-      expect pace.average(1m * desk.minutes) == model.pace(name, desk.minutes)
+    compare_paces(model, state, office)
+  }
+}
+
+// The model sees a break by watching the minutes pass, so its clock only runs forward here.
+test "with breaks too, every reply, each pace and the board's breaks are the model's" (seed: u32) {
+  lunch = `"breaks": ["13:00-13:30"], "closing"`
+  office = json.decode<Office>(office_file.replace(`"closing"`, lunch))
+  var rng = random.new(seed), state = State.new()
+  var model = Model {
+    crowd: 2 + rng.below(10),
+    plans_breaks: true,
+    daily_minutes_off: List.filled_by(30, i => 13 * 60 + i),
+  }
+
+  for _ in 0..400 {
+    model.watch_for(pauses[rng.below(pauses.size)].abs())
+    if office.date_at(model.now) != state.today {
+      model.pass_night()
+      state.begin_day(office.date_at(model.now))
     }
+
+    compare_step(edit model, edit state, office, edit rng)
+    compare_paces(model, state, office)
+
+    counter = rng.choice(model.counters.keys()) else continue
+    board = Board(Frozen.of(copy state), office, model.now)
+    lines = board.text.lines().filter(line => line.starts_with("COUNTER {counter} "))
+    expected = model.breaks(counter).map(each => "{clock_face(each.0)}-{clock_face(each.1)}")
+    expect (lines[0].cut_text(" breaks=").1 else "") == expected.join(",")
   }
 }
