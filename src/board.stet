@@ -33,7 +33,8 @@ fn draw(
   now: Moment,
 ) -> (Text, Map<Number, Text>) {
   staffing = staffing_of(counters, paces, office)
-  estimates = forecast.project(hall, staffing, now)
+  since_midnight = office.since_midnight(now)
+  estimates = forecast.project(hall, staffing, office.breaks_left(now), now, since_midnight)
   until_closing = office.until_closing(now)
 
   closing = office.closing_time(office.date_at(now))
@@ -41,7 +42,8 @@ fn draw(
     "BOARD time={hours_and_minutes(office.time_at(now))} closing={hours_and_minutes(closing)}\n"
   for desk, staff in staffing {
     waiting = hall.count((_, visitor) => visitor.place is :waiting and visitor.desk() == desk)
-    text.add("DESK {desk} counters={staff.counters} waiting={waiting} pace={minutes(staff.pace)}\n")
+    pace = minutes(staff.pace)
+    text.add("DESK {desk} counters={staff.counters.size} waiting={waiting} pace={pace}\n")
   }
 
   var at_counters = Map<Counter, Number>()
@@ -51,7 +53,7 @@ fn draw(
 
   for (counter, open) in counters.all().to_list() {
     serving = if at_counters.get(counter) is some(number) { " serving={number}" } else { "" }
-    planned = breaks.not_over(open.breaks, office.since_midnight(now)).map(each => "{each}")
+    planned = breaks.not_over(open.breaks, since_midnight).map(each => "{each}")
     listed = if planned.is_empty() { "" } else { " breaks={planned.join(",")}" }
     text.add("COUNTER {counter} desk={open.desk}{serving}{listed}\n")
   }
@@ -90,10 +92,12 @@ fn staffing_of(
   var staffing = Map<Name, Staffing>()
   for name, desk in office.desks {
     pace = paces.get(name) else Pace.new()
-    staffing[name] = Staffing { counters: 0, pace: pace.average(1m * desk.minutes) }
+    staffing[name] = Staffing { counters: Map(), pace: pace.average(1m * desk.minutes) }
   }
 
-  for open in counters.all().values() { staffing[open.desk].counters += 1 }
+  for (counter, open) in counters.all().to_list() {
+    staffing[open.desk].counters[counter] = open.breaks
+  }
 
   staffing
 }

@@ -56,6 +56,20 @@ fn Hall.play_morning(edit self, edit rng: random.Rng) {
   }
 }
 
+// Most of these start in the two hours after noon, and a few last until midnight.
+fn any_break(edit rng: random.Rng) -> breaks.Break {
+  start = 11 * 60 + 30 + rng.below(150)
+  end = if rng.below(20) == 0 { 24 * 60 } else { start + 1 + rng.below(40) }
+  breaks.Break { start: breaks.Minute(start), end: breaks.Minute(end) }
+}
+
+fn Hall.plan_breaks(edit self, edit rng: random.Rng) {
+  for _ in 0..rng.below(3) { @office.breaks.push(any_break(edit rng)) }
+  for _ in 0..rng.below(12) {
+    _ = @send("BREAK {1 + rng.below(6)} {any_break(edit rng)}", noon - 15m)
+  }
+}
+
 // In minutes from noon.
 data Visit { called: Int, done: Int = 0 }
 
@@ -78,7 +92,10 @@ fn Hall.play_afternoon(edit self) -> Map<Number, Visit> {
     }
 
     for counter in @state.counters.all().keys() {
-      number = @state.call(counter, now, 12h + 1m * minute) catch :nobody_waiting { continue }
+      number = @state.call(counter, now, 12h + 1m * minute) catch :nobody_waiting | :on_break {
+        continue
+      }
+
       if not visits.has(number) { visits[number] = Visit { called: minute } }
     }
 
@@ -98,6 +115,7 @@ test "from any hall, the board's times come true, and it warns just those who fi
   }
 
   hall.play_morning(edit rng)
+  if each(false, true) { hall.plan_breaks(edit rng) }
   board = Board(Frozen.of(copy hall.state), hall.office, noon)
 
   visits = hall.play_afternoon()

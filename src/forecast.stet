@@ -1,11 +1,12 @@
 // Projects everyone's wait, by playing out the rest of the day with the rule that real calls use.
 // It assumes that nobody else arrives or leaves, and that the open counters stay open.
+import ./breaks { Breaks }
 import ./line { Waiter }
-import ./terms { Name, Number }
+import ./terms { Counter, Name, Number }
 import ./visitor { Visitor }
 
-// How many counters serve a desk, and how long one takes over a visitor.
-pub data Staffing { counters: Size, pace: Duration }
+// The counters that serve a desk, with their breaks, and how long one takes over a visitor.
+pub data Staffing { counters: Map<Counter, Breaks>, pace: Duration }
 
 pub data Estimate {
   call_in: Duration,  // Until the next call. It's 0 for someone who is at a counter.
@@ -15,26 +16,39 @@ pub data Estimate {
   unstaffed_desk: Name?,
 }
 
-data Desk { pace: Duration, idle_counters: Int, waiters: List<Waiter> = [] }
+// An unstaffed desk is played out with this counter. Another desk may have one of the same number.
+const assumed_counter = Counter(1)
 
-// Times are counted from the start of the forecast.
-data StepEnd { at: Duration, number: Number }
+data Desk {
+  pace: Duration,
+  counters: Map<Counter, Breaks>,
+  idle_counters: Heap<Counter> = Heap(),  // A break isn't noticed until it's the counter's turn.
+  waiters: List<Waiter> = [],
+}
+
+// The end of a step, or of a break if there's no number. Times are counted from the start of the
+// forecast.
+data Ending { at: Duration, desk: Name, counter: Counter, number: Number? }
 
 data Day {
+  start: Duration,  // This is counted from midnight, as breaks are.
   desks: Map<Name, Desk> = Map(),
   visitors: Map<Number, Visitor>,
-  step_ends: Heap<StepEnd> = Heap(),
+  endings: Heap<Ending> = Heap(),
   first_calls: Map<Number, Duration> = Map(),
   finishes: Map<Number, Duration> = Map(),
 }
 
 // `hall` has everyone who is waiting or at a counter, and `staffing` has every desk that they need.
+// `since_midnight` is what the office's clock shows `now`.
 pub fn project(
   hall: Map<Number, Visitor>,
   staffing: Map<Name, Staffing>,
+  daily_breaks: Breaks,
   now: Moment,
+  since_midnight: Duration,
 ) -> Map<Number, Estimate> {
-  var day = Day.new(hall, staffing, now)
+  var day = Day.new(hall, staffing, daily_breaks, now, since_midnight)
   day.play_out()
 
   var estimates = Map<Number, Estimate>()
@@ -42,7 +56,7 @@ pub fn project(
     estimates[number] = Estimate {
       call_in: day.first_calls[number],
       done_in: day.finishes[number],
-      unstaffed_desk: visitor.route.first_where(desk => staffing[desk].counters == 0),
+      unstaffed_desk: visitor.route.first_where(desk => staffing[desk].counters.is_empty()),
     }
   }
 
@@ -55,47 +69,71 @@ fn time_left(pace: Duration, elapsed: Duration) -> Duration {
   max(pace - max(elapsed, 0s), pace / 4)
 }
 
-fn Day.new(hall: Map<Number, Visitor>, staffing: Map<Name, Staffing>, now: Moment) -> Day {
-  var day = Day { visitors: hall }
+fn Day.new(
+  hall: Map<Number, Visitor>,
+  staffing: Map<Name, Staffing>,
+  daily_breaks: Breaks,
+  now: Moment,
+  since_midnight: Duration,
+) -> Day {
+  var day = Day { start: since_midnight, visitors: hall }, busy = Set<(Name, Counter)>()
   for name, staff in staffing {
-    day.desks[name] = Desk { pace: staff.pace, idle_counters: max(staff.counters, 1) }
+    var desk = Desk { pace: staff.pace, counters: staff.counters }
+    if desk.counters.is_empty() { desk.counters[assumed_counter] = daily_breaks }
+    day.desks[name] = desk
   }
 
   for number, visitor in hall {
     edit desk = day.desks[visitor.desk()]
     match visitor.place {
       :waiting => desk.waiters.push(visitor.as_waiter(number))
-      :called(_, since) => {
-        desk.idle_counters -= 1
+      :called(counter, since) => {
+        busy.add((visitor.desk(), counter))
         day.first_calls[number] = 0s
-        day.step_ends.push(StepEnd { at: time_left(desk.pace, now - since), number }, ends_sooner)
+        at = time_left(desk.pace, now - since)
+        day.endings.push(Ending { at, desk: visitor.desk(), counter, number }, ends_sooner)
       }
       :away(_, _) => panic("someone who is away isn't in the hall")
     }
   }
 
+  for name, edit desk in day.desks {
+    idle = desk.counters.keys().filter(counter => not busy.has((name, counter)))
+    desk.idle_counters = Heap.of(idle, calls_first)
+  }
+
   day
 }
 
-fn ends_sooner(a: StepEnd, b: StepEnd) -> Bool { a.at < b.at }
+fn ends_sooner(a: Ending, b: Ending) -> Bool { a.at < b.at }
+
+fn calls_first(a: Counter, b: Counter) -> Bool { a < b }
 
 fn Day.play_out(edit self) {
   var time = 0s
   loop {
     @call_visitors(time)
-    time = @step_ends.peek()?.at else return
+    time = @endings.peek()?.at else return
 
     // Everyone who moves on at this instant joins their next line before any counter picks.
-    while @step_ends.peek() is some(end) and end.at == time {
-      @finish_step(end.number, time)
-      @step_ends.pop(ends_sooner)
+    while @endings.peek()?.at == time and @endings.pop(ends_sooner) is some(ending) {
+      @desks[ending.desk].idle_counters.push(ending.counter, calls_first)
+      if ending.number is some(number) { @finish_step(number, time) }
     }
   }
 }
 
 fn Day.call_visitors(edit self, time: Duration) {
-  for _, edit desk in @desks {
-    while desk.idle_counters > 0 and line.next_in(desk.waiters) is some(next) {
+  for name, edit desk in @desks {
+    while not desk.waiters.is_empty() and desk.idle_counters.pop(calls_first) is some(counter) {
+      if desk.counters[counter].first_where(each => each.is_under_way(@start + time))
+          is some(rest) {
+        at = rest.end.time() - @start
+        @endings.push(Ending { at, desk: name, counter, number: none }, ends_sooner)
+        continue
+      }
+
+      next = line.next_in(desk.waiters) else panic("someone is waiting")
       desk.waiters.retain(waiter => waiter.number != next.number)
       for edit waiter in desk.waiters {
         if waiter.number < next.number {
@@ -105,16 +143,15 @@ fn Day.call_visitors(edit self, time: Duration) {
         }
       }
 
-      desk.idle_counters -= 1
       if not @first_calls.has(next.number) { @first_calls[next.number] = time }
-      @step_ends.push(StepEnd { at: time + desk.pace, number: next.number }, ends_sooner)
+      at = time + desk.pace
+      @endings.push(Ending { at, desk: name, counter, number: next.number }, ends_sooner)
     }
   }
 }
 
 fn Day.finish_step(edit self, number: Number, time: Duration) {
   edit visitor = @visitors[number]
-  @desks[visitor.desk()].idle_counters += 1
   if visitor.route.size == 1 {
     @finishes[number] = time
   } else {

@@ -1,7 +1,7 @@
 import random
 import ./office
 import ./state { State }
-import ./terms { Counter, Route }
+import ./terms { Route }
 
 const noon = Moment.epoch() + 12h
 
@@ -15,12 +15,18 @@ fn minutes(visitors: [Visitor], at_a: Size = 1, at_b: Size = 1) -> List<(Int, In
   estimates(visitors, at_a, at_b).map(e => (e.call_in.seconds() / 60, e.done_in.seconds() / 60))
 }
 
+fn counters(count: Size, first: Int = 1) -> Map<Counter, Breaks> {
+  var open = Map<Counter, Breaks>()
+  for i in 0..count { open[Counter(first + i)] = [] }
+  open
+}
+
 fn estimates(visitors: [Visitor], at_a: Size, at_b: Size) -> List<Estimate> {
   var hall = Map<Number, Visitor>(), staffing = Map<Name, Staffing>()
   for i, visitor in visitors { hall[i + 1] = visitor }
-  staffing["a"] = Staffing { counters: at_a, pace: 10m }
-  staffing["b"] = Staffing { counters: at_b, pace: 4m }
-  project(hall, staffing, noon).values()
+  staffing["a"] = Staffing { counters: counters(at_a), pace: 10m }
+  staffing["b"] = Staffing { counters: counters(at_b), pace: 4m }
+  project(hall, staffing, [], noon, 12h).values()
 }
 
 test "a second counter shortens the wait" {
@@ -58,8 +64,9 @@ test "the forecast comes true if nothing unforeseen happens" (seed: u32) {
   var rng = random.new(seed), state = State.new(), staffing = Map<Name, Staffing>()
   desks: List<Name> = ["a", "b", "c"]
   for i, desk in desks {
-    staffing[desk] = Staffing { counters: 1 + rng.below(3), pace: 1m * (1 + rng.below(4)) }
-    for k in 1..=staffing[desk].counters { state.open_counter(Counter(10 * i + k), desk) }
+    open = counters(1 + rng.below(3), first: 10 * i + 1)
+    staffing[desk] = Staffing { counters: open, pace: 1m * (1 + rng.below(4)) }
+    for counter in open.keys() { state.open_counter(counter, desk) }
   }
 
   for _ in 0..25 {
@@ -68,7 +75,7 @@ test "the forecast comes true if nothing unforeseen happens" (seed: u32) {
   }
 
   usual = Map.of(desks, desk => (desk, office.Desk { minutes: staffing[desk].pace.seconds() / 60 }))
-  expected = project(state.hall(), staffing, noon)
+  expected = project(state.hall(), staffing, [], noon, 12h)
   var time = 0m, seen = Set<Number>()
   while state.visitors.size() > 0 {
     for number, visitor in state.hall() {

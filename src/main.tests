@@ -897,6 +897,7 @@ test "a counter finishes with its visitor during a break, and calls nobody else 
     expect send_at(10h + 4m, "DONE 1 1") == "OK finished"
     expect send_at(10h + 4m, "CALL 1") == "ERR on_break"
     expect shown_at(10h + 4m, "DESK verify") == "counters=1 waiting=1 pace=4"
+    expect status(2).ends_with(" call_in=26 done_in=30 outlook=ok")
     if is_restarted {
       move_clock(6m)
       restart()
@@ -950,10 +951,14 @@ test "a gap still counts if no break was under way in it" {
     [],
     [(4, "BREAK # 10:05-11:00"), (4, "UNBREAK # 10:05")],
     [(1, "BREAK # 10:02-10:04")],
-    [(4, "BREAK # 10:21-11:00"), (22, "CALL #")],
     [(21, "BREAK # 10:05-11:00"), (22, "UNBREAK # 10:05")],
   )
   expect forecast_after(requests) == "pace=8 VISITOR 60 call_in=136 done_in=144 outlook=ok"
+}
+
+test "a step that runs into a break is timed as usual, and doesn't move the break" {
+  expect forecast_after([(4, "BREAK # 10:21-11:00"), (22, "CALL #")])
+    == "pace=8 VISITOR 60 call_in=172 done_in=180 outlook=ok"
 }
 
 test "breaks follow a clock that's set back, whatever its date" {
@@ -975,6 +980,7 @@ test "a counter that opens gets the daily breaks that aren't over, as its own" {
     sign_in("clerk")
     run_at(12h + 58m, ["OPEN 1 verify", "TICKET letter"])
     expect shown_at(12h + 58m, "COUNTER 1") == "desk=verify breaks=13:00-13:30"
+    expect status(1).ends_with(" call_in=0 done_in=42 outlook=stalled unstaffed=officer")
 
     run_at(12h + 58m, ["OPEN 2 verify", "UNBREAK 1 13:00", "OPEN 1 verify"])
     restart()
@@ -1002,6 +1008,35 @@ test "the server won't start with a bad daily break" {
     server = start_command("--listen 127.0.0.1:8090 --office bad.json")
     expect server.wait_for_exit(10s) == 2
     expect since.was_logged("with the earlier time first")
+  })
+}
+
+test "waits are revised as breaks are planned and removed" {
+  with_letters(["OPEN 1 verify"], () => {
+    run_at(10h, List.filled(5, "TICKET id"))
+    expect send("mine", "WATCH 4").ends_with(" call_in=12 done_in=16 outlook=ok\nOK")
+    run_at(10h, ["BREAK 1 10:10-10:40"])
+    expect shown_at(10h, "COUNTER 1") == "desk=verify breaks=10:10-10:40"
+    expect status(3).contains(" call_in=8 done_in=12 ")
+    expect pushed("mine").ends_with(" call_in=40 done_in=44 outlook=ok")
+
+    run_at(10h, ["BREAK 1 10:08-10:10"])
+    expect shown_at(10h, "COUNTER 1") == "desk=verify breaks=10:08-10:40"
+    expect status(3).contains(" call_in=40 done_in=44 ")
+
+    expect send_at(10h, "UNBREAK 1 10:10") == "ERR no_such_break"
+    expect send_at(10h, "UNBREAK 1 10:08") == "OK"
+    expect shown_at(10h, "COUNTER 1") == "desk=verify"
+    expect status(4).contains(" call_in=12 done_in=16 ")
+  })
+}
+
+test "of two counters that are free, the forecast has the lowest-numbered call first" {
+  (resting, done_in) = each((3, 24), (2, 18))
+  (first, second) = each((2, 3), (3, 2))
+  with_letters(["OPEN 1 verify", "OPEN {first} officer", "OPEN {second} officer"], () => {
+    run_at(10h, ["TICKET letter", "TICKET letter", "BREAK {resting} 10:06-11:00"])
+    expect status(2).contains(" done_in={done_in} ")
   })
 }
 
