@@ -70,36 +70,42 @@ fn Hall.plan_breaks(edit self, edit rng: random.Rng) {
   }
 }
 
-// In minutes from noon.
-data Visit { called: Int, done: Int = 0 }
+// Counted from noon.
+data Visit { called: Duration, done: Duration = 0s }
 
-// Runs the queue a minute at a time, as NOTES.md says that the forecast assumes.
-fn Hall.play_afternoon(edit self) -> Map<Number, Visit> {
+// Runs the queue as NOTES.md says that the forecast assumes, with each minute's work taking
+// `work_minute`. The clock moves on by a `tick` at a time.
+fn Hall.play_afternoon(
+  edit self,
+  work_minute: Duration = 1m,
+  tick: Duration = 1m,
+) -> Map<Number, Visit> {
   for i, desk in ["a", "b", "c"] {
     if not @state.counters.all().values().any(open => open.desk == desk) {
       expect @send("OPEN {100 + i} {desk}", noon)
     }
   }
 
-  var visits = Map<Number, Visit>(), minute = 0
+  var visits = Map<Number, Visit>(), now = noon
   while not @state.hall().is_empty() {
-    now = noon + 1m * minute
     for number, visitor in @state.hall() {
       :called(counter, since) = visitor.place else continue
-      if now - since < @pace_for(visitor) or now - noon < @pace_for(visitor) / 4 { continue }
+      began = max(since, noon)
+      worked = 1m * ((now - began) / work_minute)
+      if began - since + worked < @pace_for(visitor) or worked < @pace_for(visitor) / 4 { continue }
       expect @send("DONE {counter} {number}", now)
-      visits[number].done = minute
+      visits[number].done = now - noon
     }
 
     for counter in @state.counters.all().keys() {
-      number = @state.call(counter, now, 12h + 1m * minute) catch :nobody_waiting | :on_break {
+      number = @state.call(counter, now, 12h + (now - noon)) catch :nobody_waiting | :on_break {
         continue
       }
 
-      if not visits.has(number) { visits[number] = Visit { called: minute } }
+      if not visits.has(number) { visits[number] = Visit { called: now - noon } }
     }
 
-    minute += 1
+    now += tick
   }
 
   visits
@@ -123,8 +129,32 @@ test "from any hall, the board's times come true, and it warns just those who fi
   for number, visit in visits {
     line = board.line_for(number)
     expect board.text.lines().has(line)
-    expect line.contains(" call_in={visit.called} done_in={visit.done} ")
-    expect line.contains("outlook=late") == (visit.done > 60 * hours_left)
+    expect line.contains(" call_in={visit.called / 1m} done_in={visit.done / 1m} ")
+    expect line.contains("outlook=late") == (visit.done > 1h * hours_left)
+  }
+}
+
+test "from any hall, just those with a quarter to spare who finish on a slow day too are ok" (
+  seed: u32,
+) {
+  var rng = random.new(seed)
+  hours_left = 1 + rng.below(5)
+  var hall = Hall {
+    office: json.decode<Office>(office_file.replace("CLOSING", "{12 + hours_left}:00")),
+  }
+
+  hall.play_morning(edit rng)
+  if each(false, true) { hall.plan_breaks(edit rng) }
+  board = Board(Frozen.of(copy hall.state), hall.office, noon)
+
+  var slow_hall = copy hall
+  slow_visits = slow_hall.play_afternoon(work_minute: 75s, tick: 15s)
+  for number, visit in hall.play_afternoon() {
+    line = board.line_for(number)
+    is_worse = visit.done > 1h * hours_left or line.contains("unstaffed")
+    is_at_risk = visit.done * 5 / 4 > 1h * hours_left or slow_visits[number].done > 1h * hours_left
+    expect line.contains("outlook=tight") == (is_at_risk and not is_worse)
+    expect line.contains("outlook=ok") == (not is_at_risk and not is_worse)
   }
 }
 

@@ -12,6 +12,9 @@ pub data Estimate {
   call_in: Duration,  // Until the next call. It's 0 for someone who is at a counter.
   done_in: Duration,  // Until the last desk has finished with them.
 
+  // The same, on a day when the work takes a quarter longer and the breaks are where they are.
+  slow_done_in: Duration,
+
   // The first desk on their way that has no open counter. The times assume that one opens now.
   unstaffed_desk: Name?,
 }
@@ -49,13 +52,19 @@ pub fn project(
   since_midnight: Duration,
 ) -> Map<Number, Estimate> {
   var day = Day.new(hall, staffing, daily_breaks, now, since_midnight)
+
+  // With no breaks, a slow day has the same calls in the same order, so it needn't be played.
+  var slow_day = if day.has_breaks() { some(day.slowed()) } else { none }
+  if edit slow_day is some(slow) { slow.play_out() }
   day.play_out()
 
   var estimates = Map<Number, Estimate>()
   for number, visitor in hall {
+    done_in = day.finishes[number]
     estimates[number] = Estimate {
       call_in: day.first_calls[number],
-      done_in: day.finishes[number],
+      done_in,
+      slow_done_in: if slow_day is some(slow) { slow.finishes[number] } else { slower(done_in) },
       unstaffed_desk: visitor.route.first_where(desk => staffing[desk].counters.is_empty()),
     }
   }
@@ -102,6 +111,21 @@ fn Day.new(
     desk.idle_counters = Heap.of(idle, calls_first)
   }
 
+  day
+}
+
+fn Day.has_breaks(self) -> Bool {
+  @desks.any((_, desk) => desk.counters.any((_, own) => own.any(each => not each.is_over(@start))))
+}
+
+fn slower(time: Duration) -> Duration { time + time / 4 }
+
+// Call this before the day is played out, when only steps are under way.
+fn Day.slowed(self) -> Day {
+  var day = copy self
+  for _, edit desk in day.desks { desk.pace = slower(desk.pace) }
+  endings = @endings.unordered().map(ending => Ending { ..ending, at: slower(ending.at) })
+  day.endings = Heap.of(endings, ends_sooner)
   day
 }
 

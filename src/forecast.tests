@@ -59,6 +59,18 @@ test "a desk with no counter is named, and the times are as if one opened now" {
   expect estimates(visitors, 1, 0).map(e => e.unstaffed_desk else "none") == ["b", "none"]
 }
 
+test "on a slow day, the time left at a counter is a quarter longer, and a break doesn't move" {
+  (elapsed, done_in, slow_done_in) =
+    each((2m, 18m, 72m + 30s), (2m + 4s, 17m + 56s, 22m + 25s), (1h, 12m + 30s, 937_500ms))
+  var first = ordinary(["a"]), staff = Staffing { counters: Map(), pace: 10m }
+  first.call_to(Counter(1), noon - elapsed)
+  staff.counters[Counter(1)] = [breaks.Break.read("12:10-13:00") else panic("not a break")]
+
+  hall: Map<Number, Visitor> = Map.of_pairs([(1, first), (2, ordinary(["a"]))])
+  estimates = project(hall, Map.of_pairs([("a", staff)]), [], noon, 12h)
+  expect (estimates[2].done_in, estimates[2].slow_done_in) == (done_in, slow_done_in)
+}
+
 // This runs the real queue a minute at a time, with clerks who keep exactly to their pace.
 test "the forecast comes true if nothing unforeseen happens" (seed: u32) {
   var rng = random.new(seed), state = State.new(), staffing = Map<Name, Staffing>()

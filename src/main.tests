@@ -1040,6 +1040,20 @@ test "of two counters that are free, the forecast has the lowest-numbered call f
   })
 }
 
+test "someone who would miss the officer on a slower day is warned" {
+  with_letters(["OPEN 1 verify", "OPEN 2 officer"], () => {
+    run_at(10h, List.filled(7, "TICKET letter"))
+    run_at(10h, ["BREAK 2 11:00-24:00"])
+    expect status(5).ends_with(" call_in=16 done_in=54 outlook=ok")
+    expect status(6).ends_with(" call_in=20 done_in=64 outlook=tight")
+    expect status(7).ends_with(" call_in=24 done_in=850 outlook=late")
+
+    run_at(10h, ["OPEN 3 officer"])
+    expect status(6).ends_with(" done_in=38 outlook=ok")
+    expect status(7).ends_with(" done_in=44 outlook=ok")
+  })
+}
+
 // ## Tokens
 
 // Returns the server's exit code with this STAFF_TOKENS, or none if it runs, in which case `secret`

@@ -15,12 +15,13 @@ pub fn outlook_for(estimate: Estimate, until_closing: Duration) -> Outlook {
   claim (result is :ok)
     == (estimate.unstaffed_desk is none
       and estimate.done_in <= until_closing
-      and estimate.done_in + estimate.done_in / 4 <= until_closing)
+      and estimate.done_in + estimate.done_in / 4 <= until_closing
+      and estimate.slow_done_in <= until_closing)
 
   if estimate.done_in > until_closing { return :late }
   if estimate.unstaffed_desk is not none { return :stalled }
 
   // The forecast can't see priority visitors and returners who have yet to come.
   margin = estimate.done_in / 4
-  if estimate.done_in + margin > until_closing { :tight } else { :ok }
+  if max(estimate.done_in + margin, estimate.slow_done_in) > until_closing { :tight } else { :ok }
 }
