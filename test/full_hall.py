@@ -6,6 +6,7 @@ import json
 import os
 import random
 import resource
+import shutil
 import socket
 import subprocess
 import time
@@ -105,6 +106,32 @@ def check_full_hall():
         assert sum(line.startswith("VISITOR") for line in display.read_until("END")) == HALL
     took = time.monotonic() - began
     print(f"a call reached 200 phones and 20 displays in {took:.2f} s")
+    assert took < 10
+
+    server.kill()
+    server.wait()
+
+
+def check_full_hall_with_breaks():
+    shutil.copytree("data", "breaks")
+    server = start(max_files=1024, data="breaks")
+    clerk = connect(f"STAFF {TOKEN}")
+    for counter in range(1, 1000):
+        assert clerk.ask(f"OPEN {counter} verify") == ["OK"]
+        for hour in range(15, 23):
+            assert clerk.ask(f"BREAK {counter} {hour}:00-{hour}:{1 + counter % 59:02}") == ["OK"]
+    assert clerk.ask("BREAK 999 23:00-24:00") == ["ERR too_many_breaks"]
+
+    began = time.monotonic()
+    assert clerk.ask("BREAK 999 00:00-15:00") == ["OK"]
+    assert clerk.ask("CALL 999") == ["ERR on_break"]
+    assert clerk.ask("UNBREAK 999 00:00") == ["OK"]
+    assert clerk.ask("CALL 999") == ["OK 4"]
+    board = clerk.ask("BOARD")
+    took = time.monotonic() - began
+    assert sum(line.count("-") for line in board if line.startswith("COUNTER")) == 999 * 8 - 1
+    assert sum(line.startswith("VISITOR") for line in board) == HALL
+    print(f"with eight breaks at 999 counters, four commands and a board took {took:.2f} s")
     assert took < 10
 
     server.kill()
@@ -268,6 +295,7 @@ def check_no_crowd_locks_clerks_out():
 try:
     write_office()
     check_full_hall()
+    check_full_hall_with_breaks()
     check_crowd_after_kill()
     write_short_queue()
     check_refused_watch()
