@@ -52,10 +52,25 @@ pub fn not_over(breaks: [Break], time: Duration) -> List<Break> {
   breaks.filter(each => not each.is_over(time))
 }
 
+// Whether one of the breaks is under way.
+pub spec fn cover(breaks: [Break], time: Duration) -> Bool {
+  any each in breaks { 1m * Int(each.start) <= time < 1m * Int(each.end) }
+}
+
 // Joins the breaks that overlap or touch, and puts the earliest first.
 pub fn joined(breaks: [Break]) -> List<Break> {
+  claim every time: Duration { cover(result, time) == cover(breaks, time) }
+  claim every i in 1..result.size { result[i - 1].end < result[i].start }
+
   var apart = List<Break>()
-  for next in breaks.sorted_by(each => each.start) {
+  sorted = breaks.sorted_by(each => each.start)
+  for at, next in sorted {
+    invariant every time: Duration { cover(apart, time) == cover(sorted[..at], time) }
+    invariant every i in 1..apart.size { apart[i - 1].end < apart[i].start }
+    invariant every each in apart {
+      every i in at..sorted.size { each.start <= sorted[i].start }
+    }
+
     if apart.last() is some(last) and next.start <= last.end {
       apart[apart.size - 1] = Break { start: last.start, end: max(last.end, next.end) }
     } else {

@@ -45,7 +45,15 @@ pub fn run(edit state: State, office: Office, command: Command, now: Moment) -> 
   claim if succeeds { promises.passes_only_with_priority(old state, state) }
   claim if succeeds { promises.counts_just_the_passed(old state, state) }
   claim if succeeds { promises.holds_back_only_at_limit(old state, state) }
-  claim if succeeds { promises.counts_gaps(old state, command, now, state) }
+  claim if succeeds {
+    promises.calls_nobody_on_break(old state, office.since_midnight(now), state)
+  }
+
+  claim if succeeds { promises.keeps_breaks(old state, command, state) }
+  claim if succeeds {
+    promises.counts_gaps(old state, command, now, office.since_midnight(now), state)
+  }
+
   claim if succeeds {
     promises.leaves_out_interruptions(old state, office, command, now, state)
   }
@@ -59,6 +67,8 @@ pub fn run(edit state: State, office: Office, command: Command, now: Moment) -> 
       promises.announces(state, counter, result)
     } else {
       not promises.has_line(old state, counter)
+        or (promises.is_on_break(old state, counter, office.since_midnight(now))
+          and not promises.is_busy(old state, counter))
     }
     :done(counter, number) | :send_away(counter, number, _) =>
       succeeds == promises.is_at(old state, number, counter)

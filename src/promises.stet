@@ -1,6 +1,7 @@
 // What a command may do to the queue, in a visitor's terms. `commands.run` is proved to keep each
 // of these whenever it succeeds. They're written from NOTES.md, and call none of the commands'
 // code.
+import ./breaks { Break, cover }
 import ./office { Office }
 import ./protocol { Command }
 import ./state { State }
@@ -201,19 +202,68 @@ pub spec fn holds_back_only_at_limit(before: State, after: State) -> Bool {
   }
 }
 
+// ## Breaks
+// A `time` is what the office's clock shows, counted from midnight.
+
+pub spec fn breaks_of(state: State, counter: Counter) -> [Break] {
+  open = state.counters.row(counter) else return []
+  open.breaks
+}
+
+pub spec fn is_on_break(state: State, counter: Counter, time: Duration) -> Bool {
+  cover(breaks_of(state, counter), time)
+}
+
+// I'm never newly called to a counter during its break.
+pub spec fn calls_nobody_on_break(before: State, time: Duration, after: State) -> Bool {
+  every me: Number, counter: Counter {
+    if is_at(after, me, counter) and not is_at(before, me, counter) {
+      not is_on_break(before, counter, time)
+    }
+  }
+}
+
+// A counter's breaks change only by its own BREAK, UNBREAK or CLOSE, or the OPEN that opens it.
+pub spec fn keeps_breaks(before: State, command: Command, after: State) -> Bool {
+  every counter: Counter {
+    match command {
+      :plan_break(at, _) | :remove_break(at, _) if at == counter => true
+      :open(at, _) if at == counter and before.counters.row(counter) is none => true
+      :close(at) if at == counter => breaks_of(after, counter).is_empty()
+      else => breaks_of(after, counter) == breaks_of(before, counter)
+    }
+  }
+}
+
 // ## The pace
 
-spec fn is_busy(state: State, counter: Counter) -> Bool {
+pub spec fn is_busy(state: State, counter: Counter) -> Bool {
   any number: Number { is_at(state, number, counter) }
 }
 
-spec fn gap_began(state: State, counter: Counter) -> Moment? {
+pub spec fn gap_began(state: State, counter: Counter) -> Moment? {
   state.counters.row(counter)?.gap_began
 }
 
+// Whether a counter is free, and one of its breaks falls in the gap that's being timed.
+pub spec fn has_rested(state: State, counter: Counter, now: Moment, time: Duration) -> Bool {
+  opaque
+  began = gap_began(state, counter) else return false
+  freed = time - (now - began)
+  not is_busy(state, counter) and any each in breaks_of(state, counter) {
+    1m * Int(each.start) <= max(freed, time) and 1m * Int(each.end) > min(freed, time)
+  }
+}
+
 // A counter that's freed while I wait is timed from then. Its timing starts in no other way, and is
-// lost only if it closes, has nobody to serve, or has its visitor canceled.
-pub spec fn counts_gaps(before: State, command: Command, now: Moment, after: State) -> Bool {
+// lost only if it closes, has nobody to serve, has its visitor canceled, or has had a break.
+pub spec fn counts_gaps(
+  before: State,
+  command: Command,
+  now: Moment,
+  time: Duration,
+  after: State,
+) -> Bool {
   every counter: Counter {
     began = gap_began(after, counter)
     if command is :done(at, _) | :send_away(at, _, _) and at == counter {
@@ -221,6 +271,9 @@ pub spec fn counts_gaps(before: State, command: Command, now: Moment, after: Sta
     } else {
       is_lost = command == :close(counter)
         or (command is :cancel(number) and is_at(before, number, counter))
+        or (command is :call(at) | :plan_break(at, _) | :remove_break(at, _)
+          and at == counter
+          and has_rested(before, counter, now, time))
       if is_lost {
         began is none
       } else {

@@ -5,6 +5,15 @@ part of state
 // `time` is what the office's clock shows `now`, counted from midnight.
 pub fn State.call(edit self, counter: Counter, now: Moment, time: Duration) -> Number {
   claim if succeeds { @follows(old self) }
+  claim if succeeds {
+    promises.counts_gaps(old self, :call(counter), now, time, self)
+  }
+
+  claim if succeeds {
+    promises.learns_only_from_steps(old self, :call(counter), self)
+  }
+
+  claim if succeeds { promises.leaves_out_idle_time(old self, self) }
 
   // The number that's announced is at this counter, and at no other.
   claim if succeeds {

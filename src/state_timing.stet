@@ -58,6 +58,15 @@ fn State.drop_gap(edit self, counter: Counter) {
 // Nothing is saved when a break begins, so call this before a new CALL, and before any of the
 // counter's breaks is forgotten.
 fn State.drop_gap_if_rested(edit self, counter: Counter, now: Moment, time: Duration) {
+  claim promises.leaves_out_idle_time(old self, self)
+  claim @counters.differs_only_at(old @counters, counter)
+  claim (old @counters).row(counter) is some(was)
+    and if promises.has_rested(old self, counter, now, time) {
+      @counters.row(counter) == some(OpenCounter { ..was, gap_began: none })
+    } else {
+      @counters.row(counter) == some(was)
+    }
+
   open = @known_counter(counter)
   freed = open.gap_began else return
   has_rested = open.breaks.any(each => each.falls_between(time - (now - freed), time))
