@@ -5,7 +5,7 @@ import ./office { Office }
 import ./promises
 import ./protocol { Command }
 import ./state { State }
-import ./terms { Name, Number }
+import ./terms { Counter, Name, Number }
 
 // All that can change the queue. Each command has its own office, since the file may be edited.
 pub type Event = command(Office, Command, now: Moment) | night(time.Date)
@@ -91,4 +91,41 @@ pub fn idle_time_never_counts(events: [Event]) -> ProofOnly<Bool> {
   }
 
   proof_only(promises.times_no_idle_counter(state))
+}
+
+// If a counter is free and on a break at some moment, then whatever is sent later that day, no step
+// there is timed from before that moment.
+pub fn break_is_never_timed(
+  start: State,
+  office: Office,
+  counter: Counter,
+  resting: Moment,
+  later: [(Command, Moment)],
+) -> ProofOnly<Bool> {
+  proved require not promises.is_busy(start, counter)
+  proved require promises.is_on_break(start, counter, office.since_midnight(resting))
+  claim result
+
+  time = office.since_midnight(resting)
+  var state = copy start
+  for (command, now) in later {
+    // For as long as an earlier gap is kept, so is the break that will end it.
+    invariant if promises.gap_began(state, counter) is some(began) and began < resting {
+      not promises.is_busy(state, counter) and promises.is_on_break(state, counter, time)
+    }
+
+    is_later_that_day = now >= resting and office.since_midnight(now) == time + (now - resting)
+    if not is_later_that_day { break }
+    prove if promises.gap_began(state, counter) is some(began) and began < resting {
+      promises.has_rested(state, counter, now, office.since_midnight(now))
+    }
+
+    state = after(state, :command(copy office, command, now))
+  }
+
+  proof_only(
+    not (promises.is_busy(state, counter)
+      and promises.gap_began(state, counter) is some(began)
+      and began < resting)
+  )
 }
