@@ -60,7 +60,8 @@
 - The time left for someone at a counter goes by their `CALL`.
 - A break is under way from its start, and over from its end. One whose start has passed takes effect
   when it's planned, and changes nothing that has happened. One that's over isn't shown, joined or
-  counted, and its `UNBREAK` gets `ERR no_such_break`.
+  counted, and its `UNBREAK` gets `ERR no_such_break`. `CALL` follows a break to the instant, but the
+  board drops it at its next refresh.
 - Breaks go by the time that the clock shows, whatever its date. If it's set back, a break that was
   over comes round again, unless the counter has been given a break since it ended.
 - Closing time stops nothing: numbers can still be given and called, and their outlook is `late`.

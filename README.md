@@ -39,7 +39,7 @@ After a reply to each of the first six, that prints the board. At ten on a Monda
 
 office.json is a sample of the office file. It has each desk's usual `minutes`, the desks that each
 service goes through, the `closing` time, and `closing_on` for weekdays that differ. Times are
-Nepal's, unless it sets `utc_offset_minutes`.
+Nepal's, unless it sets `utc_offset_minutes`. It may also have daily `breaks`, as shown below.
 
 The protocol isn't encrypted. So connect clerks over the office's own wired network or through a TLS
 tunnel, and not over the public's Wi-Fi, where a token could be read.
@@ -49,6 +49,32 @@ many addresses may keep clerks out, and about a dozen addresses can take all the
 
 The hard limit on open files (`ulimit -Hn`) decides how many clients fit. Allow four for each phone
 that shares an address, as behind a router, so 8,192 for a full hall.
+
+### Breaks
+A break is written `13:00-13:30`, by today's office clock, with times from `00:00` to `24:00`. For a
+daily lunch, put this in the office file:
+
+    "breaks": ["13:00-13:30"],
+
+A counter that opens gets those that aren't over, as its own. Clerks plan the rest of the day:
+
+| For | Send |
+|-|-|
+| A lunch at counter 1, if the file has none | `BREAK 1 13:00-13:30` |
+| A later lunch at counter 2 | `UNBREAK 2 13:00`, then `BREAK 2 13:30-14:00` |
+| An officer who comes late, at 11:30 | `OPEN 3 officer`, then `BREAK 3 00:00-11:30` |
+| An officer who leaves for the day at 14:00 | `BREAK 3 14:00-24:00` |
+
+Leave that officer's counter open. `CLOSE` drops a counter's breaks, as midnight does, and the
+forecast for a desk with no counter assumes that one opens now.
+
+Breaks that overlap or touch join into one, which `UNBREAK` removes whole. After joining, a counter
+or the office file has at most eight. The board shows those that aren't over:
+
+    COUNTER 1 desk=verify serving=4 breaks=13:00-13:30,15:00-24:00
+
+During a break, `CALL` gets `ERR on_break`, but someone who is already at the counter stays there,
+and `CALL` repeats their number. The counter is still open, so nobody is `stalled` by it.
 
 ### If the date is wrong
 The day follows the machine's clock, which has to show the Western date and not Bikram Sambat. The
@@ -94,6 +120,8 @@ latest.
 | `SKIP counter number` | Give up on someone who didn't come | `OK` |
 | `RETURN number` | Put someone who was away back in line | `OK next=desk` |
 | `CANCEL number` | End an application | `OK` |
+| `BREAK counter 13:00-13:30` | Give an open counter a break | `OK` |
+| `UNBREAK counter 13:00` | Remove the break that starts then, even if it's under way | `OK` |
 | `SHOW number` | See the service, the desks left and any missing paper | `OK service=… route=… paper=…` |
 
 A visitor is `waiting`, `called`, `away` (with a `reason` of `missing_paper`, `missed_call` or
@@ -103,15 +131,17 @@ fits:
 
 - `late`: they're projected to finish after closing.
 - `stalled`: a desk that they need, named by `unstaffed`, has no open counter. The times assume that
-  one opens now.
-- `tight`: they would be late if things took a quarter longer.
+  one opens now, with the daily breaks.
+- `tight`: they would be late if `done_in` were a quarter longer, or if all the work took a quarter
+  longer and the breaks stayed where they are.
 - `ok`
 
 The times go by each desk's `pace`, which is learned from its last ten steps. A step includes the
-gap since the counter's last visitor, if people were waiting throughout. The server can't tell an
-interruption from slow work. So it leaves out a step of more than twice the desk's `minutes` plus
-15, unless that counter's step before it was long too. That has two limits: a very slow desk shows
-one step later at each counter, and a short break counts as work.
+gap since the counter's last visitor, if people were waiting throughout and no planned break fell in
+it. The server can't tell any other interruption from slow work. So it leaves out a step of more
+than twice the desk's `minutes` plus 15, unless that counter's step before it was long too. That has
+two limits: a very slow desk shows one step later at each counter, and a short break counts as work
+if it wasn't planned, or a visitor is left at the counter through it.
 
 src/rejection.stet lists the words that follow `ERR`, apart from `not_saved`, `maybe_saved`,
 `line_too_long` and `too_many_clients`. After `maybe_saved` or a lost reply, send the command again.
@@ -125,7 +155,7 @@ a panic.
 **Proved of every command and every night** (src/promises.stet, src/state.stet):
 - A number gets to a counter only by that counter's `CALL`, from the line of its desk, and never
   straight from another counter or to one that's taken. The number in the reply is at that counter.
-  A `CALL` isn't refused if the counter is open and someone waits for it.
+  A `CALL` isn't refused if the counter is open and not on a break, and someone waits for it.
 - A call passes a more senior visitor in that line only if they're ordinary and the one called has
   priority. A visitor's count goes up exactly when they're passed. An ordinary visitor is called
   while a priority one waits only for the sake of someone senior who has been passed three times.
@@ -150,12 +180,23 @@ a panic.
 
 **Proved of the pace** (src/promises.stet, src/histories.stet):
 - A counter that's freed by `DONE`, `SENDBACK` or `SKIP` while someone waits for it is timed from
-  then. No other command undoes that, unless it closes the counter, cancels its visitor or leaves it
-  with nobody to serve. From an empty office on, a counter with nobody to serve is never timed.
+  then. No other command undoes that, unless it closes the counter, cancels its visitor, leaves it
+  with nobody to serve or finds that it has had a break while it was free. From an empty office on,
+  a counter with nobody to serve is never timed.
+- If a counter is free and on a break at some moment, no later step there is timed from before that
+  moment, even if the break is removed. That's proved of any commands later in the same day.
 - A long step changes no pace, unless its counter's last finished step was long too. Any other
   step's time becomes its desk's latest, unless a clock that was set back made it negative. No
   command but `DONE` changes a pace. Keeping and averaging the ten steps is only tested, and so is
   what a restart or a midnight does to the timing.
+
+**Proved of breaks** (src/promises.stet, src/state_breaks.stet, src/breaks.stet):
+- No command newly calls anyone to a counter during its break. That the forecast doesn't either is
+  only tested, and so is reading the time of day from the clock.
+- `BREAK` and `UNBREAK` leave every visitor exactly as they were.
+- From now on, an accepted `BREAK` adds just its own times to the counter's breaks, however they're
+  joined. An accepted `UNBREAK` removes just the break that it names. No other command changes an
+  open counter's breaks, but its `CLOSE`.
 
 **Proved of the board** (src/privacy.stet, src/outlook.stet):
 - `SENDBACK` saves the paper only in its visitor's record. The board, each visitor's line and
@@ -163,7 +204,8 @@ a panic.
   public nothing else, and that no later command gives a paper away, is only tested, by playing one
   day with two different papers. Neither looks at how long a reply takes.
 - Given an estimate and the time until closing, the outlook is `late` exactly when the estimate runs
-  past closing, and `ok` exactly when every desk is staffed and there's a quarter to spare.
+  past closing, and `ok` exactly when every desk is staffed, there's a quarter to spare, and the
+  estimate for a slower day doesn't run past closing either.
 
 **Checked on every change,** by the store, which saves nothing otherwise: that no call was unfair,
 that no overtaking is counted unless it happened, and that no counter has two numbers. Its other
@@ -171,11 +213,12 @@ rules, in src/state_rules.stet, are both checked and proved.
 
 **Only tested:**
 - The forecast and its warnings, against the real queue played out from random halls in the middle
-  of a day, and the time until closing.
+  of a day, with and without breaks and on a slower day, and the time until closing.
 - Parsing, the other replies and refusals, and which counters are open, against a plain model.
 - That a number does lapse after its 30 days, and that midnight comes at the right time, even after
   the clock was wrong.
-- Each desk's pace, against the plain model, over random commands, pauses and nights.
+- Each desk's pace, against the plain model, over random commands, breaks, pauses and nights.
+- The daily breaks, and the breaks that the board shows.
 - Refusing to start with a short token, checking tokens and the limit on guesses.
 - That phones and displays agree.
 - That one address can't take every watcher's seat, and that a crowd of phones leaves room for the
@@ -183,4 +226,5 @@ rules, in src/state_rules.stet, are both checked and proved.
 - That each command, each count of overtakings and a midnight survive crashes and disk faults.
 
 test/full_hall.py runs the built server with 2,000 visitors of 20 steps each, where a call reaches
-220 watchers in about 0.3 s.
+220 watchers in about 0.3 s. While there are breaks to come, the forecast plays the day out twice,
+and takes twice as long.
