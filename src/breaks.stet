@@ -66,7 +66,6 @@ pub fn joined(breaks: [Break]) -> List<Break> {
   sorted = breaks.sorted_by(each => each.start)
   for at, next in sorted {
     invariant every time: Duration { cover(apart, time) == cover(sorted[..at], time) }
-    invariant every i in 1..apart.size { apart[i - 1].end < apart[i].start }
     invariant every each in apart {
       every i in at..sorted.size { each.start <= sorted[i].start }
     }

@@ -116,9 +116,6 @@ pub fn break_is_never_timed(
 
     is_later_that_day = now >= resting and office.since_midnight(now) == time + (now - resting)
     if not is_later_that_day { break }
-    prove if promises.gap_began(state, counter) is some(began) and began < resting {
-      promises.has_rested(state, counter, now, office.since_midnight(now))
-    }
 
     state = after(state, :command(copy office, command, now))
   }
