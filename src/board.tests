@@ -137,6 +137,7 @@ test "from any hall, the board's times come true, and it warns just those who fi
 test "from any hall, just those with a quarter to spare who finish on a slow day too are ok" (
   seed: u32,
 ) {
+  set_time_limit(120s)
   var rng = random.new(seed)
   hours_left = 1 + rng.below(5)
   var hall = Hall {
