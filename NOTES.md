@@ -1,8 +1,9 @@
 # Notes
 
 ## Open questions
-- Is the office file's limit of eight breaks counted before or after joining? It's counted after, as
-  at a counter, so nine that join into eight are accepted.
+- May someone who gets priority by `LANE` pass a visitor who has been overtaken three times already?
+  The ticket has them called "ahead of all" ordinary visitors, but rule 3 and SPEC.md forbid a fourth
+  overtaking. The rule is kept: they wait for that visitor, and for anyone senior to that visitor.
 
 ## Rules that must always hold
 1. My number is never called to two counters at once.
@@ -21,6 +22,8 @@
 11. The server never runs with a token shorter than 16 bytes.
 12. Nobody is newly called to a counter during its break, in the hall or in the forecast.
 13. Planning or removing a break changes nobody's place, seniority or count of overtakings.
+14. Changing my lane never costs me my number, a desk that I've finished, or my place at a counter.
+15. Only staff can change a lane, and a change that got `OK` survives a power cut.
 
 ## Other rules
 - A *desk* is one step of an application, with one line, and any number of *counters* may serve that
@@ -32,13 +35,17 @@
   however long the line is.
 - The next to be called is the most senior priority visitor, unless someone senior to them has been
   overtaken three times at that desk. Then, or if no priority visitor waits, it's the most senior.
-- The count of overtakings isn't reset by going away, or by a second visit to the same desk.
+- The count of overtakings isn't reset by going away, by a second visit to the same desk, or by a
+  change of lane.
 - Someone who is sent back for a paper keeps their seniority until they return, even on another day.
   So numbers don't start again each morning.
 - Someone who missed their call keeps their seniority too. An office that finds this abused can
   cancel the number.
-- Staff decide who has priority, when they give the number. The board shows the lane, but nobody's
-  name, service or paper.
+- Staff decide who has priority when they give the number, and may correct it with `LANE`. The board
+  shows the lane, but nobody's name, service or paper.
+- Someone whose lane is changed is called as if their number had been given in that lane, and those
+  whom they pass count it as an overtaking. Calls that were made before the change still count.
+- A `LANE` for someone who is away doesn't restart the days until their number lapses.
 - Any signed-in clerk may act at any counter. The log says who gave each command.
 - The forecast assumes that nobody else arrives, returns or leaves. A step that overruns always has a
   quarter of the desk's pace left. Minutes are rounded up, and refreshed every 5 to 10 seconds.
