@@ -120,6 +120,7 @@ latest.
 | `SKIP counter number` | Give up on someone who didn't come | `OK` |
 | `RETURN number` | Put someone who was away back in line | `OK next=desk` |
 | `CANCEL number` | End an application | `OK` |
+| `LANE number priority`, `LANE number ordinary` | Correct a visitor's lane, for the rest of their application | `OK` |
 | `BREAK counter 13:00-13:30` | Give an open counter a break | `OK` |
 | `UNBREAK counter 13:00` | Remove the break that starts then, even if it's under way | `OK` |
 | `SHOW number` | See the service, the desks left and any missing paper | `OK service=… route=… paper=…` |

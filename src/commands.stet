@@ -113,6 +113,10 @@ pub fn run(edit state: State, office: Office, command: Command, now: Moment) -> 
       state.cancel(number)
       "OK"
     }
+    :set_lane(number, is_priority) => {
+      state.set_lane(number, is_priority)
+      "OK"
+    }
     :plan_break(counter, planned) => {
       state.plan_break(counter, planned, now, office.since_midnight(now))
       "OK"

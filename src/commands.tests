@@ -177,6 +177,11 @@ test "arguments are checked" {
     SENDBACK 1 1 -> ERR bad_arguments
     SENDBACK 1 1 {"x".repeat(601)} -> ERR bad_arguments
     SENDBACK 1 1 photo{Char(u8(27))}[2J -> ERR bad_arguments
+    LANE -> ERR bad_arguments
+    LANE 0 priority -> ERR bad_arguments
+    LANE 1 Priority -> ERR bad_arguments
+    LANE priority 1 -> ERR bad_arguments
+    LANE 1 priority ordinary -> ERR bad_arguments
     BREAK 1 -> ERR bad_arguments
     BREAK 0 11:00-12:00 -> ERR bad_arguments
     BREAK 1 11:00-12:00 13:00-14:00 -> ERR bad_arguments

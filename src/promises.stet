@@ -72,8 +72,8 @@ pub spec fn spares_bystanders(before: State, command: Command, after: State) -> 
       :call(counter) => before.counters.row(counter) is some(open)
         and (was_called(before, after, me, open.desk)
           or (was_passed(before, after, me, open.desk) and is_in_line(after, me, open.desk)))
-      :done(_, number) | :send_away(_, number, _) | :welcome_back(number) | :cancel(number) =>
-        number == me
+      :done(_, number) | :send_away(_, number, _) => number == me
+      :welcome_back(number) | :cancel(number) | :set_lane(number, _) => number == me
     }
 
     is_concerned or identical(after.visitors.row(me), before.visitors.row(me))

@@ -19,6 +19,7 @@ pub type Command =
   | send_away(Counter, Number, Absence)
   | welcome_back(Number)
   | cancel(Number)
+  | set_lane(Number, is_priority: Bool)
   | plan_break(Counter, Break)
   | remove_break(Counter, start: Minute)
 
@@ -50,6 +51,8 @@ fn parse_command(words: [Str]) -> Command {
     ["SKIP", at, who] => :send_away(counter(at), number(who), :missed_call)
     ["RETURN", who] => :welcome_back(number(who))
     ["CANCEL", who] => :cancel(number(who))
+    ["LANE", who, "priority"] => :set_lane(number(who), true)
+    ["LANE", who, "ordinary"] => :set_lane(number(who), false)
     ["BREAK", at, times] =>
       :plan_break(counter(at), Break.read(times) else fail Rejection.bad_arguments)
     ["UNBREAK", at, start] =>
@@ -60,8 +63,8 @@ fn parse_command(words: [Str]) -> Command {
 }
 
 const command_verbs = [
-  "TICKET", "OPEN", "CLOSE", "CALL", "DONE", "SENDBACK", "SKIP", "RETURN", "CANCEL", "BREAK",
-  "UNBREAK",
+  "TICKET", "OPEN", "CLOSE", "CALL", "DONE", "SENDBACK", "SKIP", "RETURN", "CANCEL", "LANE",
+  "BREAK", "UNBREAK",
 ]
 
 fn paper(words: [Str]) -> Paper { Paper.of(words.join(" ")) else fail Rejection.bad_arguments }

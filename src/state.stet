@@ -156,6 +156,14 @@ pub fn State.cancel(edit self, number: Number) {
   }
 }
 
+// This gives no place in the line by itself. The next CALL goes by the lane, and so keeps the limit
+// on overtaking.
+pub fn State.set_lane(edit self, number: Number, is_priority: Bool) {
+  var visitor = @visitor(number)
+  visitor.set_lane(is_priority)
+  @visitors.put(number, visitor)
+}
+
 // Changes a visitor who is known to exist.
 fn State.edit_visitor(edit self, number: Number, change: fn(edit Visitor)) {
   if not @visitors.update(number, visitor => change(edit visitor)) {

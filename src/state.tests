@@ -40,10 +40,26 @@ test "a desk can't be skipped" {
   })
 }
 
-test "a visitor can't be given priority later, or a fresh count" {
+test "a visitor can't be given a fresh count, in either lane" {
   route: terms.Route = ["verify", "pay", "photo"]
-  expect not is_allowed(state => state.visitors.put(3, Visitor("passport", route, true)))
-  expect not is_allowed(state => state.visitors.put(2, Visitor("passport", route, false)))
+  is_priority = each(false, true)
+  expect not is_allowed(state => state.visitors.put(2, Visitor("passport", route, is_priority)))
+}
+
+test "a lane can't change along with the visitor's place, or with anyone else" {
+  for number in 1..=4 {
+    expect is_allowed(state => state.set_lane(number, number != 4))
+  }
+
+  expect not is_allowed(state => {
+    state.set_lane(1, true)
+    state.close_counter(Counter(1))
+  })
+
+  expect not is_allowed(state => {
+    state.set_lane(2, true)
+    state.set_lane(3, true)
+  })
 }
 
 test "a number can't be given again" {

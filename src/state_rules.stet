@@ -26,14 +26,25 @@ pub State is saved_state.Stored {
       tx.keeps_rule("a visitor moves on by one desk, and only from a counter", goes_in_order)
     proved require kept_goes_in_order
 
-    keeps_standing = after.all_edits(before, (was, now) => {
-      now.is_priority == was.is_priority
-        and was.overtakes.all((desk, count) => now.overtakes_at(desk) >= count)
+    keeps_counts = after.all_edits(before, (was, now) => {
+      was.overtakes.all((desk, count) => now.overtakes_at(desk) >= count)
     })
 
-    kept_keeps_standing =
-      tx.keeps_rule("priority never changes, and an overtaking is never forgotten", keeps_standing)
-    proved require kept_keeps_standing
+    kept_keeps_counts = tx.keeps_rule("an overtaking is never forgotten", keeps_counts)
+    proved require kept_keeps_counts
+
+    lane_changes_alone = after.visitors.all_changes(before.visitors, (number, old_row, new_row) => {
+      match (old_row, new_row) {
+        (some(was), some(now)) if now.is_priority != was.is_priority => now.place == was.place
+          and now.route == was.route
+          and after.visitors.all_changes(before.visitors, (other, _, _) => other == number)
+        else => true
+      }
+    })
+
+    kept_lane_changes_alone =
+      tx.keeps_rule("a lane changes in a change of its own, which moves nobody", lane_changes_alone)
+    proved require kept_lane_changes_alone
 
     numbers_are_new = after.next_number >= before.next_number
       and after.visitors.all_changes(before.visitors, (number, was, _) => {

@@ -57,6 +57,9 @@ pub fn Visitor.count_overtake(edit self) {
   @overtakes[@desk()] = @overtakes_at(@desk()) + 1
 }
 
+// The counts of overtakings stay, so changing lane and back can't get round the limit.
+pub fn Visitor.set_lane(edit self, is_priority: Bool) { @is_priority = is_priority }
+
 pub fn Visitor.call_to(edit self, counter: Counter, now: Moment) {
   require @place is :waiting
 
