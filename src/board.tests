@@ -70,6 +70,13 @@ fn Hall.plan_breaks(edit self, edit rng: random.Rng) {
   }
 }
 
+fn Hall.change_lanes(edit self, edit rng: random.Rng) {
+  for number in @state.visitors.all().keys() {
+    if rng.below(3) > 0 { continue }
+    expect @send("LANE {number} {["priority", "ordinary"][rng.below(2)]}", noon)
+  }
+}
+
 // Counted from noon.
 data Visit { called: Duration, done: Duration = 0s }
 
@@ -122,6 +129,7 @@ test "from any hall, the board's times come true, and it warns just those who fi
 
   hall.play_morning(edit rng)
   if each(false, true) { hall.plan_breaks(edit rng) }
+  if each(false, true) { hall.change_lanes(edit rng) }
   board = Board(Frozen.of(copy hall.state), hall.office, noon)
 
   visits = hall.play_afternoon()

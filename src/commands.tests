@@ -152,6 +152,27 @@ test "going away doesn't reset how often someone has been overtaken" {
     """)
 }
 
+test "changing lane and back doesn't reset how often someone has been overtaken" {
+  play("""
+    OPEN 1 verify -> OK
+    TICKET passport -> OK 1
+    TICKET passport -> OK 2
+    LANE 2 priority -> OK
+    CALL 1 -> OK 2
+    SKIP 1 2 -> OK
+    RETURN 2 -> OK next=verify
+    CALL 1 -> OK 2
+    SKIP 1 2 -> OK
+    LANE 1 priority -> OK
+    LANE 1 ordinary -> OK
+    RETURN 2 -> OK next=verify
+    CALL 1 -> OK 2
+    SKIP 1 2 -> OK
+    RETURN 2 -> OK next=verify
+    CALL 1 -> OK 1
+    """)
+}
+
 test "a canceled number frees its counter, and isn't given again" {
   play("""
     OPEN 1 verify -> OK

@@ -1159,6 +1159,38 @@ test "a change of lane is refused for the first reason that fits" {
   })
 }
 
+test "whatever fails, a lane that was confirmed is kept, and one that wasn't can be sent again" {
+  (was, lane) = each(("ordinary", "priority"), ("priority", "ordinary"))
+  with_server(() => {
+    run_all("clerk", ["OPEN 1 pay", "TICKET fee {was.trim_prefix("ordinary")}", "CALL 1"])
+    reply = simulate(() => send("clerk", "LANE 1 {lane}"))
+    if reply != "OK" {
+      expect reply is "" | "ERR not_saved" | "ERR maybe_saved"
+      if reply == "ERR not_saved" { expect send("later", "STATUS 1").contains(" lane={was} ") }
+      run_all("later", ["LANE 1 {lane}"])
+    }
+
+    power_loss()
+    start([])
+    expect status(1).starts_with("VISITOR 1 called counter=1 desk=pay lane={lane} ")
+  })
+}
+
+test "when lanes change as a counter calls, every change is kept and one visitor is called" {
+  with_tickets(["id", "id", "id"], () => {
+    for i in 0..3 { sign_in("clerk-{i}") }
+    requests = ["CALL 1", "LANE 2 priority", "LANE 3 priority"]
+    replies = simulate(only: [], () => tasks.map_index(3, i => send("clerk-{i}", requests[i])))
+    expect replies[1..] == ["OK", "OK"]
+    serve_in_order("clerk", match replies[0] {
+      "OK 1" => [1, 2, 3]
+      "OK 2" => [2, 3, 1]
+      "OK 3" => [3, 2, 1]
+      else => panic("nobody was called")
+    })
+  })
+}
+
 // ## Tokens
 
 // Returns the server's exit code with this STAFF_TOKENS, or none if it runs, in which case `secret`

@@ -39,6 +39,7 @@ data Model {
   overtakings: List<(Int, Text)> = [],  // Who was overtaken, and at which desk.
   diary: List<(Moment, Event)> = [],
   steps: List<(Text, Int)> = [],  // The desk and the seconds of each of today's steps that count.
+  changes_lanes: Bool = false,
   plans_breaks: Bool = false,
   daily_minutes_off: List<Int> = [],
   minutes_off: Map<Int, Set<Int>> = Map(),  // Each minute of the day that's in a counter's breaks.
@@ -129,6 +130,10 @@ fn Model.step(edit self, edit rng: random.Rng) -> (Text, Text) {
   if @plans_breaks and rng.below(4) == 0 { return @change_breaks(counter, edit rng) }
 
   anyone = 1 + rng.below(@issued + 1)
+  if @changes_lanes and rng.below(5) == 0 {
+    return @change_lane(rng.choice(@people.map(p => p.number) + [anyone]) else anyone, edit rng)
+  }
+
   at_counter = @people.first_where(p => p.counter == counter)?.number else anyone
   number = if rng.below(8) == 0 { anyone } else { at_counter }
   match rng.below(24) {
@@ -183,6 +188,15 @@ fn Model.welcome_back(edit self, number: Int) -> Text {
   if not person.is_away { return "ERR not_away" }
   person.is_away = false
   "OK next={person.desks[..1]}"
+}
+
+fn Model.change_lane(edit self, number: Int, edit rng: random.Rng) -> (Text, Text) {
+  lane = ["priority", "ordinary"][rng.below(2)]
+  request = "LANE {number} {lane}"
+  edit person =
+    @people.first_where(p => p.number == number) else return (request, "ERR no_such_number")
+  person.is_priority = lane == "priority"
+  (request, "OK")
 }
 
 // The minute of the day in Nepal.
@@ -260,7 +274,9 @@ fn compare_step(edit model: Model, edit state: State, office: Office, edit rng: 
 
 test "every reply is the model's, and no rule refuses a fair change" (seed: u32) {
   office = json.decode<Office>(office_file)
-  var rng = random.new(seed), model = Model {}, state = State.new()
+  var rng = random.new(seed)
+  var model = Model { changes_lanes: each(false, true) }
+  var state = State.new()
   for _ in 0..300 { compare_step(edit model, edit state, office, edit rng) }
 }
 
@@ -278,7 +294,8 @@ fn compare_paces(model: Model, state: State, office: Office) {
 // The crowd is small, so that lines often run out.
 test "after any commands, pauses and nights, each desk's pace is the model's" (seed: u32) {
   office = json.decode<Office>(office_file)
-  var rng = random.new(seed), model = Model { crowd: 2 + rng.below(10) }, state = State.new()
+  var rng = random.new(seed), state = State.new()
+  var model = Model { crowd: 2 + rng.below(10), changes_lanes: each(false, true) }
   for _ in 0..400 {
     model.now += pauses[rng.below(pauses.size)]
     compare_step(edit model, edit state, office, edit rng)
