@@ -41,6 +41,8 @@ pub fn run(edit state: State, office: Office, command: Command, now: Moment) -> 
   claim if succeeds { promises.ends_only_when_over(old state, command, state) }
   claim if succeeds { promises.spares_bystanders(old state, command, state) }
   claim if succeeds { promises.keeps_seniority(old state, command, state) }
+  claim if succeeds { promises.sets_just_the_lane(old state, command, state) }
+  claim if succeeds { promises.keeps_lanes(old state, command, state) }
   claim if succeeds { promises.calls_only_from_line(old state, command, state) }
   claim if succeeds { promises.passes_only_with_priority(old state, state) }
   claim if succeeds { promises.counts_just_the_passed(old state, state) }
@@ -73,13 +75,15 @@ pub fn run(edit state: State, office: Office, command: Command, now: Moment) -> 
     :done(counter, number) | :send_away(counter, number, _) =>
       succeeds == promises.is_at(old state, number, counter)
     :welcome_back(number) => if promises.is_away(old state, number) { succeeds or fails :full }
+    :set_lane(number, _) => succeeds == ((old state.visitors).row(number) is not none)
     else => true
   }
 
-  // While someone is away, no command touches their number but their own RETURN or CANCEL.
+  // While someone is away, no command touches their number but their own RETURN, CANCEL or LANE.
   claim if succeeds {
     every number: Number {
-      is_own = command == :welcome_back(number) or command == :cancel(number)
+      is_own =
+        command is :welcome_back(named) | :cancel(named) | :set_lane(named, _) and named == number
       if not is_own and (old state.visitors).row(number)?.place is some(:away(_, _)) {
         identical(state.visitors.row(number), (old state.visitors).row(number))
       }

@@ -50,6 +50,7 @@ pub fn passed_at_most_three_times(events: [Event], me: Number, desk: Name) -> Pr
 
 // If I'm sent back for a paper, then whatever happens before my RETURN or CANCEL, and however many
 // nights pass, a RETURN that's accepted puts me in the same desk's line with the same standing.
+// Only my lane may differ, and it's the one that my last LANE named.
 pub fn comes_back_as_they_left(
   start: State,
   office: Office,
@@ -63,12 +64,18 @@ pub fn comes_back_as_they_left(
   var state = copy start
   _ = commands.run(edit state, office, send_back, now) catch _ { return proof_only(true) }
 
+  spec var is_priority = promises.has_priority(start, me)
   for event in meanwhile {
-    // I'm still away for the paper, with the standing that I left with.
+    // I'm still away for the paper, with the progress that I left with.
     invariant state.visitors.row(me)?.place is some(:away(:missing_paper(_), _))
-      and promises.keeps_standing(start, state, me)
+      and promises.keeps_progress(start, state, me)
+      and promises.has_priority(state, me) == is_priority
 
     if event is :command(_, :welcome_back(number) | :cancel(number), _) and number == me { break }
+    if event is :command(_, :set_lane(number, named), _) and number == me {
+      spec is_priority = named
+    }
+
     state = after(state, event)
   }
 
@@ -76,7 +83,11 @@ pub fn comes_back_as_they_left(
     return proof_only(reason is :full)
   }
 
-  proof_only(promises.is_back_in_line(start, state, me))
+  proof_only(
+    state.visitors.row(me)?.place is some(:waiting)
+      and promises.keeps_progress(start, state, me)
+      and promises.has_priority(state, me) == is_priority
+  )
 }
 
 // From the day that the office opens, no counter is being timed while it has nobody to serve.

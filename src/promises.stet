@@ -101,14 +101,43 @@ pub spec fn is_away(state: State, number: Number) -> Bool {
   state.visitors.row(number)?.place is some(:away(_, _))
 }
 
-pub spec fn keeps_standing(before: State, after: State, me: Number) -> Bool {
+pub spec fn keeps_progress(before: State, after: State, me: Number) -> Bool {
+  before.visitors.row(me) is some(was)
+    and after.visitors.row(me) is some(now)
+    and now.has_progress_of(was)
+}
+
+spec fn keeps_standing(before: State, after: State, me: Number) -> Bool {
   before.visitors.row(me) is some(was)
     and after.visitors.row(me) is some(now)
     and now.has_standing_of(was)
 }
 
-pub spec fn is_back_in_line(before: State, after: State, me: Number) -> Bool {
+spec fn is_back_in_line(before: State, after: State, me: Number) -> Bool {
   keeps_standing(before, after, me) and after.visitors.row(me)?.place is some(:waiting)
+}
+
+// ## Lanes
+
+// A LANE puts me in the lane that it names. It changes nothing else about me, and no counter.
+pub spec fn sets_just_the_lane(before: State, command: Command, after: State) -> Bool {
+  if command is :set_lane(me, is_priority) {
+    before.visitors.row(me) is some(was)
+      and after.visitors.row(me) is some(now)
+      and now.is_priority == is_priority
+      and now.place == was.place
+      and now.has_progress_of(was)
+      and identical(after.counters, before.counters)
+  }
+}
+
+// My lane changes only by my own LANE.
+pub spec fn keeps_lanes(before: State, command: Command, after: State) -> Bool {
+  every me: Number {
+    if before.visitors.row(me) is some(was) and after.visitors.row(me) is some(now) {
+      now.is_priority == was.is_priority or command == :set_lane(me, now.is_priority)
+    }
+  }
 }
 
 // ## Calls
@@ -119,7 +148,7 @@ spec fn is_in_line(state: State, number: Number, desk: Name) -> Bool {
     and visitor.route[0] == desk
 }
 
-spec fn has_priority(state: State, number: Number) -> Bool {
+pub spec fn has_priority(state: State, number: Number) -> Bool {
   state.visitors.row(number)?.is_priority == true
 }
 

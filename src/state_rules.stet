@@ -126,6 +126,11 @@ pub spec fn State.follows(self, before: State) -> Bool {
   @next_number >= before.next_number and every number: Number {
     match (before.visitors.row(number), @visitors.row(number)) {
       (some(was), some(now)) => is_fair_edit(was, now)
+        and if now.is_priority != was.is_priority {
+          now.place == was.place
+            and now.route == was.route
+            and @visitors.differs_only_at(before.visitors, number)
+        }
       (none, some(_)) => before.next_number <= number < @next_number
       (some(was), none) if @today != before.today => has_lapsed(was, before.today)
       (some(_), none) => @visitors.differs_only_at(before.visitors, number)
@@ -138,6 +143,5 @@ spec fn is_fair_edit(was: Visitor, now: Visitor) -> Bool {
   (if was.place is :called(first, _) and now.place is :called(second, _) { first == second })
     and (now.route == was.route
       or (was.place is :called(_, _) and now.place is :waiting and now.route == was.route[1..]))
-    and now.is_priority == was.is_priority
     and every desk, count in was.overtakes { now.overtakes_at(desk) >= count }
 }

@@ -35,10 +35,12 @@ pub fn Visitor.as_waiter(self, number: Number) -> Waiter {
 
 // Whether the two differ in nothing but their place.
 pub spec fn Visitor.has_standing_of(self, other: Visitor) -> Bool {
-  @service == other.service
-    and @is_priority == other.is_priority
-    and @route == other.route
-    and identical(@overtakes, other.overtakes)
+  @is_priority == other.is_priority and @has_progress_of(other)
+}
+
+// Whether the two differ in nothing but their place and their lane.
+pub spec fn Visitor.has_progress_of(self, other: Visitor) -> Bool {
+  @service == other.service and @route == other.route and identical(@overtakes, other.overtakes)
 }
 
 // Whether this is `other` after being overtaken once more.
