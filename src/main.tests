@@ -614,7 +614,15 @@ fn public_view_of(paper: Str) -> Text {
     since = checkpoint()
     heard.add(send("display", "WATCH") + send("mine", "WATCH 1") + send("theirs", "WATCH 2"))
 
-    for step in ["SENDBACK 1 1 {paper}", "CALL 1", "night", "RETURN 2", "restart", "RETURN 1"] {
+    for step in [
+      "SENDBACK 1 1 {paper}",
+      "CALL 1",
+      "LANE 1 priority",
+      "night",
+      "RETURN 2",
+      "restart",
+      "RETURN 1",
+    ] {
       match step {
         "night" => {
           move_clock(12h)

@@ -138,6 +138,27 @@ def check_full_hall_with_breaks():
     server.wait()
 
 
+def check_full_hall_changes_lanes():
+    shutil.copytree("data", "lanes")
+    server = start(max_files=1024, data="lanes")
+    clerk = connect(f"STAFF {TOKEN}")
+    phone = connect(f"WATCH {HALL}")
+
+    # Everyone but the last loses their priority, so the last is called past the whole line.
+    began = time.monotonic()
+    numbers = range(1, HALL)
+    clerk.socket.sendall("".join(f"LANE {number} ordinary\n" for number in numbers).encode())
+    assert all(clerk.read_until("OK", "ERR") == ["OK"] for _ in numbers)
+    phone.read_until(f"VISITOR {HALL} waiting desk=verify lane=priority call_in=0 ")
+    took = time.monotonic() - began
+    print(f"{len(numbers)} changes of lane reached a phone in {took:.2f} s")
+    assert clerk.ask("CALL 1") == ["OK 2"]
+    assert clerk.ask("CALL 2") == [f"OK {HALL}"]
+
+    server.kill()
+    server.wait()
+
+
 def fill(request, refusal):
     """Returns the clients whose request was accepted, up to the first that's refused."""
     clients = []
@@ -296,6 +317,7 @@ try:
     write_office()
     check_full_hall()
     check_full_hall_with_breaks()
+    check_full_hall_changes_lanes()
     check_crowd_after_kill()
     write_short_queue()
     check_refused_watch()
