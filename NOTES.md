@@ -2,8 +2,8 @@
 
 ## Open questions
 - May someone who gets priority by `LANE` pass a visitor who has been overtaken three times already?
-  The ticket has them called "ahead of all" ordinary visitors, but rule 3 and SPEC.md forbid a fourth
-  overtaking. The rule is kept: they wait for that visitor, and for anyone senior to that visitor.
+  The ticket has them called "ahead of all" ordinary visitors, but rule 3 and SPEC.md forbid a
+  fourth overtaking. The rule is kept: they wait for that visitor, and for anyone senior to them.
 
 ## Rules that must always hold
 1. My number is never called to two counters at once.

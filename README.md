@@ -125,6 +125,11 @@ latest.
 | `UNBREAK counter 13:00` | Remove the break that starts then, even if it's under way | `OK` |
 | `SHOW number` | See the service, the desks left and any missing paper | `OK service=… route=… paper=…` |
 
+`LANE` moves nobody, whether they're waiting, at a counter or away. Someone who gets priority is
+called ahead of their desk's ordinary visitors, and after priority visitors with earlier numbers.
+But the limit on overtaking still holds: if an earlier number has been overtaken three times there,
+they wait until it has been called. Someone who's made ordinary waits by their number.
+
 A visitor is `waiting`, `called`, `away` (with a `reason` of `missing_paper`, `missed_call` or
 `overnight`) or `gone`. The board lists the first two kinds. `call_in` is the minutes until their
 next call, and `done_in` until their last desk is done. Their `outlook` is the first of these that
@@ -168,6 +173,9 @@ a panic.
 - A number leaves the queue only by its own `CANCEL`, by the `DONE` of its last desk, or at night
   after 30 days away for a missed call or overnight. Those days are counted by the machine's clock,
   up to the day that has just ended, so one jump of the date can't use them up at once.
+- `LANE` is accepted exactly when that number is in the queue, and puts it in the lane that it
+  names. The visitor keeps their number, the desks that are left and their counts, and is still
+  waiting, at the same counter or away. No counter or pace changes. Nothing else changes a lane.
 - A command leaves a visitor exactly as they were, unless it names them, closes their counter, calls
   them or passes them.
 - Only two functions save changes: the night's, and one that needs a clerk whose token was accepted.
@@ -176,8 +184,9 @@ a panic.
 - Starting from an empty office, later numbers are called past a visitor at most three times at a
   desk.
 - Whatever happens to others while someone is away for a paper, their `RETURN` puts them in the same
-  desk's line with the same seniority, or gets `ERR full`. Counting the hall, to tell whether it's
-  full, is only tested.
+  desk's line with the same seniority, or gets `ERR full`. They're in the lane that they left in, or
+  the one that their last `LANE` named. Counting the hall, to tell whether it's full, is only
+  tested.
 
 **Proved of the pace** (src/promises.stet, src/histories.stet):
 - A counter that's freed by `DONE`, `SENDBACK` or `SKIP` while someone waits for it is timed from
