@@ -154,35 +154,39 @@ src/rejection.stet lists the words that follow `ERR`, apart from `not_saved`, `m
 That's safe for all but `TICKET`, which may give a second number.
 
 ## What's proved, and what's tested
-The proofs start from a command that has been parsed, and take the store's word for what its tables
-do and for discarding a change that fails. They cover the calls that return, so they don't rule out
-a panic.
+The proofs start from a signed-in clerk's command that has been parsed. They trust the store to keep
+its tables and to discard a change that fails, and they don't rule out a panic.
+
+Where a command is proved to be accepted, it may still not be saved. The disk can fail, and the
+store makes checks of its own, listed below. That those never refuse a fair command is only tested.
 
 **Proved of every command and every night** (src/promises.stet, src/state.stet):
 - A number gets to a counter only by that counter's `CALL`, from the line of its desk, and never
   straight from another counter or to one that's taken. The number in the reply is at that counter.
   A `CALL` isn't refused if the counter is open and not on a break, and someone waits for it.
-- A call passes a more senior visitor in that line only if they're ordinary and the one called has
-  priority. A visitor's count goes up exactly when they're passed. An ordinary visitor is called
-  while a priority one waits only for the sake of someone senior who has been passed three times.
+- A visitor is overtaken, by a later number being called from their line, only if they're ordinary
+  and that number has priority. Their count of overtakings goes up exactly then.
+- An ordinary visitor is called while a priority one waits only if someone in that line, with an
+  earlier number than the priority one's, has been overtaken three times there.
 - `SENDBACK`, `SKIP`, `RETURN`, `CLOSE` and a night change nothing about a visitor but their place:
   not their number, which is their seniority, nor their desk, priority or count.
-- `TICKET` gives a number that was never given, with the route and priority that were asked for. A
-  visitor moves on by one desk at a time, and only by a `DONE` at their counter. `DONE`, `SENDBACK`
-  and `SKIP` are accepted exactly when that number is at that counter.
+- An accepted `TICKET` gives a number that was never given, with the route and priority that were
+  asked for.
+- A visitor moves on by one desk at a time, and only by a `DONE` at their counter. `DONE`,
+  `SENDBACK` and `SKIP` are accepted exactly when that number is at that counter.
 - A number leaves the queue only by its own `CANCEL`, by the `DONE` of its last desk, or at night
-  after 30 days away for a missed call or overnight. Those days are counted by the machine's clock,
-  up to the day that has just ended, so one jump of the date can't use them up at once.
+  after 30 days away for a missed call or overnight. Those days go by the machine's clock. One jump
+  of the date can't use them up at once, but the next midnight or a second jump can.
 - `LANE` is accepted exactly when that number is in the queue, and puts it in the lane that it
   names. The visitor keeps their number, the desks that are left and their counts, and is still
   waiting, at the same counter or away. No counter or pace changes. Nothing else changes a lane.
 - A command leaves a visitor exactly as they were, unless it names them, closes their counter, calls
-  them or passes them.
+  them or overtakes them.
 - Only two functions save changes: the night's, and one that needs a clerk whose token was accepted.
 
 **Proved of every sequence of commands and nights** (src/histories.stet):
-- Starting from an empty office, later numbers are called past a visitor at most three times at a
-  desk.
+- Starting from an empty office, a visitor is overtaken at most three times at a desk. An earlier
+  number that joins the line and goes ahead isn't an overtaking, even if it has priority.
 - Whatever happens to others while someone is away for a paper, their `RETURN` puts them in the same
   desk's line with the same seniority, or gets `ERR full`. They're in the lane that they left in, or
   the one that their last `LANE` named. Counting the hall, to tell whether it's full, is only
@@ -204,22 +208,23 @@ a panic.
 - No command newly calls anyone to a counter during its break. That the forecast doesn't either is
   only tested, and so is reading the time of day from the clock.
 - `BREAK` and `UNBREAK` leave every visitor exactly as they were.
-- From now on, an accepted `BREAK` adds just its own times to the counter's breaks, however they're
-  joined. An accepted `UNBREAK` removes just the break that it names. No other command changes an
-  open counter's breaks, but its `CLOSE`.
+- No command changes an open counter's breaks, but its own `BREAK`, `UNBREAK` or `CLOSE`.
+- Adding a break adds just its own times to the rest of the counter's day, however the breaks are
+  joined. Removing one removes just that one. That `BREAK` and `UNBREAK` add or remove the very
+  break that the clerk named is only tested.
 
 **Proved of the board** (src/privacy.stet, src/outlook.stet):
-- `SENDBACK` saves the paper only in its visitor's record. The board, each visitor's line and
-  whether either has changed don't depend on which papers are missing. That the connection sends the
-  public nothing else, and that no later command gives a paper away, is only tested, by playing one
-  day with two different papers. Neither looks at how long a reply takes.
-- Given an estimate and the time until closing, the outlook is `late` exactly when the estimate runs
-  past closing, and `ok` exactly when every desk is staffed, there's a quarter to spare, and the
-  estimate for a slower day doesn't run past closing either.
+- In the saved queue, `SENDBACK` puts the paper only in its visitor's record. The board, each
+  visitor's line and whether either has changed don't depend on which papers are missing. That the
+  public is sent nothing else, and that neither the log nor a later command gives a paper away, is
+  only tested. Nothing checks whether the time that a reply takes could give one away.
+- The outlook is `late` exactly when the forecast runs past closing. It's `ok` exactly when the
+  forecast has the visitor's desks all staffed, leaves a quarter to spare, and has them finishing in
+  time on a slower day too. The forecast itself is only tested.
 
-**Checked on every change,** by the store, which saves nothing otherwise: that no call was unfair,
-that no overtaking is counted unless it happened, and that no counter has two numbers. Its other
-rules, in src/state_rules.stet, are both checked and proved.
+**Checked on every change,** by the store, which saves nothing otherwise: that only priority
+visitors overtake, that each overtaking is counted and no others are, and that no counter has two
+numbers. Its other rules, in src/state_rules.stet, are both checked and proved.
 
 **Only tested:**
 - The forecast and its warnings, against the real queue played out from random halls in the middle
