@@ -826,6 +826,22 @@ test "a desk that stays slow shows it" {
   })
 }
 
+// Has counter 1 serve each number from `first` to `last`, on a morning when its steps all take this
+// long, with no gaps. Each gets 5 ms more, since `send_at` gains too little in a short one.
+fn serve_steps(first: Int, last: Int, took: Duration = 4m) {
+  for number in first..=last {
+    run_at(10h + (took + 5ms) * (number - 1), ["CALL 1"])
+    run_at(10h + (took + 5ms) * number, ["DONE 1 {number}"])
+  }
+}
+
+test "catching up on entries takes no warning away" {
+  with_morning(counters: 1, numbers: 150, () => {
+    serve_steps(1, 9, 5s)
+    expect forecast_at(10h + 45s) == "pace=4 VISITOR 150 call_in=560 done_in=564 outlook=late"
+  })
+}
+
 // ## Breaks
 
 const letters_file = `
