@@ -57,7 +57,7 @@ pub fn run(edit state: State, office: Office, command: Command, now: Moment) -> 
   }
 
   claim if succeeds {
-    promises.leaves_out_interruptions(old state, office, command, now, state)
+    promises.leaves_out_odd_steps(old state, office, command, now, state)
   }
 
   claim if succeeds { promises.learns_only_from_steps(old state, command, state) }

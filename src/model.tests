@@ -65,7 +65,7 @@ fn Model.time_step(edit self, counter: Int, desk: Text) {
   is_long = seconds > 60 * if desk == "a" { 17 } else { 23 }
   previous = @diary.last_where(each => each.1 is :opened(at) | :finished(at, _) and at == counter)
   follows_long = previous is some((_, :finished(_, true)))
-  if seconds >= 0 and (follows_long or not is_long) { @steps.push((desk, seconds)) }
+  if seconds >= 30 and (follows_long or not is_long) { @steps.push((desk, seconds)) }
   @note(:finished(counter, is_long))
 }
 
@@ -280,9 +280,9 @@ test "every reply is the model's, and no rule refuses a fair change" (seed: u32)
   for _ in 0..300 { compare_step(edit model, edit state, office, edit rng) }
 }
 
-// The times between commands. A negative one is the clock being set back, and the last two are the
-// most that a step can take at each desk without being long.
-const pauses = [0s, 0s, 0s, 400ms, 1s, 20s, 1m, 1m, 2m, -3m, 17m, 23m]
+// The times between commands. A negative one is the clock being set back. 30s is the least that a
+// step can take and count, and the last two are the most at each desk without being long.
+const pauses = [0s, 0s, 0s, 400ms, 1s, 20s, 29s, 30s, 1m, 1m, 2m, -3m, 17m, 23m]
 
 fn compare_paces(model: Model, state: State, office: Office) {
   for name, desk in office.desks {

@@ -332,9 +332,9 @@ spec fn was_last_step_long(state: State, counter: Counter) -> Bool {
   state.counters.row(counter)?.was_last_step_long == true
 }
 
-// A DONE adds its step's time to the desk's pace. But if it's the first long step in a row at its
-// counter, no pace changes at all.
-pub spec fn leaves_out_interruptions(
+// A DONE adds its step's time to the desk's pace. But if it took under 30 seconds, or it's the
+// first long step in a row at its counter, no pace changes at all.
+pub spec fn leaves_out_odd_steps(
   before: State,
   office: Office,
   command: Command,
@@ -345,12 +345,13 @@ pub spec fn leaves_out_interruptions(
       and before.visitors.row(number) is some(visitor)
       and visitor.place is :called(_, called) {
     seconds = (now - (gap_began(before, counter) else called)).seconds()
+    is_first_long = was_last_step_long(after, counter) and not was_last_step_long(before, counter)
     office.desks.get(visitor.route[0]) is some(desk)
       and was_last_step_long(after, counter) == (seconds > 60 * (2 * desk.minutes + 15))
-      and if was_last_step_long(after, counter) and not was_last_step_long(before, counter) {
+      and if seconds < 30 or is_first_long {
         identical(after.paces, before.paces)
       } else {
-        seconds < 0 or after.paces.row(visitor.route[0])?.latest_seconds.last() == some(seconds)
+        after.paces.row(visitor.route[0])?.latest_seconds.last() == some(seconds)
       }
   }
 }
