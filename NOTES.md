@@ -24,6 +24,7 @@
 13. Planning or removing a break changes nobody's place, seniority or count of overtakings.
 14. Changing my lane never costs me my number, a desk that I've finished, or my place at a counter.
 15. Only staff can change a lane, and a change that got `OK` survives a power cut.
+16. A step of under 30 seconds never changes a pace.
 
 ## Other rules
 - A *desk* is one step of an application, with one line, and any number of *counters* may serve that
@@ -59,7 +60,8 @@
   until the `CALL`, and the counter was on no break in that time, even one that was then removed.
   Otherwise it begins at the `CALL`, as after a `CANCEL` of the counter's visitor. A step that runs
   into a break is timed like any other.
-- A step whose time is negative, because the clock was set back, doesn't count and isn't long.
+- A step of under 30 seconds doesn't count, even if that's because the clock was set back. It's
+  still its counter's previous finished step, and isn't long. One that an older server saved stays.
 - A step is *long* if it takes more than twice its desk's `minutes`, plus 15 minutes. It counts only
   if that counter's previous finished step was long too. Only a `DONE` finishes a step.
 - `CLOSE` and midnight make a counter start afresh: its next step begins at the `CALL`, and has no

@@ -149,6 +149,9 @@ than twice the desk's `minutes` plus 15, unless that counter's step before it wa
 two limits: a very slow desk shows one step later at each counter, and a short break counts as work
 if it wasn't planned, or a visitor is left at the counter through it.
 
+A step of under 30 seconds is left out too, so that a clerk can catch up on entries after working on
+paper. Slower entries count as work, and work that's really so quick isn't learned.
+
 src/rejection.stet lists the words that follow `ERR`, apart from `not_saved`, `maybe_saved`,
 `line_too_long` and `too_many_clients`. After `maybe_saved` or a lost reply, send the command again.
 That's safe for all but `TICKET`, which may give a second number.
@@ -199,10 +202,10 @@ store makes checks of its own, listed below. That those never refuse a fair comm
   a counter with nobody to serve is never timed.
 - If a counter is free and on a break at some moment, no later step there is timed from before that
   moment, even if the break is removed. That's proved of any commands later in the same day.
-- A long step changes no pace, unless its counter's last finished step was long too. Any other
-  step's time becomes its desk's latest, unless a clock that was set back made it negative. No
-  command but `DONE` changes a pace. Keeping and averaging the ten steps is only tested, and so is
-  what a restart or a midnight does to the timing.
+- A step of under 30 seconds changes no pace. Nor does a long one, unless its counter's last
+  finished step was long too. Any other step's time becomes its desk's latest. No command but `DONE`
+  changes a pace. Keeping and averaging the ten steps is only tested, and so is what a restart or a
+  midnight does to the timing.
 
 **Proved of breaks** (src/promises.stet, src/state_breaks.stet, src/breaks.stet):
 - No command newly calls anyone to a counter during its break. That the forecast doesn't either is

@@ -842,6 +842,17 @@ test "catching up on entries takes no warning away" {
   })
 }
 
+test "a step counts from 30 seconds, and not a second sooner" {
+  (took, expected) = each(
+    (29s, "pace=4 VISITOR 150 call_in=556 done_in=560 outlook=late"),
+    (30s, "pace=1 VISITOR 150 call_in=70 done_in=70 outlook=ok"),
+  )
+  with_morning(counters: 1, numbers: 150, () => {
+    serve_steps(1, 10, took)
+    expect forecast_at(10h + took * 10) == expected
+  })
+}
+
 // ## Breaks
 
 const letters_file = `
@@ -1115,7 +1126,7 @@ test "someone who gets priority doesn't overtake anyone a fourth time" {
     serve_in_order("clerk", [2, 3, 4])
     expect send("clerk", "LANE 6 priority") == "OK"
     expect status(1).contains(" lane=ordinary call_in=0 ")
-    expect status(6).contains(" lane=priority call_in=3 ")  // The quick steps lowered the pace.
+    expect status(6).contains(" lane=priority call_in=4 ")
     serve_in_order("clerk", [1, 6, 5])
   })
 }

@@ -2,6 +2,7 @@
 import server/store
 
 const window = 10
+const min_seconds = 30
 
 pub type Pace { pub readonly latest_seconds: List<Size> = [] } where latest_seconds.size <= window
 
@@ -14,10 +15,14 @@ pub fn is_long(took: Duration, usual: Duration) -> Bool {
   took.seconds() > (usual * 2 + 15m).seconds()
 }
 
-pub fn Pace.record(edit self, took: Duration) {
-  seconds = Size.of(took.seconds()) else return  // The clock was set back, so this says nothing.
+// Returns false if the step is too short to have been work, as when a clerk catches up on entries
+// or the clock is set back.
+pub fn Pace.record(edit self, took: Duration) -> Bool {
+  seconds = took.seconds()
+  if seconds < min_seconds { return false }
   if @latest_seconds.size == window { @latest_seconds.remove(0) }
   @latest_seconds.push(seconds)
+  true
 }
 
 // Averages the last ten steps, with `usual` standing in for those that haven't happened yet. The

@@ -1,7 +1,7 @@
 // The desk usually takes 4 minutes.
 fn average_after(steps: List<Duration>) -> Duration {
   var pace = Pace.new()
-  for step in steps { pace.record(step) }
+  for step in steps { _ = pace.record(step) }
 
   pace.average(4m)
 }
@@ -12,6 +12,8 @@ test average_after {
   [0s]                                      => 4m
   [12m, 12m, 12m]                           => 6m
   [-1h, -1h, -1h]                           => 4m
+  List.filled(9, 29_999ms)                  => 4m
+  List.filled(9, 30s)                       => 30s
   List.filled(9, 12m)                       => 12m
   List.filled(30, 12m) + List.filled(9, 2m) => 2m
 }

@@ -86,8 +86,7 @@ fn State.time_step(
   took = now - (open.gap_began else called)
   if open.was_last_step_long or not is_long(took, usual) {
     var pace = @paces.get(desk) else Pace.new()
-    pace.record(took)
-    @paces.put(desk, pace)
+    if pace.record(took) { @paces.put(desk, pace) }
   }
 
   @counters.put(counter, OpenCounter { ..open, was_last_step_long: is_long(took, usual) })
