@@ -1089,6 +1089,38 @@ test "someone who would miss the officer on a slower day is warned" {
   })
 }
 
+// ## Unattended counters
+
+test "a counter that's left open with no clerk hides the warning for just ten steps" {
+  after_each_step = each("nothing", "restart", "OPEN")
+  with_morning(counters: 2, numbers: 120, () => {
+    for number in 1..=10 {
+      if number == 10 {
+        expect send("mine", "WATCH 120").ends_with(" call_in=220 done_in=224 outlook=ok\nOK")
+      }
+
+      serve_steps(number, number)
+      if number == 10 {
+        expect pushed("mine").ends_with(" call_in=436 done_in=440 outlook=late")
+      }
+
+      match after_each_step {
+        "restart" => restart()
+        "OPEN" => expect send("clerk", "OPEN 2 verify") == "OK"
+        else => {}
+      }
+    }
+
+    expect status(120).ends_with(" call_in=436 done_in=440 outlook=late")
+    expect shown_at(10h + 40m, "DESK verify") == "counters=2 waiting=110 pace=4"
+    expect shown_at(10h + 40m, "COUNTER 2") == "desk=verify unattended"
+
+    expect send_at(10h + 40m, "CALL 2") == "OK 11"
+    expect shown_at(10h + 40m, "COUNTER 2") == "desk=verify serving=11"
+    expect status(120).ends_with(" call_in=216 done_in=220 outlook=ok")
+  })
+}
+
 // ## Lanes
 
 // Opens counter 1 for verify, and gives a number for each of these, at 10:00.
