@@ -9,6 +9,7 @@ import ./office { Office }
 import ./pace { Pace }
 import ./protocol
 import ./state { State }
+import ./terms { Counter }
 
 const office_file = `
   {
@@ -21,12 +22,13 @@ const office_file = `
 // A service's name spells its route. `counter` is 0 for someone who isn't at one.
 data Person { number: Int, is_priority: Bool, desks: Text, counter: Int = 0, is_away: Bool = false }
 
-// What the pace depends on. Each Int is a counter.
+// What the pace depends on, and whether a counter is unattended. Each Int is a counter.
 type Event =
   | opened(Int)
   | called(Int)
   | freed(Int)
   | rested(Int)
+  | sat_out(Int)
   | finished(Int, is_long: Bool)
   | nobody_waits(desk: Text)
 
@@ -41,6 +43,7 @@ data Model {
   steps: List<(Text, Int)> = [],  // The desk and the seconds of each of today's steps that count.
   changes_lanes: Bool = false,
   plans_breaks: Bool = false,
+  absent_at: Int? = none,  // This counter seldom calls, and the others mostly call and finish.
   daily_minutes_off: List<Int> = [],
   minutes_off: Map<Int, Set<Int>> = Map(),  // Each minute of the day that's in a counter's breaks.
 }
@@ -51,13 +54,29 @@ fn Model.line(self, desk: Text) -> List<Person> {
   @people.filter(p => p.counter == 0 and not p.is_away and p.desks.starts_with(desk))
 }
 
+// Returns the desk's counters that could call someone now.
+fn Model.could_call(self, desk: Text) -> List<Int> {
+  @counters.keys().filter(counter => {
+    @counters[counter] == desk
+      and not @people.any(p => p.counter == counter)
+      and not @minutes_off[counter].has(@minute())
+      and not @line(desk).is_empty()
+  })
+}
+
+fn Model.is_unattended(self, counter: Int) -> Bool {
+  afresh = @diary.find_last_where(each => each.1 is :opened(at) | :called(at) and at == counter)
+    else panic("the counter isn't open")
+  @diary[afresh..].count(each => each.1 == :sat_out(counter)) >= 10
+}
+
 // Reads back through the diary, to find when this step began, and whether it counts.
 fn Model.time_step(edit self, counter: Int, desk: Text) {
   call = @diary.find_last_where(each => each.1 == :called(counter)) else panic("nobody was called")
   before_call = @diary[..call].last_where(each => match each.1 {
     :opened(at) | :called(at) | :freed(at) | :rested(at) => at == counter
     :nobody_waits(at) => at == desk
-    :finished(_, _) => false
+    :finished(_, _) | :sat_out(_) => false
   })
 
   began = if before_call is some((freed, :freed(_))) { freed } else { @diary[call].0 }
@@ -65,7 +84,11 @@ fn Model.time_step(edit self, counter: Int, desk: Text) {
   is_long = seconds > 60 * if desk == "a" { 17 } else { 23 }
   previous = @diary.last_where(each => each.1 is :opened(at) | :finished(at, _) and at == counter)
   follows_long = previous is some((_, :finished(_, true)))
-  if seconds >= 30 and (follows_long or not is_long) { @steps.push((desk, seconds)) }
+  if seconds >= 30 and (follows_long or not is_long) {
+    @steps.push((desk, seconds))
+    for other in @could_call(desk) { @note(:sat_out(other)) }
+  }
+
   @note(:finished(counter, is_long))
 }
 
@@ -108,12 +131,12 @@ fn Model.call(edit self, counter: Int) -> Text {
 fn Model.leave_counter(edit self, counter: Int, number: Int, is_done: Bool) -> Text {
   at = @people.find_where(p => p.number == number and p.counter == counter)
     else return "ERR not_at_counter"
+  if is_done { @time_step(counter, copy @people[at].desks[..1]) }
   @people[at].counter = 0
   @people[at].is_away = not is_done
   @note(:freed(counter))
   if not is_done { return "OK" }
 
-  @time_step(counter, copy @people[at].desks[..1])
   rest = copy @people[at].desks[1..]
   @people[at].desks = rest
   @people.retain(p => p.desks != "")
@@ -137,6 +160,8 @@ fn Model.step(edit self, edit rng: random.Rng) -> (Text, Text) {
   at_counter = @people.first_where(p => p.counter == counter)?.number else anyone
   number = if rng.below(8) == 0 { anyone } else { at_counter }
   match rng.below(24) {
+    6..=12 if counter == @absent_at and rng.below(50) > 0 => @step(edit rng)
+    6 | 18..=20 if @absent_at is not none and rng.below(4) > 0 => @step(edit rng)
     0..=3 if @people.size >= @crowd => {
       leaver = @people.remove(rng.below(@people.size))
       ("CANCEL {leaver.number}", "OK")
@@ -309,6 +334,14 @@ test "after any commands, pauses and nights, each desk's pace is the model's" (s
 }
 
 // The model sees a break by watching the minutes pass, so its clock only runs forward here.
+fn pass_time(edit model: Model, edit state: State, office: Office, pause: Duration) {
+  model.watch_for(pause)
+  if office.date_at(model.now) != state.today {
+    model.pass_night()
+    state.begin_day(office.date_at(model.now))
+  }
+}
+
 test "with breaks too, every reply, each pace and the board's breaks are the model's" (seed: u32) {
   lunch = `"breaks": ["13:00-13:30"], "closing"`
   office = json.decode<Office>(office_file.replace(`"closing"`, lunch))
@@ -320,12 +353,7 @@ test "with breaks too, every reply, each pace and the board's breaks are the mod
   }
 
   for _ in 0..400 {
-    model.watch_for(pauses[rng.below(pauses.size)].abs())
-    if office.date_at(model.now) != state.today {
-      model.pass_night()
-      state.begin_day(office.date_at(model.now))
-    }
-
+    pass_time(edit model, edit state, office, pauses[rng.below(pauses.size)].abs())
     compare_step(edit model, edit state, office, edit rng)
     compare_paces(model, state, office)
 
@@ -333,6 +361,48 @@ test "with breaks too, every reply, each pace and the board's breaks are the mod
     board = Board(Frozen.of(copy state), office, model.now)
     lines = board.text.lines().filter(line => line.starts_with("COUNTER {counter} "))
     expected = model.breaks(counter).map(each => "{clock_face(each.0)}-{clock_face(each.1)}")
-    expect (lines[0].cut_text(" breaks=").1 else "") == expected.join(",")
+    expect (lines[0].trim_suffix(" unattended").cut_text(" breaks=").1 else "")
+      == expected.join(",")
   }
+}
+
+fn board_lines(state: State, office: Office, now: Moment, kind: Str) -> List<Text> {
+  board = Board(Frozen.of(copy state), office, now)
+  board.text.lines().filter(line => line.starts_with(kind)).map(line => copy line)
+}
+
+// Plays a day on which one clerk is mostly absent. Returns whether a counter was ever unattended.
+fn compare_unattended(seed: Int) -> Bool {
+  office = json.decode<Office>(office_file)
+  var rng = random.new(seed), state = State.new(), was_any_unattended = false
+  var model = Model { crowd: 5 + rng.below(20), absent_at: 1 + rng.below(3) }
+  for _ in 0..1_000 {
+    model.plans_breaks = rng.below(8) == 0
+    pass_time(edit model, edit state, office, pauses[rng.below(pauses.size)].abs() / 3)
+    compare_step(edit model, edit state, office, edit rng)
+
+    var attended = copy state
+    lines = board_lines(state, office, model.now, "COUNTER")
+    for i, counter in model.counters.keys().sorted() {
+      expect lines[i].ends_with(" unattended") == model.is_unattended(counter)
+      if model.is_unattended(counter) { attended.close_counter(Counter(counter)) }
+    }
+
+    if attended.counters.size() == state.counters.size() { continue }
+    was_any_unattended = true
+    expect board_lines(state, office, model.now, "VISITOR")
+      == board_lines(attended, office, model.now, "VISITOR")
+  }
+
+  was_any_unattended
+}
+
+test "the unattended counters are the model's, and the forecast is as if they were closed" (
+  seed: u32,
+) {
+  _ = compare_unattended(seed)
+}
+
+test "a clerk's absence leaves a counter unattended on many of those days" {
+  expect List.filled_by(20, seed => compare_unattended(seed)).count(was => was) >= 5
 }
