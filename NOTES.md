@@ -25,6 +25,7 @@
 14. Changing my lane never costs me my number, a desk that I've finished, or my place at a counter.
 15. Only staff can change a lane, and a change that got `OK` survives a power cut.
 16. A step of under 30 seconds never changes a pace.
+17. An unattended counter serves nobody in my forecast.
 
 ## Other rules
 - A *desk* is one step of an application, with one line, and any number of *counters* may serve that
@@ -67,6 +68,9 @@
 - `CLOSE` and midnight make a counter start afresh: its next step begins at the `CALL`, and has no
   previous step. A repeated `OPEN` or `CALL`, a refused command and a restart don't.
 - The time left for someone at a counter goes by their `CALL`.
+- A counter's count of the steps that it has sat out starts afresh at its own `CALL` of a new number,
+  its `CLOSE` or a night. A break, a repeated `OPEN`, a refused `CALL` and a restart leave it as it
+  is. In data from before there was a count, it starts at zero.
 - A break is under way from its start, and over from its end. One whose start has passed takes effect
   when it's planned, and changes nothing that has happened. One that's over isn't shown, joined or
   counted, and its `UNBREAK` gets `ERR no_such_break`. `CALL` follows a break to the instant, but the

@@ -76,6 +76,19 @@ or the office file has at most eight. The board shows those that aren't over:
 During a break, `CALL` gets `ERR on_break`, but someone who is already at the counter stays there,
 and `CALL` repeats their number. The counter is still open, so nobody is `stalled` by it.
 
+### A counter with no clerk
+The server can't see a clerk, so it watches the desk's other counters. A counter *sits out* a step
+that counts toward its desk's pace if, just before that `DONE`, it was open, free and on no break,
+with someone waiting for it. After sitting out ten, it's *unattended*:
+
+    COUNTER 2 desk=verify unattended
+
+The forecast and the outlook then treat it as closed. Otherwise it's open as before, and `counters=`
+counts it. Its own `CALL` of a new number ends that, and so does its `CLOSE` or a night.
+
+That has limits. It takes ten steps to show, and a desk's only counter, or one with a visitor left
+at it, is never found out. So `CLOSE` a counter, or give it a `BREAK`, when its clerk leaves.
+
 ### If the date is wrong
 The day follows the machine's clock, which has to show the Western date and not Bikram Sambat. The
 server can't tell a wrong date from having been off, so check `date` before you start it.
@@ -136,8 +149,8 @@ next call, and `done_in` until their last desk is done. Their `outlook` is the f
 fits:
 
 - `late`: they're projected to finish after closing.
-- `stalled`: a desk that they need, named by `unstaffed`, has no open counter. The times assume that
-  one opens now, with the daily breaks.
+- `stalled`: a desk that they need, named by `unstaffed`, has no open counter, or only unattended
+  ones. The times assume that one opens now, with the daily breaks.
 - `tight`: they would be late if `done_in` were a quarter longer, or if all the work took a quarter
   longer and the breaks stayed where they are.
 - `ok`
@@ -236,6 +249,8 @@ numbers. Its other rules, in src/state_rules.stet, are both checked and proved.
 - That a number does lapse after its 30 days, and that midnight comes at the right time, even after
   the clock was wrong.
 - Each desk's pace, against the plain model, over random commands, breaks, pauses and nights.
+- Which counters are unattended, against the plain model, and that the forecast is then as if they
+  were closed.
 - The daily breaks, and the breaks that the board shows.
 - Refusing to start with a short token, checking tokens and the limit on guesses.
 - That phones and displays agree.

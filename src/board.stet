@@ -40,10 +40,12 @@ fn draw(
   closing = office.closing_time(office.date_at(now))
   var text =
     "BOARD time={hours_and_minutes(office.time_at(now))} closing={hours_and_minutes(closing)}\n"
+  open_counters = counters.all().to_list()
   for desk, staff in staffing {
+    opened = open_counters.count(((_, open)) => open.desk == desk)
     waiting = hall.count((_, visitor) => visitor.place is :waiting and visitor.desk() == desk)
     pace = minutes(staff.pace)
-    text.add("DESK {desk} counters={staff.counters.size} waiting={waiting} pace={pace}\n")
+    text.add("DESK {desk} counters={opened} waiting={waiting} pace={pace}\n")
   }
 
   var at_counters = Map<Counter, Number>()
@@ -51,11 +53,12 @@ fn draw(
     if visitor.place is :called(counter, _) { at_counters[counter] = number }
   }
 
-  for (counter, open) in counters.all().to_list() {
+  for (counter, open) in open_counters {
     serving = if at_counters.get(counter) is some(number) { " serving={number}" } else { "" }
     planned = breaks.not_over(open.breaks, since_midnight).map(each => "{each}")
     listed = if planned.is_empty() { "" } else { " breaks={planned.join(",")}" }
-    text.add("COUNTER {counter} desk={open.desk}{serving}{listed}\n")
+    unattended = if open.is_unattended() { " unattended" } else { "" }
+    text.add("COUNTER {counter} desk={open.desk}{serving}{listed}{unattended}\n")
   }
 
   var visitor_lines = Map<Number, Text>()
@@ -96,7 +99,7 @@ fn staffing_of(
   }
 
   for (counter, open) in counters.all().to_list() {
-    staffing[open.desk].counters[counter] = open.breaks
+    if not open.is_unattended() { staffing[open.desk].counters[counter] = open.breaks }
   }
 
   staffing

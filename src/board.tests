@@ -87,6 +87,10 @@ fn Hall.play_afternoon(
   work_minute: Duration = 1m,
   tick: Duration = 1m,
 ) -> Map<Number, Visit> {
+  for (counter, open) in @state.counters.all().to_list() {
+    if open.is_unattended() { expect @send("CLOSE {counter}", noon) }
+  }
+
   for i, desk in ["a", "b", "c"] {
     if not @state.counters.all().values().any(open => open.desk == desk) {
       expect @send("OPEN {100 + i} {desk}", noon)

@@ -104,9 +104,11 @@ pub fn run(edit state: State, office: Office, command: Command, now: Moment) -> 
       "OK"
     }
     :call(counter) => "OK {state.call(counter, now, office.since_midnight(now))}"
-    :done(counter, number) => match state.finish_step(counter, number, office.desks, now) {
-      some(desk) => "OK next={desk}"
-      none => "OK finished"
+    :done(counter, number) => {
+      match state.finish_step(counter, number, office.desks, now, office.since_midnight(now)) {
+        some(desk) => "OK next={desk}"
+        none => "OK finished"
+      }
     }
     :send_away(counter, number, absence) => {
       state.send_away(counter, number, absence, now)

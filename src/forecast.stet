@@ -15,7 +15,7 @@ pub data Estimate {
   // The same, on a day when the work takes a quarter longer and the breaks are where they are.
   slow_done_in: Duration,
 
-  // The first desk on their way that has no open counter. The times assume that one opens now.
+  // The first desk on their way that no counter serves. The times assume that one opens now.
   unstaffed_desk: Name?,
 }
 

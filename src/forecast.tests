@@ -93,7 +93,7 @@ test "the forecast comes true if nothing unforeseen happens" (seed: u32) {
     for number, visitor in state.hall() {
       :called(counter, since) = visitor.place else continue
       if noon + time - since < staffing[visitor.desk()].pace { continue }
-      if state.finish_step(counter, number, usual, noon + time) is none {
+      if state.finish_step(counter, number, usual, noon + time, 12h + time) is none {
         expect expected[number].done_in == time
       }
     }

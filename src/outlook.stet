@@ -4,7 +4,7 @@ import ./forecast { Estimate }
 pub type Outlook =
   | ok
   | tight    // They would be late if things took a quarter longer than the forecast says.
-  | stalled  // One of their desks has no open counter, so nobody knows when they'll finish.
+  | stalled  // No counter serves one of their desks, so nobody knows when they'll finish.
   | late     // The forecast has them finishing after closing time.
 
 // `until_closing` is negative after closing time.

@@ -1,5 +1,5 @@
 // The saved queue, and the changes that can be made to it. A change that fails is discarded whole.
-part state_breaks, state_calls, state_rules, state_timing
+part state_attendance, state_breaks, state_calls, state_rules, state_timing
 
 import time
 import server/saved_state
@@ -35,6 +35,8 @@ pub data OpenCounter {
 
   // These are joined, and in order. Nothing is saved when one ends, so some may be over.
   breaks: Breaks = [],
+
+  steps_sat_out: StepsSatOut = 0,  // Since it opened, or last called a new number.
 }
 
 pub data VisitorIndexes {
@@ -199,13 +201,15 @@ pub fn State.close_counter(edit self, counter: Counter) {
   @counters.remove(counter)
 }
 
-// Returns the visitor's next desk, or none if that was their last.
+// Returns the visitor's next desk, or none if that was their last. `time` is what the office's
+// clock shows `now`, counted from midnight.
 pub fn State.finish_step(
   edit self,
   counter: Counter,
   number: Number,
   desks: Map<Name, Desk>,
   now: Moment,
+  time: Duration,
 ) -> Name? {
   claim if succeeds { promises.leaves_out_idle_time(old self, self) }
 
@@ -213,7 +217,8 @@ pub fn State.finish_step(
   :called(_, since) = visitor.place else panic("the visitor is at a counter")
   desk = visitor.desk()
   next_desk: Name? = visitor.route.get(1)
-  @time_step(counter, desk, 1m * desks[desk].minutes, since, now)
+  was_counted = @time_step(counter, desk, 1m * desks[desk].minutes, since, now)
+  if was_counted { @count_sitting_out(desk, time) }
 
   if next_desk is none {
     @visitors.remove(number)
@@ -224,7 +229,6 @@ pub fn State.finish_step(
 
   @begin_gap(counter, now)
   prove @visitors.differs_only_at(old @visitors, number)
-  prove @counters.differs_only_at(old @counters, counter)
   next_desk
 }
 

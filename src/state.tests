@@ -75,7 +75,8 @@ test "a number can't be dropped along with a change to someone else, or at night
   })
 
   expect not is_allowed(state => {
-    _ = state.finish_step(Counter(1), 1, Map.of_pairs([("verify", Desk { minutes: 4 })]), noon)
+    desks: Map<Name, Desk> = Map.of_pairs([("verify", Desk { minutes: 4 })])
+    _ = state.finish_step(Counter(1), 1, desks, noon, 12h)
     state.cancel(3)
   })
 

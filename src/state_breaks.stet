@@ -2,6 +2,10 @@
 // midnight.
 part of state
 
+fn OpenCounter.is_on_break(self, time: Duration) -> Bool {
+  @breaks.any(each => each.is_under_way(time))
+}
+
 pub fn State.plan_break(edit self, counter: Counter, planned: Break, now: Moment, time: Duration) {
   // From now on, the counter is on a break when it would have been, and during the new one.
   claim if succeeds {

@@ -22,9 +22,11 @@ pub fn State.call(edit self, counter: Counter, now: Moment, time: Duration) -> N
 
   open = @counters.get(counter) else fail Rejection.counter_closed
   if @number_at(counter) is some(number) { return number }
-  if open.breaks.any(each => each.is_under_way(time)) { fail Rejection.on_break }
+  if open.is_on_break(time) { fail Rejection.on_break }
   @drop_gap_if_rested(counter, now, time)
-  @call_next(counter, open.desk, now)
+  called = @call_next(counter, open.desk, now)
+  @mark_attended(counter)
+  called
 }
 
 spec fn State.waits_at(self, number: Number, desk: Name) -> Bool {

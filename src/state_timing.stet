@@ -73,7 +73,8 @@ fn State.drop_gap_if_rested(edit self, counter: Counter, now: Moment, time: Dura
   if has_rested and @number_at(counter) is none { @drop_gap(counter) }
 }
 
-// A long step is taken for an interruption, and left out, unless its counter's last was long too.
+// Returns whether the step counts toward the pace. A long one is taken for an interruption, and
+// left out, unless its counter's last was long too.
 fn State.time_step(
   edit self,
   counter: Counter,
@@ -81,13 +82,14 @@ fn State.time_step(
   usual: Duration,
   called: Moment,
   now: Moment,
-) {
+) -> Bool {
   open = @known_counter(counter)
   took = now - (open.gap_began else called)
-  if open.was_last_step_long or not is_long(took, usual) {
-    var pace = @paces.get(desk) else Pace.new()
-    if pace.record(took) { @paces.put(desk, pace) }
-  }
-
   @counters.put(counter, OpenCounter { ..open, was_last_step_long: is_long(took, usual) })
+  if is_long(took, usual) and not open.was_last_step_long { return false }
+
+  var pace = @paces.get(desk) else Pace.new()
+  if not pace.record(took) { return false }
+  @paces.put(desk, pace)
+  true
 }
