@@ -577,6 +577,60 @@ test "whatever date the clock showed for a while, nobody is lost, and later nigh
   })
 }
 
+fn pass_midnights(count: Int) {
+  for _ in 0..count { move_days(1) }
+}
+
+test "a date of 2083 that's left over a midnight uses up just two of a number's 31 nights" {
+  with_morning(counters: 1, numbers: 2, () => {
+    run_at(10h, ["CALL 1", "SKIP 1 1"])
+    move_days(days_to_bikram_sambat)
+    pass_midnights(1)
+    move_days(-days_to_bikram_sambat)
+    for midnights in [0, 28] {
+      pass_midnights(midnights)
+      expect send("clerk", "STATUS 1").starts_with("VISITOR 1 away reason=missed_call ")
+      expect send("clerk", "STATUS 2").starts_with("VISITOR 2 away reason=overnight ")
+    }
+
+    pass_midnights(1)
+    for number in 1..=2 { expect status(number) == "VISITOR {number} gone" }
+  })
+}
+
+test "correcting a clock that was behind for a month doesn't end a new application" {
+  with_morning(counters: 1, numbers: 0, () => {
+    move_days(-400)
+    pass_midnights(31)
+    expect send("clerk", "TICKET id") == "OK 1"
+    move_days(400)
+    pass_midnights(1)
+    expect send("clerk", "RETURN 1") == "OK next=verify"
+  })
+}
+
+test "60 days with the server off don't end an application" {
+  with_morning(counters: 1, numbers: 1, () => {
+    power_loss()
+    move_clock(24h * 60)
+    start([])
+    pass_midnights(1)
+    sign_in("morning")
+    expect send("morning", "RETURN 1") == "OK next=verify"
+  })
+}
+
+test "with a right clock, a number that's left waiting lapses at the 31st midnight" {
+  is_restarted = each(false, true)
+  with_morning(counters: 1, numbers: 1, () => {
+    pass_midnights(30)
+    if is_restarted { restart() }
+    expect send("clerk", "STATUS 1").starts_with("VISITOR 1 away reason=overnight ")
+    pass_midnights(1)
+    expect status(1) == "VISITOR 1 gone"
+  })
+}
+
 test "a midnight that can't be saved is tried again" {
   with_server(() => {
     run_all("clerk", ["OPEN 1 pay", "TICKET fee", "TICKET fee", "CALL 1", "SKIP 1 1"])
