@@ -90,6 +90,31 @@ pub fn comes_back_as_they_left(
   )
 }
 
+// From the day that the office opens, and whatever dates the clock shows, no change of date drops my
+// number before the 31st night since I was in the hall. This counts the nights themselves.
+pub fn never_lapses_early(events: [Event], me: Number) -> ProofOnly<Bool> {
+  claim result
+
+  var state = State.new()
+  spec var nights_away = 0
+  spec var has_lapsed_early = false
+  for event in events {
+    invariant not has_lapsed_early
+
+    next = after(state, event)
+    if event is :night(date) {
+      spec nights_away += if state.is_new_day(date) { 1 } else { 0 }
+      spec has_lapsed_early =
+        state.visitors.row(me) is not none and next.visitors.row(me) is none and nights_away < 31
+    }
+
+    spec nights_away = if promises.is_away(next, me) { nights_away } else { 0 }
+    state = next
+  }
+
+  proof_only(not has_lapsed_early)
+}
+
 // From the day that the office opens, no counter is being timed while it has nobody to serve.
 pub fn idle_time_never_counts(events: [Event]) -> ProofOnly<Bool> {
   claim result

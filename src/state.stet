@@ -255,7 +255,7 @@ pub fn State.send_away(edit self, counter: Counter, number: Number, absence: Abs
 // Whether a night has passed, now that the clock shows this date. A clock that's behind `today` is
 // either wrong now or was wrong before. Its midnights count in both cases, but it's taken to have
 // been corrected if it leaps ahead or returns to `today`, and that mustn't clear the hall.
-fn State.is_new_day(self, date: time.Date) -> Bool {
+pub fn State.is_new_day(self, date: time.Date) -> Bool {
   claim if date >= @today { result == (date != @today) }
 
   days_passed = date.day_number() - @clock_date.day_number()

@@ -1,5 +1,6 @@
 // These tests break each rule in `State.rules` on purpose, which the commands never do.
 
+import random
 import ./terms
 
 const noon = Moment.epoch() + 12h
@@ -149,6 +150,43 @@ test "a number lapses after 30 days away, unless it's waiting for a paper" {
   expect state.visitors.all().keys() == [1]
   state.begin_day(time.Date { year: 9999, month: 12, day: 31 })
   expect state.welcome_back(1) == "pay"
+}
+
+// How far the date moves at once. Most are midnights, and the rest are a wrong clock or a spell
+// with the server off.
+const date_jumps = [1, 1, 1, 1, 1, 1, 0, 2, 14, 15, 31, 60, 400, 20_700, -1, -31, -400, -20_700]
+
+// This tells a night by its closing the counter, and counts each number's nights for itself.
+test "whatever dates the clock shows, a number lapses at its 31st night away" (seed: u32) {
+  var rng = random.new(seed), state = State.new(), nights_away = Map<Number, Int>()
+  var date = time.Date { year: 5_000, month: 1, day: 1 }
+  state.begin_day(date)
+  for _ in 0..120 {
+    state.open_counter(Counter(1), "pay")
+    nights_away[state.admit(Visitor("fee", ["pay"], false))] = 0
+    if rng.choice(nights_away.keys()) is some(number) and nights_away[number] > 0 {
+      expect state.welcome_back(number) == "pay"
+      nights_away[number] = 0
+    }
+
+    if rng.below(2) == 0 {
+      state.send_away(Counter(1), state.call(Counter(1), noon, 12h), :missed_call, noon)
+    }
+
+    date = date.plus_days(date_jumps[rng.below(date_jumps.size)]) else date
+    before = copy state
+    state.begin_day(date)
+    if not state.counters.has(Counter(1)) {
+      for _, edit nights in nights_away { nights += 1 }
+      nights_away.retain((_, nights) => nights < 31)
+    }
+
+    expect state.visitors.all().keys() == nights_away.keys()
+
+    var tx = saved_state.fake_tx("", Moment.epoch())
+    saved_state.run_rules(before, state, edit tx)
+    expect tx.broken_rule is none
+  }
 }
 
 test "a night with a date that isn't later changes nothing" {
