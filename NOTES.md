@@ -4,6 +4,10 @@
 - May someone who gets priority by `LANE` pass a visitor who has been overtaken three times already?
   The ticket has them called "ahead of all" ordinary visitors, but rule 3 and SPEC.md forbid a
   fourth overtaking. The rule is kept: they wait for that visitor, and for anyone senior to them.
+- How long should a number be kept if it was away before nights were counted? The ticket says "at
+  least the days that they had left". Saved dates may be wrong, so each gets 31 nights from the
+  upgrade, which is the most that anyone can have left. But the old server also let nobody lapse
+  until a corrected future date, such as 2083, had passed, and that wait isn't kept.
 
 ## Rules that must always hold
 1. My number is never called to two counters at once.
@@ -26,6 +30,7 @@
 15. Only staff can change a lane, and a change that got `OK` survives a power cut.
 16. A step of under 30 seconds never changes a pace.
 17. An unattended counter serves nobody in my forecast.
+18. Whatever dates the clock shows, my number doesn't lapse before my 31st night away.
 
 ## Other rules
 - A *desk* is one step of an application, with one line, and any number of *counters* may serve that
@@ -47,7 +52,7 @@
   shows the lane, but nobody's name, service or paper.
 - Someone whose lane is changed is called as if their number had been given in that lane, and those
   whom they pass count it as an overtaking. Calls that were made before the change still count.
-- A `LANE` for someone who is away doesn't restart the days until their number lapses.
+- A `LANE` for someone who is away doesn't restart the nights until their number lapses.
 - Any signed-in clerk may act at any counter. The log says who gave each command.
 - The forecast assumes that nobody else arrives, returns or leaves. A step that overruns always has a
   quarter of the desk's pace left. Minutes are rounded up, and refreshed every 5 to 10 seconds.
@@ -80,12 +85,13 @@
 - Closing time stops nothing: numbers can still be given and called, and their outlook is `late`.
 - The day follows the machine's clock, and no command begins it. At midnight every counter closes,
   and everyone in the hall becomes `away`, with their seniority.
-- Setting the clock back doesn't clear the hall, and nor does putting it right again that day. While
-  it's behind the latest date that it has shown, nobody lapses, and a night is when its date moves on
-  by 1 to 14 days, except to that very date.
-- A number that's away for a missed call or overnight lapses after 30 days. If the date jumps,
-  because the server was off or its clock is wrong, the days that were skipped count only once the
-  date has moved on again.
+- A *night* is a change of date that clears the hall. A date that's later than any that the clock has
+  shown is one. Setting the clock back isn't, and nor is putting it right again that day. While it's
+  behind the latest date that it has shown, a night is when its date moves on by 1 to 14 days, except
+  to that very date.
+- A number that's away for a missed call or overnight lapses at the 31st night since it was last in
+  the hall. Each night counts as one, however far the date moves. At most 10,000 lapse in a night,
+  and any others lapse later.
 - A number that waits for a paper never lapses. An abandoned one counts toward the limit of 100,000,
   and keeps its desks in the office file, until a clerk cancels it.
 - The hall holds 2,000 people, and `TICKET` and `RETURN` get `ERR full` beyond that. `TICKET` also

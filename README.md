@@ -96,16 +96,16 @@ server can't tell a wrong date from having been off, so check `date` before you 
 - A date in the future clears the hall at once, as midnight does: the counters close, everyone
   becomes `away` with their seniority, and the paces go back to the office file's. So does
   correcting a clock that began the day in the past.
-- If a future date is left over a midnight, or moved further ahead, the days that it skipped count
-  toward the 30 that a number is kept after a missed call or a night. So those may lapse early.
-- Once a future date is corrected, nobody lapses until that date has passed. Midnights still clear
-  the hall, except the one that begins that very date, or after over 14 days switched off.
+- Once a future date is corrected, midnights still clear the hall, except the one that begins that
+  very date, or after over 14 days switched off.
+- A number that's away for a missed call or overnight lapses at the 31st night since it was last in
+  the hall. Each change of date that clears the hall counts as one night, however large it is. So a
+  spell with the server off counts as one night at most, and numbers may be kept longer than 30 days.
 
 To recover, correct the clock, and keep the data folder. The server needs no restart, and notices
 within 5 seconds. Then `OPEN` each counter again, and `RETURN` each visitor who is still there, in
-any order. Someone whose number lapsed needs a new `TICKET`. Until the wrong date has passed,
-`CANCEL` the numbers that are abandoned. If a morning finds the hall uncleared, `CLOSE` and `OPEN`
-each counter, and `SKIP` those who don't come when they're called.
+any order. If a morning finds the hall uncleared, `CLOSE` and `OPEN` each counter, and `SKIP` those
+who don't come when they're called.
 
 ## The protocol
 A request is one line of UTF-8, of at most 1,024 bytes. Its reply ends with a line that starts with
@@ -190,9 +190,8 @@ store makes checks of its own, listed below. That those never refuse a fair comm
   asked for.
 - A visitor moves on by one desk at a time, and only by a `DONE` at their counter. `DONE`,
   `SENDBACK` and `SKIP` are accepted exactly when that number is at that counter.
-- A number leaves the queue only by its own `CANCEL`, by the `DONE` of its last desk, or at night
-  after 30 days away for a missed call or overnight. Those days go by the machine's clock. One jump
-  of the date can't use them up at once, but the next midnight or a second jump can.
+- A number leaves the queue only by its own `CANCEL`, by the `DONE` of its last desk, or by lapsing
+  at night while it's away for a missed call or overnight.
 - `LANE` is accepted exactly when that number is in the queue, and puts it in the lane that it
   names. The visitor keeps their number, the desks that are left and their counts, and is still
   waiting, at the same counter or away. No counter or pace changes. Nothing else changes a lane.
@@ -203,6 +202,8 @@ store makes checks of its own, listed below. That those never refuse a fair comm
 **Proved of every sequence of commands and nights** (src/histories.stet):
 - Starting from an empty office, a visitor is overtaken at most three times at a desk. An earlier
   number that joins the line and goes ahead isn't an overtaking, even if it has priority.
+- Starting from an empty office, and whatever dates the clock shows, no number lapses before the 31st
+  night since it was last in the hall. Which changes of date are nights is only tested.
 - Whatever happens to others while someone is away for a paper, their `RETURN` puts them in the same
   desk's line with the same seniority, or gets `ERR full`. They're in the lane that they left in, or
   the one that their last `LANE` named. Counting the hall, to tell whether it's full, is only
@@ -246,8 +247,9 @@ numbers. Its other rules, in src/state_rules.stet, are both checked and proved.
 - The forecast and its warnings, against the real queue played out from random halls in the middle
   of a day, with and without breaks and on a slower day, and the time until closing.
 - Parsing, the other replies and refusals, and which counters are open, against a plain model.
-- That a number does lapse after its 30 days, and that midnight comes at the right time, even after
+- That a number does lapse at its 31st night, and that midnight comes at the right time, even after
   the clock was wrong.
+- Reading the visitors that an older server saved.
 - Each desk's pace, against the plain model, over random commands, breaks, pauses and nights.
 - Which counters are unattended, against the plain model, and that the forecast is then as if they
   were closed.

@@ -90,8 +90,8 @@ pub fn comes_back_as_they_left(
   )
 }
 
-// From the day that the office opens, and whatever dates the clock shows, no change of date drops my
-// number before the 31st night since I was in the hall. This counts the nights themselves.
+// From the day that the office opens, and whatever dates the clock shows, no change of date drops
+// my number before the 31st night since I was in the hall. This counts the nights themselves.
 pub fn never_lapses_early(events: [Event], me: Number) -> ProofOnly<Bool> {
   claim result
 
@@ -100,6 +100,10 @@ pub fn never_lapses_early(events: [Event], me: Number) -> ProofOnly<Bool> {
   spec var has_lapsed_early = false
   for event in events {
     invariant not has_lapsed_early
+    invariant nights_away == match state.visitors.row(me)?.place {
+      some(:away(_, since)) => state.day - since
+      else => 0
+    }
 
     next = after(state, event)
     if event is :night(date) {

@@ -13,6 +13,7 @@ spec fn differ_only_in_papers(a: State, b: State) -> Bool {
   a.revision == b.revision
     and a.today == b.today
     and a.clock_date == b.clock_date
+    and a.day == b.day
     and a.next_number == b.next_number
     and identical(a.counters, b.counters)
     and identical(a.paces, b.paces)

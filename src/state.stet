@@ -10,16 +10,16 @@ import ./office { Desk }
 import ./pace { is_long, Pace }
 import ./promises
 import ./rejection { Rejection }
-import ./terms { Counter, Name, Number }
+import ./terms { Counter, Day, Name, Number }
 import ./visitor { Absence, Visitor }
 
 // These are quotas, far above what an office needs. The first bounds the work of a forecast.
 const max_in_hall = 2_000
 const max_visitors = 100_000  // This includes those who are away.
 
-// How long a number is kept for someone who missed their call, or was still waiting at night. One
-// that's waiting for a paper is kept for good.
-const days_kept = 30
+// How many nights a number outlasts for someone who missed their call, or was still waiting at
+// night. One that's waiting for a paper is kept for good.
+const nights_kept = 30
 const max_lapses_per_night = 10_000  // This keeps the change short. Any others lapse later.
 
 const max_days_shut = 14  // This is longer than the Dashain holidays.
@@ -42,7 +42,7 @@ pub data OpenCounter {
 pub data VisitorIndexes {
   line: store.Index<Name>,
   counter: store.Index<Counter>,
-  lapsing: store.Index<time.Date>,
+  lapsing: store.Index<Day>,
 }
 
 pub VisitorIndexes is store.Indexes<Number, Visitor> {
@@ -64,6 +64,8 @@ pub type State {
   // once it has been set back.
   pub readonly today: time.Date = time.Date { year: 1970, month: 1, day: 1 },
   pub readonly clock_date: time.Date = time.Date { year: 1970, month: 1, day: 1 },
+
+  pub readonly day: Day = 0,  // Each night adds one, however far the date moves.
 
   // Everyone whose application is unfinished.
   pub readonly visitors: store.Table<Number, Visitor, store.InMemory, VisitorIndexes> =
@@ -245,7 +247,7 @@ pub fn State.send_away(edit self, counter: Counter, number: Number, absence: Abs
   }
 
   var visitor = @visitor_at(counter, number)
-  visitor.step_out(absence, @today)
+  visitor.step_out(absence, @day)
   @visitors.put(number, visitor)
   @begin_gap(counter, now)
 }
@@ -267,11 +269,11 @@ pub fn State.is_new_day(self, date: time.Date) -> Bool {
 pub fn State.begin_day(edit self, date: time.Date) {
   claim @follows(old self)
 
-  // A night drops only someone who missed a call or a night, and had been away for 30 days by the
-  // day that has just ended. So no new date, however wrong, makes anyone lapse at once.
+  // A night drops only someone who missed a call or a night, and has been away for 30 nights
+  // already.
   claim every number: Number {
     if (old @visitors).row(number) is some(was) and @visitors.row(number) is none {
-      has_lapsed(was, old @today) and date > old @today
+      has_lapsed(was, old @day) and (old self).is_new_day(date)
     }
   }
 
@@ -283,11 +285,11 @@ pub fn State.begin_day(edit self, date: time.Date) {
   }
 
   // Everyone in the hall keeps their standing, and is away from the day that has just ended. Those
-  // who were away already are left as they were, so nobody's 30 days start early.
+  // who were away already are left as they were, so nobody's nights start early.
   claim every number: Number {
     if (old @visitors).row(number) is some(was) and @visitors.row(number) is some(now) {
       if (old self).is_new_day(date) and (old self).is_in_hall(number) {
-        now.has_standing_of(was) and now.place == :away(:overnight, old @today)
+        now.has_standing_of(was) and now.place == :away(:overnight, old @day)
       } else {
         identical(now, was)
       }
@@ -295,23 +297,22 @@ pub fn State.begin_day(edit self, date: time.Date) {
   }
 
   claim @today == if date > old @today { date } else { old @today }
+  claim @day == old @day + if (old self).is_new_day(date) { 1 } else { 0 }
 
   if @is_new_day(date) {
-    if date > @today and @today.plus_days(1 - days_kept) is some(earliest_kept) {
-      @drop_lapsed(earliest_kept)
-    }
-
+    if Day.of(@day + 1 - nights_kept) is some(earliest_kept) { @drop_lapsed(earliest_kept) }
     @clear_hall()
     @counters.clear()
     @paces.clear()
+    @day += 1
   }
 
-  // If `today` went back with the clock, then correcting that would make numbers lapse early.
+  // If `today` went back with the clock, then correcting that would clear the hall.
   if date > @today { @today = date }
   @clock_date = date
 }
 
-fn State.drop_lapsed(edit self, earliest_kept: time.Date) {
+fn State.drop_lapsed(edit self, earliest_kept: Day) {
   claim every number: Number {
     identical(@visitors.row(number), (old @visitors).row(number))
       or (@visitors.row(number) is none and (old self).was_away_before(number, earliest_kept))
@@ -319,22 +320,22 @@ fn State.drop_lapsed(edit self, earliest_kept: time.Date) {
 
   lapsed = @visitors.all_by(it => it.lapsing).before(earliest_kept).keys()
   for number in lapsed.first_items(max_lapses_per_night) {
-    // A proof doesn't know how an index orders dates, so each one is compared here too.
+    // A proof doesn't know how an index orders days, so each one is compared here too.
     if @visitors.get(number)?.place is some(:away(_, since)) and since < earliest_kept {
       @visitors.remove(number)
     }
   }
 }
 
-spec fn State.was_away_before(self, number: Number, date: time.Date) -> Bool {
-  @visitors.row(number)?.place is some(:away(:missed_call | :overnight, since)) and since < date
+spec fn State.was_away_before(self, number: Number, day: Day) -> Bool {
+  @visitors.row(number)?.place is some(:away(:missed_call | :overnight, since)) and since < day
 }
 
 fn State.clear_hall(edit self) {
   claim @only_stepped_out(old self)
   claim every number: Number { not @is_in_hall(number) }
 
-  last_day = @today
+  last_day = @day
   numbers = @hall_numbers()
   for at, number in numbers {
     invariant @only_stepped_out(old self)
@@ -350,7 +351,7 @@ spec fn State.only_stepped_out(self, before: State) -> Bool {
       (some(was), some(now)) => identical(now, was)
         or (before.is_in_hall(number)
           and now.has_standing_of(was)
-          and now.place == :away(:overnight, before.today))
+          and now.place == :away(:overnight, before.day))
       (was, now) => was is none and now is none
     }
   }

@@ -136,6 +136,12 @@ test "a full hall takes nobody else until someone leaves, and a returner loses n
   expect state.call(Counter(1), noon, 12h) == 1
 }
 
+fn pass_nights(edit state: State, count: Int) {
+  for _ in 0..count {
+    state.begin_day(state.today.plus_days(1) else panic("the calendar ran out"))
+  }
+}
+
 test "a number lapses after 30 days away, unless it's waiting for a paper" {
   var state = State.new()
   state.begin_day(time.Date { year: 2027, month: 3, day: 1 })
@@ -144,7 +150,7 @@ test "a number lapses after 30 days away, unless it's waiting for a paper" {
   state.send_away(Counter(1), state.call(Counter(1), noon, 12h), :missing_paper("voucher"), noon)
   state.send_away(Counter(1), state.call(Counter(1), noon, 12h), :missed_call, noon)
 
-  state.begin_day(time.Date { year: 2027, month: 3, day: 31 })
+  pass_nights(edit state, 30)
   expect state.visitors.all().keys() == [1, 2, 3]
   state.begin_day(time.Date { year: 2027, month: 4, day: 1 })
   expect state.visitors.all().keys() == [1]
@@ -203,7 +209,7 @@ test "a night with a date that isn't later changes nothing" {
 test "100,000 unfinished applications stop new ones, but not a return, until some lapse" {
   set_time_limit(120s)
   var state = State.new(), absent = Visitor("fee", ["pay"], false)
-  absent.step_out(:missed_call, state.today)
+  absent.step_out(:missed_call, state.day)
   for number in 1..100_000 { state.visitors.put(number, absent) }
   state.next_number = 100_000
 
@@ -211,9 +217,9 @@ test "100,000 unfinished applications stop new ones, but not a return, until som
   expect state.admit(Visitor("fee", ["pay"], false)) fails :full
   expect state.welcome_back(1) == "pay"
 
-  state.begin_day(time.Date { year: 1970, month: 3, day: 1 })
+  pass_nights(edit state, 30)
   expect state.visitors.size() == 100_000
-  state.begin_day(time.Date { year: 1970, month: 3, day: 2 })
+  pass_nights(edit state, 1)
   expect state.visitors.size() == 90_000
   expect state.admit(Visitor("fee", ["pay"], false)) == 100_001
 }

@@ -2,12 +2,12 @@
 import time
 import server/store
 import ./line { max_overtakes, Overtakes, Waiter }
-import ./terms { Counter, Name, Number, Paper, Route }
+import ./terms { Counter, Day, Name, Number, Paper, Route }
 
 pub type Absence = missing_paper(Paper) | missed_call | overnight
 
 // A visitor has just one place, so they can't be at two counters.
-pub type Place = waiting | called(counter: Counter, since: Moment) | away(Absence, since: time.Date)
+pub type Place = waiting | called(counter: Counter, since: Moment) | away(Absence, since: Day)
 
 pub type Visitor {
   pub readonly service: Name,
@@ -19,7 +19,27 @@ pub type Visitor {
   pub readonly overtakes: Map<Name, Overtakes> = Map(),
 }
 
-pub Visitor is store.Row
+pub Visitor is store.Row {
+  version = 2
+
+  // A saved date may have been wrong, so it can't tell how long someone has been away. Their nights
+  // are counted from the day of the upgrade, which is day 0.
+  fn upgrade(take old: VisitorV1) -> Visitor {
+    place: Place = match old.place {
+      :waiting => :waiting
+      :called(counter, since) => :called(counter, since)
+      :away(absence, _) => :away(absence, 0)
+    }
+
+    Visitor {
+      service: old.service,
+      is_priority: old.is_priority,
+      route: old.route,
+      place,
+      overtakes: old.overtakes,
+    }
+  }
+}
 
 pub fn Visitor.new(service: Name, route: Route, is_priority: Bool) -> Visitor {
   Visitor { service, is_priority, route }
@@ -68,9 +88,7 @@ pub fn Visitor.call_to(edit self, counter: Counter, now: Moment) {
   @place = :called(counter, now)
 }
 
-pub fn Visitor.step_out(edit self, absence: Absence, today: time.Date) {
-  @place = :away(absence, today)
-}
+pub fn Visitor.step_out(edit self, absence: Absence, day: Day) { @place = :away(absence, day) }
 
 // Puts the visitor back in the line of the same desk.
 pub fn Visitor.rejoin_line(edit self) { @place = :waiting }
@@ -81,3 +99,17 @@ pub fn Visitor.move_to_next_desk(edit self) {
   @route = copy @route[1..]
   @place = :waiting
 }
+
+// ## Visitors as older servers saved them
+
+type PlaceV1 = waiting | called(counter: Counter, since: Moment) | away(Absence, since: time.Date)
+
+data VisitorV1 {
+  service: Name,
+  is_priority: Bool,
+  route: Route,
+  place: PlaceV1 = :waiting,
+  overtakes: Map<Name, Overtakes> = Map(),
+}
+
+pub VisitorV1 is store.Row
