@@ -1373,8 +1373,8 @@ test "when lanes change as a counter calls, every change is kept and one visitor
 // ## Tokens
 
 // Returns the server's exit code with this STAFF_TOKENS, or none if it runs, in which case `secret`
-// has to sign in. If it exits, it has to say why, and do nothing else.
-fn exit_code_with(staff_tokens: Str, secret: Str) -> Int? {
+// has to sign in. If it exits, it has to give this `reason`, and do nothing else.
+fn exit_code_with(staff_tokens: Str, secret: Str, reason: Str = "at least 16 bytes") -> Int? {
   var exit_code: Int? = none
   scenarios.run(
     main,
@@ -1385,13 +1385,16 @@ fn exit_code_with(staff_tokens: Str, secret: Str) -> Int? {
       since = checkpoint()
       server = start_command("--listen 127.0.0.1:8090 --office office.json --data queue")
       exit_code = server.wait_for_exit(5s)
-      expect since.places_reached(secret) == [] and not since.output().contains(secret)
+      for word in secret.words() {
+        expect since.places_reached(word) == [] and not since.output().contains(word)
+      }
+
       expect since.output().contains("listening") == (exit_code is none)
       expect io.exists("queue") == (exit_code is none)
       if exit_code is none {
         expect send("clerk", "STAFF {secret}") == "OK"
       } else {
-        expect since.was_logged("at least 16 bytes")
+        expect since.was_logged(reason)
       }
     },
   )
@@ -1417,4 +1420,12 @@ test "the server runs exactly when every token has 16 bytes, however the tokens 
     `{"SECRET": "sita"}`.replace("SECRET", secret.replace("7", `\u0037`)),
   )
   expect exit_code_with(staff_tokens, secret) == if size < 16 { some(2) } else { none }
+}
+
+const cant_sign_in = "one word of at most 1018 bytes"
+
+test "the server won't start with a token that's several words" {
+  phrase = "correct horse battery staple"
+  staff_tokens = each("sita:{phrase}", `{"PHRASE":"sita"}`.replace("PHRASE", phrase))
+  expect exit_code_with(staff_tokens, phrase, cant_sign_in) == 2
 }
