@@ -1,6 +1,7 @@
 // These tests run the real main on a simulated network, disk and clock.
 import fake_net
 import io
+import json
 import net
 import tasks
 import server/scenarios {
@@ -1428,4 +1429,27 @@ test "the server won't start with a token that's several words" {
   phrase = "correct horse battery staple"
   staff_tokens = each("sita:{phrase}", `{"PHRASE":"sita"}`.replace("PHRASE", phrase))
   expect exit_code_with(staff_tokens, phrase, cant_sign_in) == 2
+}
+
+// The library that reads the tokens refuses a control character, in words of its own.
+test "whatever character a token holds, the server refuses it or it can sign in" {
+  code = each(0..=160)
+  secret = "{token[..16]}{Char(u8(code))}{token[16..]}"
+  staff_tokens = json.encode(Map.of_pairs([(copy token, "sita"), (secret, "ram")]))
+  reason = if code == 32 { cant_sign_in } else { "STAFF_TOKENS: " }
+  expect exit_code_with(staff_tokens, secret, reason)
+    == if code is 0..=32 | 127 { some(2) } else { none }
+}
+
+test "however long a token is, the server runs exactly when it can sign in" {
+  size = each(1_018, 1_019, 20_000)
+  beginning = each("", "नेपाल")
+  secret = "{beginning}{"7".repeat(size - beginning.size)}"
+  staff_tokens = each(
+    "sita:{secret}",
+    "sita:{token},ram:{secret}",
+    `{"SECRET": "sita"}`.replace("SECRET", secret.replace("7", `\u0037`)),
+  )
+  expect exit_code_with(staff_tokens, secret, cant_sign_in)
+    == if size > 1_018 { some(2) } else { none }
 }
