@@ -31,6 +31,7 @@
 16. A step of under 30 seconds never changes a pace.
 17. An unattended counter serves nobody in my forecast.
 18. Whatever dates the clock shows, my number doesn't lapse before my 31st night away.
+19. Every token that the server runs with can sign in.
 
 ## Other rules
 - A *desk* is one step of an application, with one line, and any number of *counters* may serve that

@@ -11,9 +11,10 @@ finish before closing. NOTES.md has its rules.
     export TOKEN=$(od -An -N16 -tx1 /dev/urandom | tr -d ' \n')
     STAFF_TOKENS=sita:$TOKEN tmp/main --listen 127.0.0.1:7000 --office office.json --data data &
 
-`STAFF_TOKENS` has a `name:token` pair for each clerk, with commas between them. A token can't hold
-a space. If any token is shorter than 16 bytes, the server exits with code 2, before it listens or
-touches the data. A token must still be random, like the one above: a long phrase can be guessed.
+`STAFF_TOKENS` has a `name:token` pair for each clerk, with commas between them. A token has 16 to
+1,018 bytes, which is all that `STAFF` can carry, and no space or ASCII control character. Otherwise
+the server exits with code 2, before it listens or touches the data. A token must still be random,
+like the one above: a long phrase can be guessed.
 
 The queue is saved in the `--data` folder. Once the server prints `listening`, try it from bash:
 
@@ -254,7 +255,8 @@ numbers. Its other rules, in src/state_rules.stet, are both checked and proved.
 - Which counters are unattended, against the plain model, and that the forecast is then as if they
   were closed.
 - The daily breaks, and the breaks that the board shows.
-- Refusing to start with a short token, checking tokens and the limit on guesses.
+- Refusing to start with a token that's short or can't sign in, checking tokens and the limit on
+  guesses.
 - That phones and displays agree.
 - That one address can't take every watcher's seat, and that a crowd of phones leaves room for the
   clerks.

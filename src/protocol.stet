@@ -4,6 +4,9 @@ import ./rejection { Rejection }
 import ./terms { Counter, Name, Number, Paper }
 import ./visitor { Absence }
 
+pub const max_line_size = 1_024
+pub const max_token_size = max_line_size - "STAFF ".size
+
 pub type Request = look(View) | watch(View) | sign_in(token: Text) | show(Number) | command(Command)
 
 // The part of the board that a client wants.
@@ -36,6 +39,13 @@ pub fn parse(line: [u8]) -> Request fails Rejection {
     ["BOARD" | "STATUS" | "WATCH" | "STAFF" | "SHOW", ..] => fail Rejection.bad_arguments
     else => :command(parse_command(words))
   }
+}
+
+// Whether a STAFF request would bring this very token to the server.
+pub fn can_carry_token(token: Str) -> Bool {
+  if token.size > max_token_size { return false }
+  request = parse("STAFF {token}") catch _ { return false }
+  request == :sign_in(token)
 }
 
 fn parse_command(words: [Str]) -> Command {

@@ -4,22 +4,35 @@ import net
 import settings
 import server/auth_throttle
 import server/config
+import ./protocol { max_token_size }
 import ./rejection { Rejection }
 
 const min_token_size = 16
 
 // The library keeps only each token's hash, and would merely warn of a short one.
 pub fn read_tokens() -> config.Tokens {
-  if settings.secret("STAFF_TOKENS") is some(setting)
-      and tokens_in(setting.expose()).any(token => token.size < min_token_size) {
-    // This names no clerk, since a name and a token may have been swapped.
+  if settings.secret("STAFF_TOKENS") is some(setting) {
+    for token in tokens_in(setting.expose()) { check_token(token) }
+  }
+
+  config.tokens_from_env("STAFF_TOKENS")
+}
+
+// This names no clerk, since a name and a token may have been swapped.
+fn check_token(token: Str) {
+  if token.size < min_token_size {
     fail config.invalid(
       "STAFF_TOKENS",
       "each token must be random, and at least {min_token_size} bytes long",
     )
   }
 
-  config.tokens_from_env("STAFF_TOKENS")
+  if not protocol.can_carry_token(token) {
+    fail config.invalid(
+      "STAFF_TOKENS",
+      "each token must be one word of at most {max_token_size} bytes, or STAFF can't carry it",
+    )
+  }
 }
 
 // Reads both forms that the library takes: `name:token` pairs, and JSON that maps tokens to names.

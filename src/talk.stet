@@ -7,12 +7,10 @@ import ./board { Board }
 import ./commands
 import ./live { Boards, Edition }
 import ./office { Office }
-import ./protocol { View }
+import ./protocol { max_line_size, View }
 import ./rejection { Rejection }
 import ./seats { Seat, Seats }
 import ./staff { Clerk }
-
-const max_line_size = 1_024
 
 pub const options: listener.Options = listener.Options {
   evict_when_full: :any_idle,
