@@ -1,9 +1,6 @@
 # Notes
 
 ## Open questions
-- May someone who gets priority by `LANE` pass a visitor who has been overtaken three times already?
-  The ticket has them called "ahead of all" ordinary visitors, but rule 3 and SPEC.md forbid a
-  fourth overtaking. The rule is kept: they wait for that visitor, and for anyone senior to them.
 - How long should a number be kept if it was away before nights were counted? The ticket says "at
   least the days that they had left". Saved dates may be wrong, so each gets 31 nights from the
   upgrade, which is the most that anyone can have left. But the old server also let nobody lapse
@@ -13,6 +10,7 @@
 1. My number is never called to two counters at once.
 2. If I'm sent back for a paper, I come back to the same desk with the seniority that I had.
 3. Priority visitors overtake me at most three times at each desk, and nobody else overtakes me.
+   That limit outranks a `LANE`.
 4. I go through my desks in order, and what a clerk was told is done stays done, even after a power
    cut.
 5. My phone and the hall's displays show the same queue.
@@ -53,6 +51,8 @@
   shows the lane, but nobody's name, service or paper.
 - Someone whose lane is changed is called as if their number had been given in that lane, and those
   whom they pass count it as an overtaking. Calls that were made before the change still count.
+- Someone who gets priority by `LANE` waits for a senior visitor who has been overtaken three times
+  already, and for anyone senior to that visitor.
 - A `LANE` for someone who is away doesn't restart the nights until their number lapses.
 - Any signed-in clerk may act at any counter. The log says who gave each command.
 - The forecast assumes that nobody else arrives, returns or leaves. A step that overruns always has a
