@@ -231,6 +231,14 @@ store makes checks of its own, listed below. That those never refuse a fair comm
   joined. Removing one removes just that one. That `BREAK` and `UNBREAK` add or remove the very
   break that the clerk named is only tested.
 
+**Proved of unattended counters** (src/promises.stet, src/histories.stet, src/board.stet):
+- A counter's count goes up by one, as far as ten, exactly when it sits out a step. Its own `CALL`
+  of a new number or its `CLOSE` starts the count afresh, and no other command changes it. What a
+  restart or a night does to it is only tested.
+- From an empty office on, nobody is ever at an unattended counter.
+- The counters that the forecast is given for a desk are just its open ones that aren't unattended.
+  What the forecast makes of them, and the word on the board, are only tested.
+
 **Proved of the board** (src/privacy.stet, src/outlook.stet):
 - In the saved queue, `SENDBACK` puts the paper only in its visitor's record. The board, each
   visitor's line and whether either has changed don't depend on which papers are missing. That the

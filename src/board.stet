@@ -92,13 +92,32 @@ fn staffing_of(
   paces: store.Table<Name, Pace>,
   office: Office,
 ) -> Map<Name, Staffing> {
+  // The forecast is given each open counter that hasn't sat out ten steps, and no others.
+  claim every desk, staff in result {
+    every counter: Counter {
+      staff.counters.has(counter)
+        == (counters.row(counter) is some(open) and open.desk == desk and open.steps_sat_out < 10)
+    }
+  }
+
   var staffing = Map<Name, Staffing>()
   for name, desk in office.desks {
+    invariant every _, staff in staffing { staff.counters.is_empty() }
+
     pace = paces.get(name) else Pace.new()
     staffing[name] = Staffing { counters: Map(), pace: pace.average(1m * desk.minutes) }
   }
 
-  for (counter, open) in counters.all().to_list() {
+  open_counters = counters.all().to_list()
+  for at, (counter, open) in open_counters {
+    invariant every desk, staff in staffing {
+      every each: Counter {
+        staff.counters.has(each) == any row in open_counters[..at] {
+          row.0 == each and row.1.desk == desk and row.1.steps_sat_out < 10
+        }
+      }
+    }
+
     if not open.is_unattended() { staffing[open.desk].counters[counter] = open.breaks }
   }
 

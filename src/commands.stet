@@ -62,6 +62,16 @@ pub fn run(edit state: State, office: Office, command: Command, now: Moment) -> 
 
   claim if succeeds { promises.learns_only_from_steps(old state, command, state) }
   claim if succeeds { promises.leaves_out_idle_time(old state, state) }
+  claim if succeeds {
+    promises.counts_steps_sat_out(
+      old state,
+      office.desks,
+      command,
+      now,
+      office.since_midnight(now),
+      state,
+    )
+  }
 
   // A server that refused everything would keep those promises, so these say what it can't refuse.
   claim match command {

@@ -133,6 +133,22 @@ pub fn idle_time_never_counts(events: [Event]) -> ProofOnly<Bool> {
   proof_only(promises.times_no_idle_counter(state))
 }
 
+// From the day that the office opens, nobody is ever at a counter that's unattended.
+pub fn unattended_counter_is_empty(events: [Event], counter: Counter) -> ProofOnly<Bool> {
+  claim result
+
+  var state = State.new()
+  for event in events {
+    invariant if promises.is_busy(state, counter) { promises.steps_sat_out(state, counter) == 0 }
+
+    state = after(state, event)
+  }
+
+  proof_only(
+    not (promises.is_busy(state, counter) and promises.steps_sat_out(state, counter) == 10)
+  )
+}
+
 // If a counter is free and on a break at some moment, then whatever is sent later that day, no step
 // there is timed from before that moment.
 pub fn break_is_never_timed(

@@ -2,7 +2,7 @@
 // of these whenever it succeeds. They're written from NOTES.md, and call none of the commands'
 // code.
 import ./breaks { Break, cover }
-import ./office { Office }
+import ./office { Desk, Office }
 import ./protocol { Command }
 import ./state { State }
 import ./terms { Counter, Name, Number }
@@ -366,5 +366,59 @@ pub spec fn learns_only_from_steps(before: State, command: Command, after: State
       (command is :done(at, _) and at == counter)
         or was_last_step_long(after, counter) == was_last_step_long(before, counter)
     }
+  }
+}
+
+// ## Unattended counters
+
+pub spec fn steps_sat_out(state: State, counter: Counter) -> Int {
+  state.counters.row(counter)?.steps_sat_out else 0
+}
+
+// Whether a counter is open for this desk, free and on no break, with someone waiting for it.
+pub spec fn could_call(state: State, counter: Counter, desk: Name, time: Duration) -> Bool {
+  state.counters.row(counter)?.desk == desk
+    and not is_busy(state, counter)
+    and not is_on_break(state, counter, time)
+    and has_line(state, counter)
+}
+
+// Returns the desk at which this command finishes a step that counts toward the pace, if it does.
+spec fn desk_that_learns(
+  before: State,
+  desks: Map<Name, Desk>,
+  command: Command,
+  now: Moment,
+) -> Name? {
+  :done(counter, number) = command else return none
+  visitor = try before.visitors.row(number)
+  :called(_, called) = visitor.place else return none
+  desk = try desks.get(visitor.route[0])
+  seconds = (now - (gap_began(before, counter) else called)).seconds()
+  is_first_long = seconds > 60 * (2 * desk.minutes + 15) and not was_last_step_long(before, counter)
+  if seconds < 30 or is_first_long { none } else { visitor.route[0] }
+}
+
+// A counter's count goes up, as far as ten, for each step that it sits out. It starts afresh at its
+// own CLOSE or CALL of a new number, and changes in no other way.
+pub spec fn counts_steps_sat_out(
+  before: State,
+  desks: Map<Name, Desk>,
+  command: Command,
+  now: Moment,
+  time: Duration,
+  after: State,
+) -> Bool {
+  every counter: Counter {
+    starts_afresh =
+      command == :close(counter) or (command == :call(counter) and not is_busy(before, counter))
+    sits_out = desk_that_learns(before, desks, command, now) is some(desk)
+      and could_call(before, counter, desk, time)
+    steps_sat_out(after, counter)
+      == if starts_afresh {
+        0
+      } else {
+        min(steps_sat_out(before, counter) + if sits_out { 1 } else { 0 }, 10)
+      }
   }
 }

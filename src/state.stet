@@ -214,12 +214,19 @@ pub fn State.finish_step(
   time: Duration,
 ) -> Name? {
   claim if succeeds { promises.leaves_out_idle_time(old self, self) }
+  claim if succeeds {
+    promises.counts_steps_sat_out(old self, desks, :done(counter, number), now, time, self)
+  }
 
   var visitor = @visitor_at(counter, number)
   :called(_, since) = visitor.place else panic("the visitor is at a counter")
   desk = visitor.desk()
   next_desk: Name? = visitor.route.get(1)
   was_counted = @time_step(counter, desk, 1m * desks[desk].minutes, since, now)
+  prove every each: Counter {
+    promises.could_call(self, each, desk, time) == promises.could_call(old self, each, desk, time)
+  }
+
   if was_counted { @count_sitting_out(desk, time) }
 
   if next_desk is none {
@@ -231,6 +238,13 @@ pub fn State.finish_step(
 
   @begin_gap(counter, now)
   prove @visitors.differs_only_at(old @visitors, number)
+  prove every other: Counter {
+    if other != counter {
+      promises.gap_began(self, other) == promises.gap_began(old self, other)
+        and @counters.row(other)?.desk == (old @counters).row(other)?.desk
+    }
+  }
+
   next_desk
 }
 

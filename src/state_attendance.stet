@@ -10,8 +10,19 @@ pub fn OpenCounter.is_unattended(self) -> Bool { @steps_sat_out == max_steps_sat
 
 // Call this for a step that counts toward the desk's pace, while its visitor is still at a counter.
 fn State.count_sitting_out(edit self, desk: Name, time: Duration) {
+  claim every counter: Counter { @counted_sitting_out(old self, counter, desk, time) }
+
   if not @has_line(desk) { return }
-  for counter in @counters.all().keys() {
+  counters = @counters.all().keys()
+  for at, counter in counters {
+    invariant every each: Counter {
+      if counters[at..].has(each) {
+        @counters.row(each) == (old @counters).row(each)
+      } else {
+        @counted_sitting_out(old self, each, desk, time)
+      }
+    }
+
     open = @known_counter(counter)
     if open.desk == desk
         and not open.is_unattended()
@@ -20,6 +31,22 @@ fn State.count_sitting_out(edit self, desk: Name, time: Duration) {
       @counters.put(counter, OpenCounter { ..open, steps_sat_out: open.steps_sat_out + 1 })
     }
   }
+}
+
+// Whether a counter is as it was `before`, but has sat out one more step if it could have called.
+spec fn State.counted_sitting_out(
+  self,
+  before: State,
+  counter: Counter,
+  desk: Name,
+  time: Duration,
+) -> Bool {
+  was = before.counters.row(counter) else return @counters.row(counter) is none
+  if was.is_unattended() or not promises.could_call(before, counter, desk, time) {
+    return @counters.row(counter) == some(was)
+  }
+
+  @counters.row(counter) == some(OpenCounter { ..was, steps_sat_out: was.steps_sat_out + 1 })
 }
 
 fn State.mark_attended(edit self, counter: Counter) {
