@@ -159,6 +159,42 @@ def check_full_hall_changes_lanes():
     server.wait()
 
 
+def begin_ten_steps():
+    """Has ten of 999 counters call from the full hall. Returns when their steps can count."""
+    shutil.copytree("data", "unattended")
+    server = start(max_files=1024, data="unattended")
+    clerk = connect(f"STAFF {TOKEN}")
+    for counter in range(1, 1000):
+        assert clerk.ask(f"OPEN {counter} verify") == ["OK"]
+    for counter in range(1, 11):
+        assert clerk.ask(f"CALL {counter}")[0].startswith("OK")
+
+    server.kill()
+    server.wait()
+    return time.monotonic() + 31
+
+
+def check_full_hall_with_unattended_counters(steps_count_at):
+    time.sleep(max(steps_count_at - time.monotonic(), 0))
+    server = start(max_files=1024, data="unattended")
+    clerk = connect(f"STAFF {TOKEN}")
+
+    began = time.monotonic()
+    for counter in range(1, 11):
+        number = clerk.ask(f"CALL {counter}")[0].removeprefix("OK ")
+        assert clerk.ask(f"DONE {counter} {number}") == ["OK next=verify"]
+    board = clerk.ask("BOARD")
+    took = time.monotonic() - began
+    unattended = [line for line in board if line.endswith(" unattended")]
+    assert unattended == [f"COUNTER {counter} desk=verify unattended" for counter in range(11, 1000)]
+    assert board[1].startswith(f"DESK verify counters=999 waiting={HALL} ")
+    print(f"ten steps that 989 counters sat out, and a board, took {took:.2f} s")
+    assert took < 10
+
+    server.kill()
+    server.wait()
+
+
 def fill(request, refusal):
     """Returns the clients whose request was accepted, up to the first that's refused."""
     clients = []
@@ -316,6 +352,7 @@ def check_no_crowd_locks_clerks_out():
 try:
     write_office()
     check_full_hall()
+    steps_count_at = begin_ten_steps()  # The other checks fill the wait.
     check_full_hall_with_breaks()
     check_full_hall_changes_lanes()
     check_crowd_after_kill()
@@ -326,6 +363,7 @@ try:
     check_addresses_share_seats()
     check_phones_that_keep_asking()
     check_no_crowd_locks_clerks_out()
+    check_full_hall_with_unattended_counters(steps_count_at)
 finally:
     for server in servers:
         server.kill()
