@@ -74,9 +74,9 @@
 - `CLOSE` and midnight make a counter start afresh: its next step begins at the `CALL`, and has no
   previous step. A repeated `OPEN` or `CALL`, a refused command and a restart don't.
 - The time left for someone at a counter goes by their `CALL`.
-- A counter's count of the steps that it has sat out starts afresh at its own `CALL` of a new number,
-  its `CLOSE` or a night. A break, a repeated `OPEN`, a refused `CALL` and a restart leave it as it
-  is. In data from before there was a count, it starts at zero.
+- A counter's count of the steps that it has sat out starts afresh at its own `CALL` of a new
+  number, its `CLOSE` or a night. A break, a repeated `OPEN`, a refused `CALL` and a restart leave
+  it as it is. In data from before there was a count, it starts at zero.
 - A break is under way from its start, and over from its end. One whose start has passed takes effect
   when it's planned, and changes nothing that has happened. One that's over isn't shown, joined or
   counted, and its `UNBREAK` gets `ERR no_such_break`. `CALL` follows a break to the instant, but the
@@ -86,10 +86,10 @@
 - Closing time stops nothing: numbers can still be given and called, and their outlook is `late`.
 - The day follows the machine's clock, and no command begins it. At midnight every counter closes,
   and everyone in the hall becomes `away`, with their seniority.
-- A *night* is a change of date that clears the hall. A date that's later than any that the clock has
-  shown is one. Setting the clock back isn't, and nor is putting it right again that day. While it's
-  behind the latest date that it has shown, a night is when its date moves on by 1 to 14 days, except
-  to that very date.
+- A *night* is a change of date that clears the hall. A date that's later than any that the clock
+  has shown is one. Setting the clock back isn't, and nor is putting it right again that day. While
+  it's behind the latest date that it has shown, a night is when its date moves on by 1 to 14 days,
+  except to that very date.
 - A number that's away for a missed call or overnight lapses at the 31st night since it was last in
   the hall. Each night counts as one, however far the date moves. At most 10,000 lapse in a night,
   and any others lapse later.

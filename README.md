@@ -42,6 +42,9 @@ office.json is a sample of the office file. It has each desk's usual `minutes`, 
 service goes through, the `closing` time, and `closing_on` for weekdays that differ. Times are
 Nepal's, unless it sets `utc_offset_minutes`. It may also have daily `breaks`, as shown below.
 
+Data from an older server opens, and anyone who is away in it gets their 31 nights afresh. The older
+server can't open it again afterward, so stop it and copy the folder before you upgrade.
+
 The protocol isn't encrypted. So connect clerks over the office's own wired network or through a TLS
 tunnel, and not over the public's Wi-Fi, where a token could be read.
 
@@ -101,7 +104,8 @@ server can't tell a wrong date from having been off, so check `date` before you 
   very date, or after over 14 days switched off.
 - A number that's away for a missed call or overnight lapses at the 31st night since it was last in
   the hall. Each change of date that clears the hall counts as one night, however large it is. So a
-  spell with the server off counts as one night at most, and numbers may be kept longer than 30 days.
+  spell with the server off counts as one night at most, and numbers may be kept longer than 30
+  days.
 
 To recover, correct the clock, and keep the data folder. The server needs no restart, and notices
 within 5 seconds. Then `OPEN` each counter again, and `RETURN` each visitor who is still there, in
@@ -203,8 +207,8 @@ store makes checks of its own, listed below. That those never refuse a fair comm
 **Proved of every sequence of commands and nights** (src/histories.stet):
 - Starting from an empty office, a visitor is overtaken at most three times at a desk. An earlier
   number that joins the line and goes ahead isn't an overtaking, even if it has priority.
-- Starting from an empty office, and whatever dates the clock shows, no number lapses before the 31st
-  night since it was last in the hall. Which changes of date are nights is only tested.
+- Starting from an empty office, and whatever dates the clock shows, no number lapses before the
+  31st night since it was last in the hall. Which changes of date are nights is only tested.
 - Whatever happens to others while someone is away for a paper, their `RETURN` puts them in the same
   desk's line with the same seniority, or gets `ERR full`. They're in the lane that they left in, or
   the one that their last `LANE` named. Counting the hall, to tell whether it's full, is only
@@ -258,7 +262,7 @@ numbers. Its other rules, in src/state_rules.stet, are both checked and proved.
 - Parsing, the other replies and refusals, and which counters are open, against a plain model.
 - That a number does lapse at its 31st night, and that midnight comes at the right time, even after
   the clock was wrong.
-- Reading the visitors that an older server saved.
+- Converting the visitors that an older server saved.
 - Each desk's pace, against the plain model, over random commands, breaks, pauses and nights.
 - Which counters are unattended, against the plain model, and that the forecast is then as if they
   were closed.

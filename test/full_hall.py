@@ -186,7 +186,7 @@ def check_full_hall_with_unattended_counters(steps_count_at):
     board = clerk.ask("BOARD")
     took = time.monotonic() - began
     unattended = [line for line in board if line.endswith(" unattended")]
-    assert unattended == [f"COUNTER {counter} desk=verify unattended" for counter in range(11, 1000)]
+    assert unattended == [f"COUNTER {idle} desk=verify unattended" for idle in range(11, 1000)]
     assert board[1].startswith(f"DESK verify counters=999 waiting={HALL} ")
     print(f"ten steps that 989 counters sat out, and a board, took {took:.2f} s")
     assert took < 10
