@@ -1,35 +1,26 @@
 # Notes
 
-## Open questions
-- How long should a number be kept if it was away before nights were counted? The ticket says "at
-  least the days that they had left". Saved dates may be wrong, so each gets 31 nights from the
-  upgrade, which is the most that anyone can have left. But the old server also let nobody lapse
-  until a corrected future date, such as 2083, had passed, and that wait isn't kept.
-
 ## Rules that must always hold
 1. My number is never called to two counters at once.
 2. If I'm sent back for a paper, I come back to the same desk with the seniority that I had.
 3. Priority visitors overtake me at most three times at each desk, and nobody else overtakes me.
    That limit outranks a `LANE`.
-4. I go through my desks in order, and what a clerk was told is done stays done, even after a power
-   cut.
-5. My phone and the hall's displays show the same queue.
-6. If the forecast has me finishing after closing time, I'm warned.
-7. Only staff can change the queue, or see which paper I'm missing.
-8. My number stays in the queue until my last desk is done, a clerk cancels it, or it lapses.
-9. While I wait, the ordinary time between one visitor and the next counts toward my forecast. Idle
-   time when nobody was waiting doesn't, and nor does a planned break between two visitors.
-10. One long interruption never raises a desk's pace, however many counters it stops, unless a
-    counter's step before it was long too.
-11. The server never runs with a token shorter than 16 bytes.
-12. Nobody is newly called to a counter during its break, in the hall or in the forecast.
-13. Planning or removing a break changes nobody's place, seniority or count of overtakings.
-14. Changing my lane never costs me my number, a desk that I've finished, or my place at a counter.
-15. Only staff can change a lane, and a change that got `OK` survives a power cut.
-16. A step of under 30 seconds never changes a pace.
-17. An unattended counter serves nobody in my forecast.
-18. Whatever dates the clock shows, my number doesn't lapse before my 31st night away.
-19. Every token that the server runs with can sign in.
+4. I go through my desks in order.
+5. My number stays in the queue until my last desk is done, a clerk cancels it, or it lapses.
+   Whatever dates the clock shows, it doesn't lapse before my 31st night away.
+6. Changing my lane never costs me my number, a desk that I've finished, or my place at a counter.
+7. A change that got `OK` is kept, even after a power cut.
+8. Only staff can change the queue, or see which paper I'm missing.
+9. Every token that the server runs with has at least 16 bytes, and can sign in.
+10. My phone and the hall's displays show the same queue.
+11. If the forecast has me finishing after closing time, I'm warned.
+12. While I wait, the ordinary time between one visitor and the next counts toward my forecast. Idle
+    time when nobody was waiting doesn't, and nor does a planned break between two visitors.
+13. A step of under 30 seconds never changes a pace. Nor does one long interruption, however many
+    counters it stops, unless a counter's step before it was long too.
+14. An unattended counter serves nobody in my forecast.
+15. Nobody is newly called to a counter during its break, in the hall or in the forecast.
+16. Planning or removing a break changes nobody's place, seniority or count of overtakings.
 
 ## Other rules
 - A *desk* is one step of an application, with one line, and any number of *counters* may serve that
