@@ -8,44 +8,13 @@ import server/scenarios {
   checkpoint, close, kill, move_clock, power_loss, send_sigterm, set_disk_fault, start,
   start_command, wait, write_bytes, write_bytes_until, write_file,
 }
+import ./scenes/helpers {
+  first_three_done, forecast_at, letters_file, move_days, office_file, pass_midnights, pushed,
+  restart, run_all, run_at, send, send_at, serve_in_order, serve_steps, shown_at, sign_in, status,
+  three_calls, token, with_letters, with_morning, with_office, with_server, with_tickets,
+}
 
 with scenarios
-
-// A scene starts on a Monday, just after 14:45 in Nepal.
-const office_file = `
-  {
-    "closing": "17:00",
-    "desks": {"verify": {"minutes": 10}, "pay": {"minutes": 4}},
-    "services": {"passport": ["verify", "pay"], "fee": ["pay"]}
-  }
-  `
-
-const token = "5f0c1d7e9a2b4c6d8e0f1a3b5c7d9e1f"
-
-fn with_server(scene: fn()) { with_office(office_file, scene) }
-
-fn with_office(office: Str, scene: fn()) {
-  scenarios.run(
-    main,
-    settings: [
-      "--listen",
-      "127.0.0.1:8090",
-      "--office",
-      "office.json",
-      "STAFF_TOKENS=sita:{token}",
-    ],
-    files: [("office.json", office)],
-    scene,
-  )
-}
-
-// Sends a request on the named connection, which stays open. Returns the reply, which is empty if
-// there wasn't one.
-fn send(connection: Str, request: Str) -> Text {
-  write_bytes(connection, "{request}\n", 10s).bytes().utf8_lossy().trim_end()
-}
-
-fn sign_in(connection: Str) { expect send(connection, "STAFF {token}") == "OK" }
 
 test "numbers are given in order, and carry on after a power cut" {
   with_server(() => {
@@ -147,12 +116,6 @@ test "an address that keeps guessing is told to try later, and that locks no cle
   })
 }
 
-// Sends each request on a signed-in connection, and expects it to be accepted.
-fn run_all(connection: Str, requests: [Str]) {
-  sign_in(connection)
-  for request in requests { expect send(connection, request).starts_with("OK") }
-}
-
 test "when three counters call at once, two visitors are each called to just one" {
   with_server(() => {
     run_all("door", ["TICKET fee", "TICKET fee"])
@@ -252,14 +215,6 @@ fn line_up_for_overtaking(connection: Str) {
   run_all(connection, List.filled(4, "TICKET fee priority"))
 }
 
-fn serve_in_order(connection: Str, numbers: [Int]) {
-  sign_in(connection)
-  for number in numbers {
-    expect send(connection, "CALL 1") == "OK {number}"
-    expect send(connection, "DONE 1 {number}") == "OK finished"
-  }
-}
-
 test "a count of overtakings outlasts every kind of restart, and a night" {
   with_server(() => {
     line_up_for_overtaking("first")
@@ -304,9 +259,6 @@ test "whatever fails at midnight, everyone keeps their number and their paper" {
     serve_in_order("morning", [1, 2, 3, 4])
   })
 }
-
-// Returns a visitor's line.
-fn status(number: Int) -> Text { send("phone", "STATUS {number}").trim_suffix("\nOK") }
 
 test "anyone can see the board, and a phone gets its own line of it" {
   with_server(() => {
@@ -385,12 +337,6 @@ test "waits follow the pace that a desk really keeps" {
 
     expect status(4).contains("call_in=0 done_in=6 ")
   })
-}
-
-// Returns what has been pushed to the named connection, waiting a second for more.
-fn pushed(connection: Str) -> Text {
-  wait(1s)
-  write_bytes(connection, "", 1s).bytes().utf8_lossy().trim_end()
 }
 
 test "a phone is told of each change to its own line, and of nothing else" {
@@ -502,12 +448,6 @@ test "a clock that's set back and then corrected doesn't clear the hall" {
   })
 }
 
-// Moves the clock, and waits until the server has noticed.
-fn move_days(days: Int) {
-  move_clock(24h * days)
-  wait(10s)
-}
-
 // Nepal's own calendar is this far ahead, and is the one that a clerk is likeliest to type in.
 const days_to_bikram_sambat = 20_700
 
@@ -576,10 +516,6 @@ test "whatever date the clock showed for a while, nobody is lost, and later nigh
 
     run_all("last", ["RETURN 1", "RETURN 2"])
   })
-}
-
-fn pass_midnights(count: Int) {
-  for _ in 0..count { move_days(1) }
 }
 
 test "a date of 2083 that's left over a midnight uses up just two of a number's 31 nights" {
@@ -715,48 +651,6 @@ test "the public can't tell which paper is missing, from any reply or push" {
 
 // ## The pace
 
-// A step here is long beyond 23 minutes.
-const one_desk_file = `
-  {"closing": "17:00", "desks": {"verify": {"minutes": 4}}, "services": {"id": ["verify"]}}
-  `
-
-// Sends a clerk's request when the office's clock shows this time, and returns the reply. A request
-// arrives a millisecond or two late, which could round a step down by a second, so this clock gains
-// 3 ms a minute.
-fn send_at(time: Duration, request: Str) -> Text {
-  in_nepal = Duration.from_ms(checkpoint().at % 24h.ms()) + 5h + 45m
-  move_clock(time + (time - 10h) / 20_000 - in_nepal)
-  send("clerk", request)
-}
-
-fn run_at(time: Duration, requests: [Str]) {
-  for request in requests { expect send_at(time, request).starts_with("OK") }
-}
-
-// Opens the counters and gives the numbers at 10:00, and then plays the scene.
-fn with_morning(counters: Size, numbers: Size, scene: fn()) {
-  with_office(one_desk_file, () => {
-    sign_in("clerk")
-    for counter in 1..=counters { run_at(10h, ["OPEN {counter} verify"]) }
-    run_at(10h, List.filled(numbers, "TICKET id"))
-    scene()
-  })
-}
-
-fn restart() {
-  power_loss()
-  start([])
-  close("clerk")
-  sign_in("clerk")
-}
-
-// Returns the desk's pace, and the forecast for the last number in the hall.
-fn forecast_at(time: Duration) -> Text {
-  lines = send_at(time, "BOARD").lines()
-  last = lines[lines.size - 3].replace(" waiting desk=verify lane=ordinary", "")
-  "{lines[1].cut_last(' ').1 else ""} {last}"
-}
-
 test "the time between visitors counts, so someone who can't finish today is warned" {
   in_each_gap = each("nothing", "restart", "OPEN", "refusals")
   with_morning(counters: 1, numbers: 80, () => {
@@ -834,9 +728,6 @@ test "the time left at a counter goes by the CALL, and not by the gap before it"
   })
 }
 
-const three_calls = ["CALL 1", "CALL 2", "CALL 3"]
-const first_three_done = ["DONE 1 1", "DONE 2 2", "DONE 3 3"]
-
 test "a power cut that stops three counters sends nobody home" {
   is_switched_off = each(false, true)
   with_morning(counters: 3, numbers: 60, () => {
@@ -881,15 +772,6 @@ test "a desk that stays slow shows it" {
   })
 }
 
-// Has counter 1 serve each number from `first` to `last`, on a morning when its steps all take this
-// long, with no gaps. Each gets 5 ms more, since `send_at` gains too little in a short one.
-fn serve_steps(first: Int, last: Int, took: Duration = 4m) {
-  for number in first..=last {
-    run_at(10h + (took + 5ms) * (number - 1), ["CALL 1"])
-    run_at(10h + (took + 5ms) * number, ["DONE 1 {number}"])
-  }
-}
-
 test "catching up on entries takes no warning away" {
   with_morning(counters: 1, numbers: 150, () => {
     serve_steps(1, 9, 5s)
@@ -909,28 +791,6 @@ test "a step counts from 30 seconds, and not a second sooner" {
 }
 
 // ## Breaks
-
-const letters_file = `
-  {
-    "closing": "17:00",
-    "desks": {"verify": {"minutes": 4}, "officer": {"minutes": 10}},
-    "services": {"id": ["verify"], "letter": ["verify", "officer"]}
-  }
-  `
-
-// Sends the requests at 10:00, and then plays the scene.
-fn with_letters(requests: [Str], scene: fn()) {
-  with_office(letters_file, () => {
-    sign_in("clerk")
-    run_at(10h, requests)
-    scene()
-  })
-}
-
-// Returns the rest of the board's line that starts with these words.
-fn shown_at(time: Duration, words: Str) -> Text {
-  send_at(time, "BOARD").lines().filter_map(line => line.strip_prefix("{words} ")).join("\n")
-}
 
 test "a break is refused for the first reason that fits, and a counter has at most eight" {
   with_letters([], () => {
@@ -1235,14 +1095,6 @@ test "a counter that calls just as another finishes its tenth step isn't unatten
 }
 
 // ## Lanes
-
-// Opens counter 1 for verify, and gives a number for each of these, at 10:00.
-fn with_tickets(tickets: [Str], scene: fn()) {
-  with_letters(["OPEN 1 verify"], () => {
-    for ticket in tickets { run_at(10h, ["TICKET {ticket}"]) }
-    scene()
-  })
-}
 
 test "someone who gets priority is called next, their phone is told, and the log says who did it" {
   with_tickets(["id", "id", "id", "id", "id"], () => {
