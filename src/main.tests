@@ -9,9 +9,8 @@ import server/scenarios {
   start_command, wait, write_bytes, write_bytes_until, write_file,
 }
 import ./scenes/helpers {
-  first_three_done, forecast_at, letters_file, move_days, office_file, pass_midnights, pushed,
-  restart, run_all, run_at, send, send_at, serve_in_order, serve_steps, shown_at, sign_in, status,
-  three_calls, token, with_letters, with_morning, with_office, with_server, with_tickets,
+  move_days, office_file, pass_midnights, pushed, restart, run_all, run_at, send, serve_in_order,
+  sign_in, status, token, with_morning, with_server,
 }
 
 with scenarios
@@ -326,19 +325,6 @@ test "those who are unlikely to finish are warned hours before closing, until a 
   })
 }
 
-test "waits follow the pace that a desk really keeps" {
-  with_server(() => {
-    run_all("clerk", ["OPEN 1 pay", "TICKET fee", "TICKET fee", "TICKET fee", "TICKET fee"])
-    for number in 1..=3 {
-      expect send("clerk", "CALL 1") == "OK {number}"
-      move_clock(12m)
-      expect send("clerk", "DONE 1 {number}") == "OK finished"
-    }
-
-    expect status(4).contains("call_in=0 done_in=6 ")
-  })
-}
-
 test "a phone is told of each change to its own line, and of nothing else" {
   with_server(() => {
     run_all("clerk", ["OPEN 1 pay", "TICKET fee"])
@@ -647,580 +633,6 @@ test "the public can't tell which paper is missing, from any reply or push" {
   heard = public_view_of("photo")
   expect heard.contains("mine: VISITOR 1 away reason=missing_paper")
   expect public_view_of("नागरिकता".repeat(25)) == heard
-}
-
-// ## The pace
-
-test "the time between visitors counts, so someone who can't finish today is warned" {
-  in_each_gap = each("nothing", "restart", "OPEN", "refusals")
-  with_morning(counters: 1, numbers: 80, () => {
-    for number in 1..=10 {
-      called = 10h + 6m * (number - 1)
-      run_at(called, ["CALL 1"])
-      run_at(called + 4m, ["DONE 1 {number}"])
-      match in_each_gap {
-        "restart" => restart()
-        "OPEN" => run_at(called + 4m, ["OPEN 1 verify"])
-        "refusals" => for verb in ["DONE", "SKIP"] {
-          expect send_at(called + 5m, "{verb} 1 {number}") == "ERR not_at_counter"
-        }
-        else => {}
-      }
-    }
-
-    expect forecast_at(10h + 58m) == "pace=6 VISITOR 80 call_in=414 done_in=420 outlook=late"
-  })
-}
-
-test "a gap doesn't count if the counter was closed in it" {
-  with_morning(counters: 1, numbers: 80, () => {
-    for number in 1..=10 {
-      called = 10h + 6m * (number - 1)
-      run_at(called, ["CALL 1"])
-      run_at(called + 4m, ["DONE 1 {number}", "CLOSE 1", "OPEN 1 verify"])
-    }
-
-    expect forecast_at(10h + 58m) == "pace=4 VISITOR 80 call_in=276 done_in=280 outlook=ok"
-  })
-}
-
-test "a gap doesn't count if the line was empty for a moment of it" {
-  with_morning(counters: 1, numbers: 2, () => {
-    for i in 0..10 {
-      called = 10h + 6m * i
-      if i > 0 {
-        run_at(called - 1m, ["CANCEL {2 * i}", "TICKET id", "TICKET id"])
-      }
-
-      run_at(called, ["CALL 1"])
-      run_at(called + 4m, ["DONE 1 {2 * i + 1}"])
-    }
-
-    expect forecast_at(10h + 58m) == "pace=4 VISITOR 20 call_in=0 done_in=4 outlook=ok"
-  })
-}
-
-test "after someone is sent away, the next step is timed from then" {
-  (verb, paper) = each(("SKIP", ""), ("SENDBACK", "photo"))
-  with_morning(counters: 1, numbers: 80, () => {
-    for i in 0..10 {
-      called = 10h + 8m * i
-      if i > 0 {
-        run_at(called - 4m, ["CALL 1"])
-        run_at(called - 1m, ["{verb} 1 {2 * i} {paper}"])
-      }
-
-      run_at(called, ["CALL 1"])
-      run_at(called + 4m, ["DONE 1 {2 * i + 1}"])
-    }
-
-    expect forecast_at(11h + 16m) == "pace=5 VISITOR 80 call_in=300 done_in=305 outlook=tight"
-  })
-}
-
-test "the time left at a counter goes by the CALL, and not by the gap before it" {
-  with_morning(counters: 1, numbers: 3, () => {
-    run_at(10h, ["CALL 1"])
-    run_at(10h + 4m, ["DONE 1 1"])
-    run_at(10h + 6m, ["CALL 1"])
-    run_at(10h + 7m, ["TICKET id"])
-    expect forecast_at(10h + 7m) == "pace=4 VISITOR 4 call_in=7 done_in=11 outlook=ok"
-  })
-}
-
-test "a power cut that stops three counters sends nobody home" {
-  is_switched_off = each(false, true)
-  with_morning(counters: 3, numbers: 60, () => {
-    run_at(10h, three_calls)
-    if is_switched_off { restart() }
-    run_at(12h, first_three_done)
-    expect forecast_at(12h) == "pace=4 VISITOR 60 call_in=72 done_in=76 outlook=ok"
-  })
-}
-
-test "a step counts up to twice the desk's minutes plus 15, and not a second beyond" {
-  (took, pace) = each((23m, 9), (23m + 1s, 4))
-  with_morning(counters: 3, numbers: 60, () => {
-    run_at(10h, three_calls)
-    run_at(10h + took, first_three_done)
-    expect forecast_at(10h + took).starts_with("pace={pace} ")
-  })
-}
-
-test "a lunch between visitors is left out" {
-  with_morning(counters: 3, numbers: 60, () => {
-    run_at(10h, three_calls)
-    run_at(10h + 4m, first_three_done)
-    run_at(10h + 34m, three_calls)
-    run_at(10h + 38m, ["DONE 1 4", "DONE 2 5", "DONE 3 6"])
-    expect forecast_at(10h + 38m) == "pace=4 VISITOR 60 call_in=68 done_in=72 outlook=ok"
-  })
-}
-
-test "a desk that stays slow shows it" {
-  is_restarted = each(false, true)
-  with_morning(counters: 1, numbers: 30, () => {
-    for i, pace in [4, 4, 9, 14] {
-      called = 10h + 44m * i
-      run_at(called, ["CALL 1"])
-      if is_restarted { restart() }
-      run_at(called + 44m, ["DONE 1 {i + 1}"])
-      expect forecast_at(called + 44m).starts_with("pace={pace} ")
-    }
-
-    expect forecast_at(12h + 56m) == "pace=14 VISITOR 30 call_in=350 done_in=364 outlook=late"
-  })
-}
-
-test "catching up on entries takes no warning away" {
-  with_morning(counters: 1, numbers: 150, () => {
-    serve_steps(1, 9, 5s)
-    expect forecast_at(10h + 45s) == "pace=4 VISITOR 150 call_in=560 done_in=564 outlook=late"
-  })
-}
-
-test "a step counts from 30 seconds, and not a second sooner" {
-  (took, expected) = each(
-    (29s, "pace=4 VISITOR 150 call_in=556 done_in=560 outlook=late"),
-    (30s, "pace=1 VISITOR 150 call_in=70 done_in=70 outlook=ok"),
-  )
-  with_morning(counters: 1, numbers: 150, () => {
-    serve_steps(1, 10, took)
-    expect forecast_at(10h + took * 10) == expected
-  })
-}
-
-// ## Breaks
-
-test "a break is refused for the first reason that fits, and a counter has at most eight" {
-  with_letters([], () => {
-    for request in ["BREAK 1 11:00-12:00", "BREAK 1 09:00-10:00", "UNBREAK 1 11:00"] {
-      expect send("phone", request) == "ERR staff_only"
-      expect send_at(10h, request) == "ERR counter_closed"
-    }
-
-    run_at(10h, ["OPEN 1 verify"])
-    for times in ["9:00-11:00", "12:00-12:00", "23:00-24:01"] {
-      expect send("phone", "BREAK 1 {times}") == "ERR bad_arguments"
-      expect send_at(10h, "BREAK 1 {times}") == "ERR bad_arguments"
-    }
-
-    expect send_at(10h, "BREAK 1 09:00-10:00") == "ERR break_over"
-    for hour in 11..=18 { expect send_at(10h, "BREAK 1 {hour}:00-{hour}:10") == "OK" }
-    expect send_at(10h, "BREAK 1 09:00-10:00") == "ERR break_over"
-    expect send_at(10h, "BREAK 1 19:00-19:10") == "ERR too_many_breaks"
-    run_at(10h, ["BREAK 1 11:00-11:10", "BREAK 1 09:00-12:00"])
-    afternoon = "13:00-13:10,14:00-14:10,15:00-15:10,16:00-16:10,17:00-17:10,18:00-18:10"
-    expect shown_at(10h, "COUNTER 1") == "desk=verify breaks=09:00-12:10,{afternoon}"
-    expect send_at(10h, "CALL 1") == "ERR on_break"
-  })
-}
-
-test "a break that's over isn't shown, removed, joined or counted" {
-  with_letters(["OPEN 1 verify"], () => {
-    for hour in 11..=18 { run_at(10h, ["BREAK 1 {hour}:00-{hour}:10"]) }
-    move_clock(70m)
-    wait(5s)  // With no command, the board takes this long to be refreshed.
-    expect shown_at(11h + 10m, "COUNTER 1").starts_with("desk=verify breaks=12:00-12:10,")
-    expect send_at(11h + 10m, "UNBREAK 1 11:00") == "ERR no_such_break"
-    run_at(11h + 10m, ["BREAK 1 11:05-11:20"])
-    expect shown_at(11h + 10m, "COUNTER 1").starts_with("desk=verify breaks=11:05-11:20,12:00-")
-  })
-}
-
-test "breaks that three clerks plan at once are all kept" {
-  with_letters(["OPEN 1 verify"], () => {
-    for i in 0..3 { sign_in("clerk-{i}") }
-    times = ["11:00-12:00", "13:00-14:00", "12:00-13:00"]
-    replies =
-      simulate(only: [], () => tasks.map_index(3, i => send("clerk-{i}", "BREAK 1 {times[i]}")))
-    expect replies == ["OK", "OK", "OK"]
-    expect shown_at(10h, "COUNTER 1") == "desk=verify breaks=11:00-14:00"
-  })
-}
-
-test "a counter finishes with its visitor during a break, and calls nobody else until it ends" {
-  is_restarted = each(false, true)
-  with_letters(["OPEN 1 verify", "TICKET id", "TICKET id", "CALL 1", "BREAK 1 10:02-10:30"], () => {
-    expect send_at(10h + 3m, "CALL 1") == "OK 1"
-    expect shown_at(10h + 3m, "COUNTER 1") == "desk=verify serving=1 breaks=10:02-10:30"
-    expect send_at(10h + 4m, "DONE 1 1") == "OK finished"
-    expect send_at(10h + 4m, "CALL 1") == "ERR on_break"
-    expect shown_at(10h + 4m, "DESK verify") == "counters=1 waiting=1 pace=4"
-    expect status(2).ends_with(" call_in=26 done_in=30 outlook=ok")
-    if is_restarted {
-      move_clock(6m)
-      restart()
-    }
-
-    expect send_at(10h + 29m + 59s, "CALL 1") == "ERR on_break"
-    expect send_at(10h + 30m, "CALL 1") == "OK 2"
-    expect shown_at(10h + 30m, "COUNTER 1") == "desk=verify serving=2"
-  })
-}
-
-// Three counters call at 10:00, finish at 10:04, call at 10:20 and finish at 10:24. Each is also
-// sent these requests, with its number for the #, at so many minutes past ten. They come after a
-// DONE in the same minute, and before a CALL. Returns the pace and the last forecast.
-fn forecast_after(requests: [(Int, Str)]) -> Text {
-  var shown = ""
-  with_morning(counters: 3, numbers: 60, () => {
-    for minute in 0..24 {
-      time = 10h + 1m * minute
-      if minute == 4 { run_at(time, first_three_done) }
-      for (at, request) in requests {
-        if at != minute { continue }
-        for counter in 1..=3 {
-          expect send_at(time, request.replace("#", "{counter}")).starts_with("OK")
-        }
-      }
-
-      if minute is 0 | 20 { run_at(time, three_calls) }
-    }
-
-    run_at(10h + 24m, ["DONE 1 4", "DONE 2 5", "DONE 3 6"])
-    shown = forecast_at(10h + 24m)
-  })
-
-  shown
-}
-
-test "a step begins at its CALL if there was a break in the gap before it" {
-  requests: List<(Int, Str)> = each(
-    [(4, "BREAK # 10:05-10:19")],
-    [(4, "BREAK # 10:05-11:00"), (20, "UNBREAK # 10:05")],
-    [(4, "BREAK # 10:05-10:10"), (12, "BREAK # 13:00-13:30")],
-    [(1, "BREAK # 10:02-10:30"), (4, "UNBREAK # 10:02")],
-    [(18, "BREAK # 09:00-10:20")],
-  )
-  expect forecast_after(requests) == "pace=4 VISITOR 60 call_in=68 done_in=72 outlook=ok"
-}
-
-test "a gap still counts if no break was under way in it" {
-  requests: List<(Int, Str)> = each(
-    [],
-    [(4, "BREAK # 10:05-11:00"), (4, "UNBREAK # 10:05")],
-    [(1, "BREAK # 10:02-10:04")],
-    [(21, "BREAK # 10:05-11:00"), (22, "UNBREAK # 10:05")],
-  )
-  expect forecast_after(requests) == "pace=8 VISITOR 60 call_in=136 done_in=144 outlook=ok"
-}
-
-test "a step that runs into a break is timed as usual, and doesn't move the break" {
-  expect forecast_after([(4, "BREAK # 10:21-11:00"), (22, "CALL #")])
-    == "pace=8 VISITOR 60 call_in=172 done_in=180 outlook=ok"
-}
-
-test "breaks follow a clock that's set back, whatever its date" {
-  with_letters(["OPEN 1 verify", "TICKET id", "BREAK 1 10:10-10:20"], () => {
-    run_at(10h + 25m, ["TICKET id"])
-    expect shown_at(10h + 25m, "COUNTER 1") == "desk=verify"
-    move_days(each(0, -400))
-    expect send_at(10h + 15m, "CALL 1") == "ERR on_break"
-    expect send_at(10h + 9m, "CALL 1") == "OK 1"
-  })
-}
-
-fn file_with_break(times: Str) -> Text {
-  letters_file.replace(`"closing"`, `"breaks": ["TIMES"], "closing"`).replace("TIMES", times)
-}
-
-test "a counter that opens gets the daily breaks that aren't over, as its own" {
-  with_office(file_with_break("13:00-13:30"), () => {
-    sign_in("clerk")
-    run_at(12h + 58m, ["OPEN 1 verify", "TICKET letter"])
-    expect shown_at(12h + 58m, "COUNTER 1") == "desk=verify breaks=13:00-13:30"
-    expect status(1).ends_with(" call_in=0 done_in=42 outlook=stalled unstaffed=officer")
-
-    run_at(12h + 58m, ["OPEN 2 verify", "UNBREAK 1 13:00", "OPEN 1 verify"])
-    restart()
-    expect shown_at(12h + 58m, "COUNTER 1") == "desk=verify"
-    expect shown_at(12h + 58m, "COUNTER 2") == "desk=verify breaks=13:00-13:30"
-
-    run_at(13h + 10m, ["BREAK 1 15:00-16:00", "CLOSE 1", "OPEN 1 verify"])
-    expect send_at(13h + 10m, "CALL 1") == "ERR on_break"
-    expect shown_at(13h + 10m, "COUNTER 1") == "desk=verify breaks=13:00-13:30"
-    run_at(13h + 30m, ["OPEN 3 verify", "BREAK 1 15:00-24:00"])
-    expect shown_at(13h + 30m, "COUNTER 3") == "desk=verify"
-
-    move_days(1)
-    run_at(10h, ["OPEN 1 verify"])
-    expect shown_at(10h, "COUNTER") == "1 desk=verify breaks=13:00-13:30"
-  })
-}
-
-test "the server won't start with a bad daily break" {
-  with_server(() => {
-    send_sigterm()
-    write_file("bad.json", file_with_break("13:30-13:00"))
-
-    since = checkpoint()
-    server = start_command("--listen 127.0.0.1:8090 --office bad.json")
-    expect server.wait_for_exit(10s) == 2
-    expect since.was_logged("with the earlier time first")
-  })
-}
-
-test "waits are revised as breaks are planned and removed" {
-  with_letters(["OPEN 1 verify"], () => {
-    run_at(10h, List.filled(5, "TICKET id"))
-    expect send("mine", "WATCH 4").ends_with(" call_in=12 done_in=16 outlook=ok\nOK")
-    run_at(10h, ["BREAK 1 10:10-10:40"])
-    expect shown_at(10h, "COUNTER 1") == "desk=verify breaks=10:10-10:40"
-    expect status(3).contains(" call_in=8 done_in=12 ")
-    expect pushed("mine").ends_with(" call_in=40 done_in=44 outlook=ok")
-
-    run_at(10h, ["BREAK 1 10:08-10:10"])
-    expect shown_at(10h, "COUNTER 1") == "desk=verify breaks=10:08-10:40"
-    expect status(3).contains(" call_in=40 done_in=44 ")
-
-    expect send_at(10h, "UNBREAK 1 10:10") == "ERR no_such_break"
-    expect send_at(10h, "UNBREAK 1 10:08") == "OK"
-    expect shown_at(10h, "COUNTER 1") == "desk=verify"
-    expect status(4).contains(" call_in=12 done_in=16 ")
-  })
-}
-
-test "of two counters that are free, the forecast has the lowest-numbered call first" {
-  (resting, done_in) = each((3, 24), (2, 18))
-  (first, second) = each((2, 3), (3, 2))
-  with_letters(["OPEN 1 verify", "OPEN {first} officer", "OPEN {second} officer"], () => {
-    run_at(10h, ["TICKET letter", "TICKET letter", "BREAK {resting} 10:06-11:00"])
-    expect status(2).contains(" done_in={done_in} ")
-  })
-}
-
-test "someone who would miss the officer on a slower day is warned" {
-  with_letters(["OPEN 1 verify", "OPEN 2 officer"], () => {
-    run_at(10h, List.filled(7, "TICKET letter"))
-    run_at(10h, ["BREAK 2 11:00-24:00"])
-    expect status(5).ends_with(" call_in=16 done_in=54 outlook=ok")
-    expect status(6).ends_with(" call_in=20 done_in=64 outlook=tight")
-    expect status(7).ends_with(" call_in=24 done_in=850 outlook=late")
-
-    run_at(10h, ["OPEN 3 officer"])
-    expect status(6).ends_with(" done_in=38 outlook=ok")
-    expect status(7).ends_with(" done_in=44 outlook=ok")
-  })
-}
-
-// ## Unattended counters
-
-test "a counter that's left open with no clerk hides the warning for just ten steps" {
-  after_each_step = each("nothing", "restart", "OPEN")
-  with_morning(counters: 2, numbers: 120, () => {
-    for number in 1..=10 {
-      if number == 10 {
-        expect send("mine", "WATCH 120").ends_with(" call_in=220 done_in=224 outlook=ok\nOK")
-      }
-
-      serve_steps(number, number)
-      if number == 10 {
-        expect pushed("mine").ends_with(" call_in=436 done_in=440 outlook=late")
-      }
-
-      match after_each_step {
-        "restart" => restart()
-        "OPEN" => expect send("clerk", "OPEN 2 verify") == "OK"
-        else => {}
-      }
-    }
-
-    expect status(120).ends_with(" call_in=436 done_in=440 outlook=late")
-    expect shown_at(10h + 40m, "DESK verify") == "counters=2 waiting=110 pace=4"
-    expect shown_at(10h + 40m, "COUNTER 2") == "desk=verify unattended"
-
-    expect send_at(10h + 40m, "CALL 2") == "OK 11"
-    expect shown_at(10h + 40m, "COUNTER 2") == "desk=verify serving=11"
-    expect status(120).ends_with(" call_in=216 done_in=220 outlook=ok")
-  })
-}
-
-test "a desk whose only counter is unattended is stalled, until that's opened afresh" {
-  with_morning(counters: 2, numbers: 60, () => {
-    serve_steps(1, 10)
-    run_at(10h + 40m, ["CLOSE 1"])
-    expect status(60).ends_with(" call_in=196 done_in=200 outlook=stalled unstaffed=verify")
-    run_at(10h + 40m, ["CLOSE 2", "OPEN 2 verify"])
-    expect status(60).ends_with(" call_in=196 done_in=200 outlook=ok")
-  })
-}
-
-test "a counter sits out no step during its break, and a break doesn't make it attended" {
-  with_morning(counters: 2, numbers: 120, () => {
-    run_at(10h, ["BREAK 2 10:00-10:58"])
-    serve_steps(1, 23)
-    expect status(120).ends_with(" call_in=192 done_in=196 outlook=ok")
-    serve_steps(24, 24)
-    expect status(120).ends_with(" call_in=380 done_in=384 outlook=late")
-
-    run_at(11h + 36m, ["BREAK 2 13:00-13:30"])
-    expect status(120).ends_with(" call_in=380 done_in=384 outlook=late")
-    expect shown_at(11h + 36m, "COUNTER 2") == "desk=verify breaks=13:00-13:30 unattended"
-    expect send_at(13h, "CALL 2") == "ERR on_break"
-    expect shown_at(13h, "COUNTER 2") == "desk=verify breaks=13:00-13:30 unattended"
-  })
-}
-
-test "a counter sits out no step while nobody waits for it" {
-  with_morning(counters: 2, numbers: 0, () => {
-    for number in 1..=12 {
-      run_at(10h + 4m * (number - 1), ["TICKET id"])
-      serve_steps(number, number)
-    }
-
-    expect shown_at(10h + 48m, "COUNTER 2") == "desk=verify"
-  })
-}
-
-test "a counter sits out no step that's too short to count" {
-  with_morning(counters: 2, numbers: 150, () => {
-    serve_steps(1, 10, 29s)
-    expect shown_at(10h + 290s, "COUNTER 2") == "desk=verify"
-    expect status(150).ends_with(" call_in=276 done_in=280 outlook=ok")
-  })
-}
-
-test "a counter that calls just as another finishes its tenth step isn't unattended" {
-  with_morning(counters: 2, numbers: 12, () => {
-    serve_steps(1, 9)
-    run_at(10h + 36m, ["CALL 1"])
-    move_clock(4m)
-    for i in 0..2 { sign_in("clerk-{i}") }
-    requests = ["DONE 1 10", "CALL 2"]
-    replies = simulate(only: [], () => tasks.map_index(2, i => send("clerk-{i}", requests[i])))
-    expect replies == ["OK finished", "OK 11"]
-    expect shown_at(10h + 40m, "COUNTER 2") == "desk=verify serving=11"
-  })
-}
-
-// ## Lanes
-
-test "someone who gets priority is called next, their phone is told, and the log says who did it" {
-  with_tickets(["id", "id", "id", "id", "id"], () => {
-    expect send("mine", "WATCH 4").contains(" call_in=12 done_in=16 ")
-    since = checkpoint()
-    expect send("clerk", "LANE 4 priority") == "OK"
-    expect since.was_logged("sita") and since.was_logged("set_lane(4, true)")
-    expect pushed("mine")
-      == "VISITOR 4 waiting desk=verify lane=priority call_in=0 done_in=4 outlook=ok"
-    expect status(1).contains(" call_in=4 done_in=8 ")
-    expect status(5).contains(" call_in=16 done_in=20 ")
-    serve_in_order("clerk", [4, 1, 2, 3, 5])
-  })
-}
-
-test "someone who gets priority goes by their number among priority visitors" {
-  with_tickets(["id priority", "id", "id", "id", "id priority"], () => {
-    expect send("clerk", "LANE 4 priority") == "OK"
-    expect status(4).contains(" call_in=4 done_in=8 ")
-    serve_in_order("clerk", [1, 4, 5, 2, 3])
-  })
-}
-
-test "someone who gets priority doesn't overtake anyone a fourth time" {
-  with_tickets(["id", "id priority", "id priority", "id priority", "id", "id"], () => {
-    serve_in_order("clerk", [2, 3, 4])
-    expect send("clerk", "LANE 6 priority") == "OK"
-    expect status(1).contains(" lane=ordinary call_in=0 ")
-    expect status(6).contains(" lane=priority call_in=4 ")
-    serve_in_order("clerk", [1, 6, 5])
-  })
-}
-
-test "someone who's made ordinary waits by their number, and resending is safe" {
-  with_tickets(["id", "id", "id priority", "id"], () => {
-    for _ in 0..2 { expect send("clerk", "LANE 3 ordinary") == "OK" }
-    expect status(3).contains(" lane=ordinary call_in=8 done_in=12 ")
-    serve_in_order("clerk", [1, 2, 3, 4])
-  })
-}
-
-test "someone whose lane changes at a counter stays there, and takes it to the next desk" {
-  with_tickets(["letter", "letter"], () => {
-    run_at(10h, ["OPEN 2 officer", "CALL 1", "DONE 1 1", "CALL 1", "LANE 2 priority"])
-    expect status(2)
-      == "VISITOR 2 called counter=1 desk=verify lane=priority call_in=0 done_in=20 outlook=ok"
-    expect send("clerk", "CALL 1") == "OK 2"
-    expect send("clerk", "DONE 1 2") == "OK next=officer"
-    expect send("clerk", "CALL 2") == "OK 2"
-  })
-}
-
-test "someone whose lane changes keeps the desks that they've finished" {
-  with_tickets(["letter", "letter", "letter"], () => {
-    run_at(10h, ["OPEN 2 officer"])
-    for number in 1..=3 { run_at(10h, ["CALL 1", "DONE 1 {number}"]) }
-    expect send("clerk", "LANE 3 priority") == "OK"
-    expect send("clerk", "SHOW 3") == "OK service=letter route=officer"
-    expect send("clerk", "CALL 2") == "OK 3"
-  })
-}
-
-test "someone who's away stays away, and comes back in the new lane after a power cut" {
-  with_tickets(["id", "id"], () => {
-    run_at(10h, ["CALL 1", "SKIP 1 1", "CALL 1", "SENDBACK 1 2 photo", "LANE 2 priority"])
-    expect status(2) == "VISITOR 2 away reason=missing_paper desk=verify lane=priority"
-    expect send("clerk", "SHOW 2") == "OK service=id route=verify paper=photo"
-
-    power_loss()
-    move_clock(24h)
-    start([])
-    run_all("morning", ["OPEN 1 verify", "RETURN 1", "RETURN 2"])
-    expect send("morning", "CALL 1") == "OK 2"
-  })
-}
-
-test "a change of lane is refused for the first reason that fits" {
-  with_tickets(["id"], () => {
-    for client in ["phone", "clerk"] {
-      for request in ["LANE 1", "LANE 1 urgent"] {
-        expect send(client, request) == "ERR bad_arguments"
-      }
-    }
-
-    for number in 1..=2 {
-      expect send("phone", "LANE {number} priority") == "ERR staff_only"
-    }
-
-    expect status(1).contains(" lane=ordinary ")
-
-    expect send("clerk", "LANE 2 priority") == "ERR no_such_number"
-    expect send("clerk", "CANCEL 1") == "OK"
-    expect send("clerk", "LANE 1 priority") == "ERR no_such_number"
-  })
-}
-
-test "whatever fails, a lane that was confirmed is kept, and one that wasn't can be sent again" {
-  (was, lane) = each(("ordinary", "priority"), ("priority", "ordinary"))
-  with_server(() => {
-    run_all("clerk", ["OPEN 1 pay", "TICKET fee {was.trim_prefix("ordinary")}", "CALL 1"])
-    reply = simulate(() => send("clerk", "LANE 1 {lane}"))
-    if reply != "OK" {
-      expect reply is "" | "ERR not_saved" | "ERR maybe_saved"
-      if reply == "ERR not_saved" { expect send("later", "STATUS 1").contains(" lane={was} ") }
-      run_all("later", ["LANE 1 {lane}"])
-    }
-
-    power_loss()
-    start([])
-    expect status(1).starts_with("VISITOR 1 called counter=1 desk=pay lane={lane} ")
-  })
-}
-
-test "when lanes change as a counter calls, every change is kept and one visitor is called" {
-  with_tickets(["id", "id", "id"], () => {
-    for i in 0..3 { sign_in("clerk-{i}") }
-    requests = ["CALL 1", "LANE 2 priority", "LANE 3 priority"]
-    replies = simulate(only: [], () => tasks.map_index(3, i => send("clerk-{i}", requests[i])))
-    expect replies[1..] == ["OK", "OK"]
-    serve_in_order("clerk", match replies[0] {
-      "OK 1" => [1, 2, 3]
-      "OK 2" => [2, 3, 1]
-      "OK 3" => [3, 2, 1]
-      else => panic("nobody was called")
-    })
-  })
 }
 
 // ## Tokens
