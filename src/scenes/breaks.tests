@@ -3,7 +3,7 @@ import tasks
 import server/scenarios { checkpoint, move_clock, send_sigterm, start_command, wait, write_file }
 import ./helpers {
   first_three_done, forecast_at, letters_file, move_days, pushed, restart, run_at, send, send_at,
-  shown_at, sign_in, status, three_calls, with_letters, with_morning, with_office, with_server,
+  shown_at, sign_in, status, three_calls, with_morning, with_server,
 }
 
 with scenarios
@@ -11,7 +11,7 @@ with scenarios
 // ## Planning and taking a break
 
 test "a break is refused for the first reason that fits, and a counter has at most eight" {
-  with_letters([], () => {
+  with_morning(counters: 0, numbers: 0, () => {
     for request in ["BREAK 1 11:00-12:00", "BREAK 1 09:00-10:00", "UNBREAK 1 11:00"] {
       expect send("phone", request) == "ERR staff_only"
       expect send_at(10h, request) == "ERR counter_closed"
@@ -35,7 +35,7 @@ test "a break is refused for the first reason that fits, and a counter has at mo
 }
 
 test "a break that's over isn't shown, removed, joined or counted" {
-  with_letters(["OPEN 1 verify"], () => {
+  with_morning(counters: 1, numbers: 0, () => {
     for hour in 11..=18 { run_at(10h, ["BREAK 1 {hour}:00-{hour}:10"]) }
     move_clock(70m)
     wait(5s)  // With no command, the board takes this long to be refreshed.
@@ -47,7 +47,7 @@ test "a break that's over isn't shown, removed, joined or counted" {
 }
 
 test "breaks that three clerks plan at once are all kept" {
-  with_letters(["OPEN 1 verify"], () => {
+  with_morning(counters: 1, numbers: 0, () => {
     for i in 0..3 { sign_in("clerk-{i}") }
     times = ["11:00-12:00", "13:00-14:00", "12:00-13:00"]
     replies =
@@ -59,7 +59,8 @@ test "breaks that three clerks plan at once are all kept" {
 
 test "a counter finishes with its visitor during a break, and calls nobody else until it ends" {
   is_restarted = each(false, true)
-  with_letters(["OPEN 1 verify", "TICKET id", "TICKET id", "CALL 1", "BREAK 1 10:02-10:30"], () => {
+  with_morning(counters: 1, numbers: 2, () => {
+    run_at(10h, ["CALL 1", "BREAK 1 10:02-10:30"])
     expect send_at(10h + 3m, "CALL 1") == "OK 1"
     expect shown_at(10h + 3m, "COUNTER 1") == "desk=verify serving=1 breaks=10:02-10:30"
     expect send_at(10h + 4m, "DONE 1 1") == "OK finished"
@@ -78,7 +79,8 @@ test "a counter finishes with its visitor during a break, and calls nobody else 
 }
 
 test "breaks follow a clock that's set back, whatever its date" {
-  with_letters(["OPEN 1 verify", "TICKET id", "BREAK 1 10:10-10:20"], () => {
+  with_morning(counters: 1, numbers: 1, () => {
+    run_at(10h, ["BREAK 1 10:10-10:20"])
     run_at(10h + 25m, ["TICKET id"])
     expect shown_at(10h + 25m, "COUNTER 1") == "desk=verify"
     move_days(each(0, -400))
@@ -148,8 +150,7 @@ fn file_with_break(times: Str) -> Text {
 }
 
 test "a counter that opens gets the daily breaks that aren't over, as its own" {
-  with_office(file_with_break("13:00-13:30"), () => {
-    sign_in("clerk")
+  with_morning(counters: 0, numbers: 0, office: file_with_break("13:00-13:30"), () => {
     run_at(12h + 58m, ["OPEN 1 verify", "TICKET letter"])
     expect shown_at(12h + 58m, "COUNTER 1") == "desk=verify breaks=13:00-13:30"
     expect status(1).ends_with(" call_in=0 done_in=42 outlook=stalled unstaffed=officer")
@@ -186,8 +187,7 @@ test "the server won't start with a bad daily break" {
 // ## Breaks in the forecast
 
 test "waits are revised as breaks are planned and removed" {
-  with_letters(["OPEN 1 verify"], () => {
-    run_at(10h, List.filled(5, "TICKET id"))
+  with_morning(counters: 1, numbers: 5, () => {
     expect send("mine", "WATCH 4").ends_with(" call_in=12 done_in=16 outlook=ok\nOK")
     run_at(10h, ["BREAK 1 10:10-10:40"])
     expect shown_at(10h, "COUNTER 1") == "desk=verify breaks=10:10-10:40"
@@ -208,14 +208,16 @@ test "waits are revised as breaks are planned and removed" {
 test "of two counters that are free, the forecast has the lowest-numbered call first" {
   (resting, done_in) = each((3, 24), (2, 18))
   (first, second) = each((2, 3), (3, 2))
-  with_letters(["OPEN 1 verify", "OPEN {first} officer", "OPEN {second} officer"], () => {
+  with_morning(counters: 1, numbers: 0, office: letters_file, () => {
+    run_at(10h, ["OPEN {first} officer", "OPEN {second} officer"])
     run_at(10h, ["TICKET letter", "TICKET letter", "BREAK {resting} 10:06-11:00"])
     expect status(2).contains(" done_in={done_in} ")
   })
 }
 
 test "someone who would miss the officer on a slower day is warned" {
-  with_letters(["OPEN 1 verify", "OPEN 2 officer"], () => {
+  with_morning(counters: 1, numbers: 0, office: letters_file, () => {
+    run_at(10h, ["OPEN 2 officer"])
     run_at(10h, List.filled(7, "TICKET letter"))
     run_at(10h, ["BREAK 2 11:00-24:00"])
     expect status(5).ends_with(" call_in=16 done_in=54 outlook=ok")

@@ -18,7 +18,7 @@ pub const office_file = `
 
 pub fn with_server(scene: fn()) { with_office(office_file, scene) }
 
-pub fn with_office(office: Str, scene: fn()) {
+fn with_office(office: Str, scene: fn()) {
   scenarios.run(
     main.main,
     settings: [
@@ -33,7 +33,6 @@ pub fn with_office(office: Str, scene: fn()) {
   )
 }
 
-// A step here is long beyond 23 minutes.
 pub const one_desk_file = `
   {"closing": "17:00", "desks": {"verify": {"minutes": 4}}, "services": {"id": ["verify"]}}
   `
@@ -46,29 +45,13 @@ pub const letters_file = `
   }
   `
 
-// Opens the counters and gives the numbers at 10:00, and then plays the scene.
-pub fn with_morning(counters: Size, numbers: Size, scene: fn()) {
-  with_office(one_desk_file, () => {
+// At 10:00, signs "clerk" in, opens the counters for verify and gives the numbers for an id. Then
+// it plays the scene.
+pub fn with_morning(counters: Size, numbers: Size, office: Str = one_desk_file, scene: fn()) {
+  with_office(office, () => {
     sign_in("clerk")
     for counter in 1..=counters { run_at(10h, ["OPEN {counter} verify"]) }
     run_at(10h, List.filled(numbers, "TICKET id"))
-    scene()
-  })
-}
-
-// Sends the requests at 10:00, and then plays the scene.
-pub fn with_letters(requests: [Str], scene: fn()) {
-  with_office(letters_file, () => {
-    sign_in("clerk")
-    run_at(10h, requests)
-    scene()
-  })
-}
-
-// Opens counter 1 for verify, and gives a number for each of these, at 10:00.
-pub fn with_tickets(tickets: [Str], scene: fn()) {
-  with_letters(["OPEN 1 verify"], () => {
-    for ticket in tickets { run_at(10h, ["TICKET {ticket}"]) }
     scene()
   })
 }

@@ -2,13 +2,14 @@
 import tasks
 import server/scenarios { checkpoint, move_clock, power_loss, start }
 import ./helpers {
-  pushed, run_all, run_at, send, serve_in_order, sign_in, status, with_server, with_tickets,
+  letters_file, pushed, run_all, run_at, send, serve_in_order, sign_in, status, with_morning,
+  with_server,
 }
 
 with scenarios
 
 test "someone who gets priority is called next, their phone is told, and the log says who did it" {
-  with_tickets(["id", "id", "id", "id", "id"], () => {
+  with_morning(counters: 1, numbers: 5, () => {
     expect send("mine", "WATCH 4").contains(" call_in=12 done_in=16 ")
     since = checkpoint()
     expect send("clerk", "LANE 4 priority") == "OK"
@@ -22,7 +23,8 @@ test "someone who gets priority is called next, their phone is told, and the log
 }
 
 test "someone who gets priority goes by their number among priority visitors" {
-  with_tickets(["id priority", "id", "id", "id", "id priority"], () => {
+  with_morning(counters: 1, numbers: 0, () => {
+    run_at(10h, ["TICKET id priority", "TICKET id", "TICKET id", "TICKET id", "TICKET id priority"])
     expect send("clerk", "LANE 4 priority") == "OK"
     expect status(4).contains(" call_in=4 done_in=8 ")
     serve_in_order("clerk", [1, 4, 5, 2, 3])
@@ -30,7 +32,9 @@ test "someone who gets priority goes by their number among priority visitors" {
 }
 
 test "someone who gets priority doesn't overtake anyone a fourth time" {
-  with_tickets(["id", "id priority", "id priority", "id priority", "id", "id"], () => {
+  with_morning(counters: 1, numbers: 1, () => {
+    run_at(10h, List.filled(3, "TICKET id priority"))
+    run_at(10h, ["TICKET id", "TICKET id"])
     serve_in_order("clerk", [2, 3, 4])
     expect send("clerk", "LANE 6 priority") == "OK"
     expect status(1).contains(" lane=ordinary call_in=0 ")
@@ -40,7 +44,8 @@ test "someone who gets priority doesn't overtake anyone a fourth time" {
 }
 
 test "someone who's made ordinary waits by their number, and resending is safe" {
-  with_tickets(["id", "id", "id priority", "id"], () => {
+  with_morning(counters: 1, numbers: 2, () => {
+    run_at(10h, ["TICKET id priority", "TICKET id"])
     for _ in 0..2 { expect send("clerk", "LANE 3 ordinary") == "OK" }
     expect status(3).contains(" lane=ordinary call_in=8 done_in=12 ")
     serve_in_order("clerk", [1, 2, 3, 4])
@@ -48,7 +53,8 @@ test "someone who's made ordinary waits by their number, and resending is safe" 
 }
 
 test "someone whose lane changes at a counter stays there, and takes it to the next desk" {
-  with_tickets(["letter", "letter"], () => {
+  with_morning(counters: 1, numbers: 0, office: letters_file, () => {
+    run_at(10h, List.filled(2, "TICKET letter"))
     run_at(10h, ["OPEN 2 officer", "CALL 1", "DONE 1 1", "CALL 1", "LANE 2 priority"])
     expect status(2)
       == "VISITOR 2 called counter=1 desk=verify lane=priority call_in=0 done_in=20 outlook=ok"
@@ -59,7 +65,8 @@ test "someone whose lane changes at a counter stays there, and takes it to the n
 }
 
 test "someone whose lane changes keeps the desks that they've finished" {
-  with_tickets(["letter", "letter", "letter"], () => {
+  with_morning(counters: 1, numbers: 0, office: letters_file, () => {
+    run_at(10h, List.filled(3, "TICKET letter"))
     run_at(10h, ["OPEN 2 officer"])
     for number in 1..=3 { run_at(10h, ["CALL 1", "DONE 1 {number}"]) }
     expect send("clerk", "LANE 3 priority") == "OK"
@@ -69,7 +76,7 @@ test "someone whose lane changes keeps the desks that they've finished" {
 }
 
 test "someone who's away stays away, and comes back in the new lane after a power cut" {
-  with_tickets(["id", "id"], () => {
+  with_morning(counters: 1, numbers: 2, () => {
     run_at(10h, ["CALL 1", "SKIP 1 1", "CALL 1", "SENDBACK 1 2 photo", "LANE 2 priority"])
     expect status(2) == "VISITOR 2 away reason=missing_paper desk=verify lane=priority"
     expect send("clerk", "SHOW 2") == "OK service=id route=verify paper=photo"
@@ -83,7 +90,7 @@ test "someone who's away stays away, and comes back in the new lane after a powe
 }
 
 test "a change of lane is refused for the first reason that fits" {
-  with_tickets(["id"], () => {
+  with_morning(counters: 1, numbers: 1, () => {
     for client in ["phone", "clerk"] {
       for request in ["LANE 1", "LANE 1 urgent"] {
         expect send(client, request) == "ERR bad_arguments"
@@ -120,7 +127,7 @@ test "whatever fails, a lane that was confirmed is kept, and one that wasn't can
 }
 
 test "when lanes change as a counter calls, every change is kept and one visitor is called" {
-  with_tickets(["id", "id", "id"], () => {
+  with_morning(counters: 1, numbers: 3, () => {
     for i in 0..3 { sign_in("clerk-{i}") }
     requests = ["CALL 1", "LANE 2 priority", "LANE 3 priority"]
     replies = simulate(only: [], () => tasks.map_index(3, i => send("clerk-{i}", requests[i])))
