@@ -1,13 +1,20 @@
 // What the scenes in this folder share. A scene runs the real main on a simulated network, disk and
 // clock.
 import server/scenarios { checkpoint, close, move_clock, power_loss, start, wait, write_bytes }
-import ../main
+import ../main as server
 
 // ## Starting the server
 
 pub const token = "5f0c1d7e9a2b4c6d8e0f1a3b5c7d9e1f"
 
-// A scene starts on a Monday, just after 14:45 in Nepal.
+const settings: List<Text> = [
+  "--listen",
+  "127.0.0.1:8090",
+  "--office",
+  "office.json",
+  "STAFF_TOKENS=sita:{token}",
+]
+
 pub const office_file = `
   {
     "closing": "17:00",
@@ -16,24 +23,27 @@ pub const office_file = `
   }
   `
 
-pub fn with_server(scene: fn()) { with_office(office_file, scene) }
-
-fn with_office(office: Str, scene: fn()) {
-  scenarios.run(
-    main.main,
-    settings: [
-      "--listen",
-      "127.0.0.1:8090",
-      "--office",
-      "office.json",
-      "STAFF_TOKENS=sita:{token}",
-    ],
-    files: [("office.json", office)],
-    scene,
-  )
+// Plays the scene from an empty queue, on a Monday just after 14:45 in Nepal.
+pub fn with_server(scene: fn()) {
+  scenarios.run(server.main, settings: settings, files: [("office.json", office_file)], scene)
 }
 
-pub const one_desk_file = `
+// A request takes a millisecond or two to arrive, which could round a step down by a second. So the
+// server of a morning scene has a clock that shows only whole seconds, and `send_at` is exact.
+shared type WholeSeconds {}
+
+WholeSeconds is Clock {
+  forward monotonic, monotonic_micros
+
+  fn now(self) -> Moment { Moment.from_seconds(Clock.now().seconds()) }
+}
+
+// Only a function of this name is started afresh at each restart.
+fn main() -> u8 {
+  with Clock = WholeSeconds {} { server.main() }
+}
+
+const one_desk_file = `
   {"closing": "17:00", "desks": {"verify": {"minutes": 4}}, "services": {"id": ["verify"]}}
   `
 
@@ -48,7 +58,7 @@ pub const letters_file = `
 // At 10:00, signs "clerk" in, opens the counters for verify and gives the numbers for an id. Then
 // it plays the scene.
 pub fn with_morning(counters: Size, numbers: Size, office: Str = one_desk_file, scene: fn()) {
-  with_office(office, () => {
+  scenarios.run(main, settings: settings, files: [("office.json", office)], () => {
     sign_in("clerk")
     for counter in 1..=counters { run_at(10h, ["OPEN {counter} verify"]) }
     run_at(10h, List.filled(numbers, "TICKET id"))
@@ -100,12 +110,11 @@ pub fn pushed(connection: Str) -> Text {
 
 // ## Setting its clock
 
-// Sends a clerk's request when the office's clock shows this time, and returns the reply. A request
-// arrives a millisecond or two late, which could round a step down by a second, so this clock gains
-// 3 ms a minute.
+// In a morning scene, sends the clerk's request when the office's clock shows this time, and
+// returns the reply.
 pub fn send_at(time: Duration, request: Str) -> Text {
   in_nepal = Duration.from_ms(checkpoint().at % 24h.ms()) + 5h + 45m
-  move_clock(time + (time - 10h) / 20_000 - in_nepal)
+  move_clock(time - in_nepal)
   send("clerk", request)
 }
 
@@ -115,11 +124,11 @@ pub fn run_at(time: Duration, requests: [Str]) {
 }
 
 // Has counter 1 serve each number from `first` to `last`, on a morning when its steps all take this
-// long, with no gaps. Each gets 5 ms more, since `send_at` gains too little in a short one.
+// long, with no gaps.
 pub fn serve_steps(first: Int, last: Int, took: Duration = 4m) {
   for number in first..=last {
-    run_at(10h + (took + 5ms) * (number - 1), ["CALL 1"])
-    run_at(10h + (took + 5ms) * number, ["DONE 1 {number}"])
+    run_at(10h + took * (number - 1), ["CALL 1"])
+    run_at(10h + took * number, ["DONE 1 {number}"])
   }
 }
 
