@@ -2,7 +2,8 @@
 import tasks
 import server/scenarios { move_clock }
 import ./helpers {
-  pushed, restart, run_at, send, send_at, serve_steps, shown_at, sign_in, status, with_morning,
+  pass_midnights, pushed, restart, run_at, send, send_at, serve_steps, shown_at, sign_in, status,
+  with_morning,
 }
 
 with scenarios
@@ -44,6 +45,21 @@ test "a desk whose only counter is unattended is stalled, until that's opened af
     expect status(60).ends_with(" call_in=196 done_in=200 outlook=stalled unstaffed=verify")
     run_at(10h + 40m, ["CLOSE 2", "OPEN 2 verify"])
     expect status(60).ends_with(" call_in=196 done_in=200 outlook=ok")
+  })
+}
+
+test "the steps that a counter has sat out are forgotten at night" {
+  with_morning(counters: 2, numbers: 12, () => {
+    serve_steps(1, 9)
+    pass_midnights(1)
+    run_at(10h, ["OPEN 1 verify", "OPEN 2 verify"])
+    run_at(10h, List.filled(12, "TICKET id"))
+    for step in 1..=10 {
+      run_at(10h + 4m * (step - 1), ["CALL 1"])
+      run_at(10h + 4m * step, ["DONE 1 {12 + step}"])
+      expect shown_at(10h + 4m * step, "COUNTER 2")
+        == if step < 10 { "desk=verify" } else { "desk=verify unattended" }
+    }
   })
 }
 

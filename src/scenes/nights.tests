@@ -81,6 +81,17 @@ test "with a right clock, a number that's left waiting lapses at the 31st midnig
   })
 }
 
+test "a LANE doesn't put off the night when a number lapses" {
+  with_morning(counters: 1, numbers: 1, () => {
+    run_at(10h, ["CALL 1", "SKIP 1 1"])
+    pass_midnights(30)
+    expect send("clerk", "LANE 1 priority") == "OK"
+    expect status(1) == "VISITOR 1 away reason=missed_call desk=verify lane=priority"
+    pass_midnights(1)
+    expect status(1) == "VISITOR 1 gone"
+  })
+}
+
 test "60 days with the server off don't end an application" {
   with_morning(counters: 1, numbers: 1, () => {
     power_loss()

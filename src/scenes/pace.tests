@@ -164,3 +164,16 @@ test "a step counts from 30 seconds, and not a second sooner" {
     expect forecast_at(10h + took * 10) == expected
   })
 }
+
+test "long steps that never come two in a row aren't learned, even if those between are short" {
+  with_morning(counters: 1, numbers: 30, () => {
+    var time = 10h
+    for i, took in [44m, 5s, 44m, 5s, 44m, 5s] {
+      run_at(time, ["CALL 1"])
+      time += took
+      run_at(time, ["DONE 1 {i + 1}"])
+    }
+
+    expect forecast_at(12h + 12m + 15s) == "pace=4 VISITOR 30 call_in=92 done_in=96 outlook=ok"
+  })
+}

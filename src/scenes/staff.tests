@@ -8,7 +8,7 @@ import server/scenarios {
   checkpoint, close, move_clock, power_loss, start, start_command, wait, write_bytes,
 }
 import ../main
-import ./helpers { office_file, pushed, run_all, send, sign_in, token, with_server }
+import ./helpers { office_file, pushed, run_all, send, sign_in, token, with_morning, with_server }
 
 with scenarios
 
@@ -55,6 +55,14 @@ test "an address that keeps guessing is told to try later, and that locks no cle
     expect send_from("8.8.8.8", "STAFF {token}\nTICKET fee\n") == "OK\nOK 1\n"
     wait(2s)
     expect send_from("8.8.8.8", "STAFF guess\n") == "ERR bad_token\n"
+  })
+}
+
+test "an address on a private network is never told to try later" {
+  with_morning(counters: 1, numbers: 0, () => {
+    for _ in 0..40 {
+      expect send_from("192.168.1.20", "STAFF guess\n") == "ERR bad_token\n"
+    }
   })
 }
 

@@ -1,7 +1,7 @@
 // What displays and phones are shown.
 import tasks
 import server/scenarios { move_clock, set_disk_fault, wait, write_bytes_until }
-import ./helpers { pushed, run_all, send, sign_in, status, with_server }
+import ./helpers { pushed, run_all, run_at, send, sign_in, status, with_morning, with_server }
 
 with scenarios
 
@@ -76,6 +76,21 @@ test "a phone is told of each change to its own line, and of nothing else" {
       == "VISITOR 1 called counter=1 desk=pay lane=ordinary call_in=0 done_in=4 outlook=ok"
     run_all("clerk", ["DONE 1 1"])
     expect pushed("mine") == "VISITOR 1 gone"
+  })
+}
+
+test "a second WATCH replaces the first, and a STATUS doesn't" {
+  with_morning(counters: 1, numbers: 2, () => {
+    expect send("mine", "WATCH").ends_with("END\nOK")
+    expect send("mine", "WATCH 2").ends_with(" call_in=4 done_in=8 outlook=ok\nOK")
+    run_at(10h, ["TICKET id"])
+    expect pushed("mine") == ""
+
+    expect send("mine", "STATUS 1")
+      == "VISITOR 1 waiting desk=verify lane=ordinary call_in=0 done_in=4 outlook=ok\nOK"
+    run_at(10h, ["CANCEL 1"])
+    expect pushed("mine")
+      == "VISITOR 2 waiting desk=verify lane=ordinary call_in=0 done_in=4 outlook=ok"
   })
 }
 
