@@ -1,9 +1,11 @@
-// These tests break each rule in `State.rules` on purpose, which the commands never do.
-
+// These tests change a State directly, with no server or store.
 import random
 import ./terms
 
 const noon = Moment.epoch() + 12h
+
+// ## The store's rules
+// These tests break each rule in `State.rules` on purpose, which the commands never do.
 
 // Returns whether the rules allow this edit. It starts with number 1 at counter 1, and numbers 2, 3
 // and 4 waiting. Number 4 has priority, and number 2 has been overtaken once.
@@ -121,20 +123,7 @@ test "an overtaking can't be counted for someone who wasn't passed" {
   })
 }
 
-test "a full hall takes nobody else until someone leaves, and a returner loses nothing by that" {
-  var state = State.new()
-  state.open_counter(Counter(1), "pay")
-  _ = state.admit(Visitor("fee", ["pay"], false))
-  state.send_away(Counter(1), state.call(Counter(1), noon, 12h), :missing_paper("voucher"), noon)
-  for _ in 0..max_in_hall { _ = state.admit(Visitor("fee", ["pay"], false)) }
-
-  expect state.call(Counter(1), noon, 12h) == 2
-  expect state.admit(Visitor("fee", ["pay"], false)) fails :full
-  expect state.welcome_back(1) fails :full
-  state.cancel(2)
-  expect state.welcome_back(1) == "pay"
-  expect state.call(Counter(1), noon, 12h) == 1
-}
+// ## Nights
 
 fn pass_nights(edit state: State, count: Int) {
   for _ in 0..count {
@@ -142,7 +131,7 @@ fn pass_nights(edit state: State, count: Int) {
   }
 }
 
-test "a number lapses after 30 days away, unless it's waiting for a paper" {
+test "a number lapses at its 31st night away, unless it's waiting for a paper" {
   var state = State.new()
   state.begin_day(time.Date { year: 2027, month: 3, day: 1 })
   state.open_counter(Counter(1), "pay")
@@ -195,7 +184,7 @@ test "whatever dates the clock shows, a number lapses at its 31st night away" (s
   }
 }
 
-test "a night with a date that isn't later changes nothing" {
+test "a date that stays the same or goes back isn't a night" {
   var state = State.new()
   state.begin_day(time.Date { year: 2027, month: 3, day: 2 })
   state.open_counter(Counter(1), "pay")
@@ -203,6 +192,23 @@ test "a night with a date that isn't later changes nothing" {
 
   state.begin_day(time.Date { year: 2027, month: 3, day: each(1, 2) })
   expect state.today.day == 2
+  expect state.call(Counter(1), noon, 12h) == 1
+}
+
+// ## Quotas
+
+test "a full hall takes nobody else until someone leaves, and a returner loses nothing by that" {
+  var state = State.new()
+  state.open_counter(Counter(1), "pay")
+  _ = state.admit(Visitor("fee", ["pay"], false))
+  state.send_away(Counter(1), state.call(Counter(1), noon, 12h), :missing_paper("voucher"), noon)
+  for _ in 0..max_in_hall { _ = state.admit(Visitor("fee", ["pay"], false)) }
+
+  expect state.call(Counter(1), noon, 12h) == 2
+  expect state.admit(Visitor("fee", ["pay"], false)) fails :full
+  expect state.welcome_back(1) fails :full
+  state.cancel(2)
+  expect state.welcome_back(1) == "pay"
   expect state.call(Counter(1), noon, 12h) == 1
 }
 
