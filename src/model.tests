@@ -47,6 +47,7 @@ type Event =
 pub type Model {
   daily_minutes_off: List<Int>,
   pub readonly now: Moment = Moment.epoch(),
+  latest_date: Int = 0,
   pub readonly issued: Int = 0,
   pub readonly people: List<Person> = [],
   pub readonly counters: Map<Int, Text> = Map(),
@@ -258,8 +259,13 @@ fn Model.remove_break(edit self, counter: Int, start: Int) -> Text {
 // The minute of the day in Nepal.
 pub fn Model.minute(self) -> Int { (@now.seconds() / 60 + 345) % 1_440 }
 
-// Looks at every counter in every minute that passes, to see if it's on a break.
-pub fn Model.watch_for(edit self, pause: Duration) {
+// The date in Nepal, in days since 1970.
+fn Model.date(self) -> Int { (@now.seconds() / 60 + 345) / 1_440 }
+
+// Looks at every counter in every minute that passes, to see if it's on a break. So with breaks,
+// the pause mustn't be negative. The clock is never days behind here, so a night is just a date
+// that it hasn't shown before.
+pub fn Model.pass_time(edit self, pause: Duration) {
   first = @minute()
   @now += pause
   for minute in first..=@minute() {
@@ -267,9 +273,12 @@ pub fn Model.watch_for(edit self, pause: Duration) {
       if @minutes_off[counter].has(minute) { @note(:rested(counter)) }
     }
   }
+
+  if @date() > @latest_date { @pass_night() }
 }
 
-pub fn Model.pass_night(edit self) {
+fn Model.pass_night(edit self) {
+  @latest_date = @date()
   @counters.clear()
   @steps.clear()
   for edit person in @people { person = Person { ..person, counter: 0, is_away: true } }
