@@ -35,7 +35,10 @@ fn for_log(command: Command) -> LogLine {
 
 // Carries out a command on a draft of the State, and returns the reply.
 pub fn run(edit state: State, office: Office, command: Command, now: Moment) -> Text {
-  claim if succeeds { state.follows(old state) and state.day == old state.day }
+  claim if succeeds {
+    state.follows(old state) and state.nights == old state.nights
+  }
+
   claim if succeeds { promises.admits(old state, office, command, state, result) }
   claim if succeeds { promises.moves_on_only_when_done(old state, command, state) }
   claim if succeeds { promises.ends_only_when_over(old state, command, state) }

@@ -8,7 +8,7 @@ import ./state { State }
 import ./terms { Counter, Name, Number }
 
 // All that can change the queue. Each command has its own office, since the file may be edited.
-pub type Event = command(Office, Command, now: Moment) | night(time.Date)
+pub type Event = command(Office, Command, now: Moment) | clock_shows(time.Date)
 
 // A command that's refused is discarded whole, as the store does.
 fn after(before: State, event: Event) -> State {
@@ -17,7 +17,7 @@ fn after(before: State, event: Event) -> State {
     :command(office, command, now) => {
       _ = commands.run(edit state, office, command, now) catch _ { return copy before }
     }
-    :night(today) => state.begin_day(today)
+    :clock_shows(date) => state.note_date(date)
   }
 
   state
@@ -101,13 +101,13 @@ pub fn never_lapses_early(events: [Event], me: Number) -> ProofOnly<Bool> {
   for event in events {
     invariant not has_lapsed_early
     invariant nights_away == match state.visitors.row(me)?.place {
-      some(:away(_, since)) => state.day - since
+      some(:away(_, since)) => state.nights - since
       else => 0
     }
 
     next = after(state, event)
-    if event is :night(date) {
-      spec nights_away += if state.is_new_day(date) { 1 } else { 0 }
+    if event is :clock_shows(date) {
+      spec nights_away += if state.is_night(date) { 1 } else { 0 }
       spec has_lapsed_early =
         state.visitors.row(me) is not none and next.visitors.row(me) is none and nights_away < 31
     }

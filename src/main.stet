@@ -21,9 +21,9 @@ import ./staff
 import ./state { database }
 import ./talk
 
-// The queue is changed in just two places, so what's proved of `commands.run` and `State.begin_day`
+// The queue is changed in just two places, so what's proved of `commands.run` and `State.note_date`
 // covers all that's saved. `commands.save` takes a Clerk.
-claim never uses saved_state.Database.change except [commands.save, night.begin_new_day]
+claim never uses saved_state.Database.change except [commands.save, night.check_date]
 
 data Options is cli.Cli {
   listen: net.Address,  // where clerks, displays and phones connect
@@ -58,7 +58,7 @@ fn serve(address: net.Address, office: Office, tokens: config.Tokens) {
     connection => talk.handle_connection(edit connection, office, tokens),
     talk.send_goodbye,
     background: () => {
-      _ = tasks.all(() => live.keep_current(office), () => night.keep_days(office))
+      _ = tasks.all(() => live.keep_current(office), () => night.watch_date(office))
     },
   )
   if not has_listened { tasks.quit(1) }
@@ -73,7 +73,7 @@ fn main() {
   tokens = staff.read_tokens()
   data: Path = options.data?.path() else "data"
   with saved_state.Store = database.open_in(data, saved_state.Options {}) {
-    night.begin_new_day(office)
+    night.check_date(office)
     check_desks(office)
     gallery = seats.Gallery.new(talk.options.effective_max_connections())
     with live.Boards = live.Shelf.new(office), seats.Seats = take gallery {

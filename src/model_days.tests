@@ -33,7 +33,7 @@ fn Pair.new(has_daily_lunch: Bool) -> Pair {
 
 fn Pair.pass_time(edit self, pause: Duration) {
   @model.pass_time(pause)
-  @state.begin_day(@office.date_at(@model.now))
+  @state.note_date(@office.date_at(@model.now))
 }
 
 // Expects both to give the same reply, and the store's rules to allow the change.

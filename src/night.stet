@@ -1,4 +1,5 @@
-// Clears the hall at midnight, so that the morning's waits don't count people who went home.
+// Tells the queue of each change of date. One that's a night clears the hall, so that the morning's
+// waits don't count people who went home.
 import tasks
 import server/rules
 import ./office { Office }
@@ -7,16 +8,16 @@ import ./state { database }
 const check_interval = 5s
 
 // Does nothing unless the date has changed. A failure is logged, and left for the next call.
-pub fn begin_new_day(office: Office) {
+pub fn check_date(office: Office) {
   date = office.date_at(Clock.now())
   if date == database.state().clock_date { return }
 
-  database.change(rules.no_caller(), (state, _) => state.begin_day(date)) catch e {
+  database.change(rules.no_caller(), (state, _) => state.note_date(date)) catch e {
     Log.line("can't begin the day: {e}")
   }
 }
 
 // Runs until the server stops.
-pub fn keep_days(office: Office) {
-  while tasks.sleep(check_interval) is :woke { begin_new_day(office) }
+pub fn watch_date(office: Office) {
+  while tasks.sleep(check_interval) is :woke { check_date(office) }
 }

@@ -11,9 +11,9 @@ import ./visitor { Visitor }
 // Whether two queues differ in nothing but which papers are missing.
 spec fn differ_only_in_papers(a: State, b: State) -> Bool {
   a.revision == b.revision
-    and a.today == b.today
+    and a.latest_date == b.latest_date
     and a.clock_date == b.clock_date
-    and a.day == b.day
+    and a.nights == b.nights
     and a.next_number == b.next_number
     and identical(a.counters, b.counters)
     and identical(a.paces, b.paces)

@@ -88,7 +88,7 @@ pub spec fn keeps_seniority(before: State, command: Command, after: State) -> Bo
   match command {
     :send_away(counter, me, absence) => is_at(before, me, counter)
       and keeps_standing(before, after, me)
-      and after.visitors.row(me)?.place == some(:away(absence, before.day))
+      and after.visitors.row(me)?.place == some(:away(absence, before.nights))
     :welcome_back(me) => is_away(before, me) and is_back_in_line(before, after, me)
     :close(counter) => every me: Number {
       if is_at(before, me, counter) { is_back_in_line(before, after, me) }

@@ -10,7 +10,7 @@ import ./office { Desk }
 import ./pace { is_long, Pace }
 import ./promises
 import ./rejection { Rejection }
-import ./terms { Counter, Day, Name, Number }
+import ./terms { Counter, Name, NightCount, Number }
 import ./visitor { Absence, Visitor }
 
 // These are quotas, far above what an office needs. The first bounds the work of a forecast.
@@ -42,7 +42,7 @@ pub data OpenCounter {
 pub data VisitorIndexes {
   line: store.Index<Name>,
   counter: store.Index<Counter>,
-  lapsing: store.Index<Day>,
+  lapsing: store.Index<NightCount>,
 }
 
 pub VisitorIndexes is store.Indexes<Number, Visitor> {
@@ -62,10 +62,10 @@ pub type State {
 
   // The latest date that the clock has ever shown, and the one that it showed last. They differ
   // once it has been set back.
-  pub readonly today: time.Date = time.Date { year: 1970, month: 1, day: 1 },
+  pub readonly latest_date: time.Date = time.Date { year: 1970, month: 1, day: 1 },
   pub readonly clock_date: time.Date = time.Date { year: 1970, month: 1, day: 1 },
 
-  pub readonly day: Day = 0,  // Each night adds one, however far the date moves.
+  pub readonly nights: NightCount = 0,  // Each night adds one, however far the date moves.
 
   // Everyone whose application is unfinished.
   pub readonly visitors: store.Table<Number, Visitor, store.InMemory, VisitorIndexes> =
@@ -75,7 +75,11 @@ pub type State {
   pub readonly paces: store.Table<Name, Pace> = store.Table(),
 }
 
-pub State is store.Tables
+// Two fields are saved under the names that they first had.
+pub State is store.Tables {
+  latest_date as "today"
+  nights as "day"
+}
 
 pub const database = saved_state.Database<State>.new()
 
@@ -261,33 +265,34 @@ pub fn State.send_away(edit self, counter: Counter, number: Number, absence: Abs
   }
 
   var visitor = @visitor_at(counter, number)
-  visitor.step_out(absence, @day)
+  visitor.step_out(absence, @nights)
   @visitors.put(number, visitor)
   @begin_gap(counter, now)
 }
 
-// ## Days
+// ## Nights
 
-// Whether a night has passed, now that the clock shows this date. A clock that's behind `today` is
-// either wrong now or was wrong before. Its midnights count in both cases, but it's taken to have
-// been corrected if it leaps ahead or returns to `today`, and that mustn't clear the hall.
-pub fn State.is_new_day(self, date: time.Date) -> Bool {
-  claim if date >= @today { result == (date != @today) }
+// Whether a night has passed, now that the clock shows this date. A clock that's behind
+// `latest_date` is either wrong now or was wrong before. Its midnights count in both cases, but
+// it's taken to have been corrected if it leaps ahead or returns to `latest_date`, and that mustn't
+// clear the hall.
+pub fn State.is_night(self, date: time.Date) -> Bool {
+  claim if date >= @latest_date { result == (date != @latest_date) }
 
   days_passed = date.day_number() - @clock_date.day_number()
-  date > @today or (date < @today and 1 <= days_passed <= max_days_shut)
+  date > @latest_date or (date < @latest_date and 1 <= days_passed <= max_days_shut)
 }
 
-// Notes the clock's date. On a new day, it closes every counter, and has everyone in the hall step
-// out with their seniority.
-pub fn State.begin_day(edit self, date: time.Date) {
+// Notes the clock's date. If that makes a night, it closes every counter, and has everyone in the
+// hall step out with their seniority.
+pub fn State.note_date(edit self, date: time.Date) {
   claim @follows(old self)
 
   // A night drops only someone who missed a call or a night, and has been away for 30 nights
   // already.
   claim every number: Number {
     if (old @visitors).row(number) is some(was) and @visitors.row(number) is none {
-      has_lapsed(was, old @day) and (old self).is_new_day(date)
+      has_lapsed(was, old @nights) and (old self).is_night(date)
     }
   }
 
@@ -298,35 +303,38 @@ pub fn State.begin_day(edit self, date: time.Date) {
     }
   }
 
-  // Everyone in the hall keeps their standing, and is away from the day that has just ended. Those
+  // Everyone in the hall keeps their standing, and this is their first night away. Those
   // who were away already are left as they were, so nobody's nights start early.
   claim every number: Number {
     if (old @visitors).row(number) is some(was) and @visitors.row(number) is some(now) {
-      if (old self).is_new_day(date) and (old self).is_in_hall(number) {
-        now.has_standing_of(was) and now.place == :away(:overnight, old @day)
+      if (old self).is_night(date) and (old self).is_in_hall(number) {
+        now.has_standing_of(was) and now.place == :away(:overnight, old @nights)
       } else {
         identical(now, was)
       }
     }
   }
 
-  claim @today == if date > old @today { date } else { old @today }
-  claim @day == old @day + if (old self).is_new_day(date) { 1 } else { 0 }
+  claim @latest_date == if date > old @latest_date { date } else { old @latest_date }
+  claim @nights == old @nights + if (old self).is_night(date) { 1 } else { 0 }
 
-  if @is_new_day(date) {
-    if Day.of(@day + 1 - nights_kept) is some(earliest_kept) { @drop_lapsed(earliest_kept) }
+  if @is_night(date) {
+    if NightCount.of(@nights + 1 - nights_kept) is some(earliest_kept) {
+      @drop_lapsed(earliest_kept)
+    }
+
     @clear_hall()
     @counters.clear()
     @paces.clear()
-    @day += 1
+    @nights += 1
   }
 
-  // If `today` went back with the clock, then correcting that would clear the hall.
-  if date > @today { @today = date }
+  // If `latest_date` went back with the clock, then correcting that would clear the hall.
+  if date > @latest_date { @latest_date = date }
   @clock_date = date
 }
 
-fn State.drop_lapsed(edit self, earliest_kept: Day) {
+fn State.drop_lapsed(edit self, earliest_kept: NightCount) {
   claim every number: Number {
     identical(@visitors.row(number), (old @visitors).row(number))
       or (@visitors.row(number) is none and (old self).was_away_before(number, earliest_kept))
@@ -341,21 +349,21 @@ fn State.drop_lapsed(edit self, earliest_kept: Day) {
   }
 }
 
-spec fn State.was_away_before(self, number: Number, day: Day) -> Bool {
-  @visitors.row(number)?.place is some(:away(:missed_call | :overnight, since)) and since < day
+spec fn State.was_away_before(self, number: Number, nights: NightCount) -> Bool {
+  @visitors.row(number)?.place is some(:away(:missed_call | :overnight, since)) and since < nights
 }
 
 fn State.clear_hall(edit self) {
   claim @only_stepped_out(old self)
   claim every number: Number { not @is_in_hall(number) }
 
-  last_day = @day
+  nights = @nights
   numbers = @hall_numbers()
   for at, number in numbers {
     invariant @only_stepped_out(old self)
     invariant every i in 0..at { not @is_in_hall(numbers[i]) }
 
-    @edit_visitor(number, visitor => visitor.step_out(:overnight, last_day))
+    @edit_visitor(number, visitor => visitor.step_out(:overnight, nights))
   }
 }
 
@@ -365,7 +373,7 @@ spec fn State.only_stepped_out(self, before: State) -> Bool {
       (some(was), some(now)) => identical(now, was)
         or (before.is_in_hall(number)
           and now.has_standing_of(was)
-          and now.place == :away(:overnight, before.day))
+          and now.place == :away(:overnight, before.nights))
       (was, now) => was is none and now is none
     }
   }

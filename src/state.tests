@@ -84,9 +84,9 @@ test "a number can't be dropped along with a change to someone else, or at night
   })
 
   tomorrow = time.Date { year: 1970, month: 1, day: 2 }
-  expect is_allowed(state => state.begin_day(tomorrow))
+  expect is_allowed(state => state.note_date(tomorrow))
   expect not is_allowed(state => {
-    state.begin_day(tomorrow)
+    state.note_date(tomorrow)
     state.cancel(3)
   })
 }
@@ -127,13 +127,13 @@ test "an overtaking can't be counted for someone who wasn't passed" {
 
 fn pass_nights(edit state: State, count: Int) {
   for _ in 0..count {
-    state.begin_day(state.today.plus_days(1) else panic("the calendar ran out"))
+    state.note_date(state.latest_date.plus_days(1) else panic("the calendar ran out"))
   }
 }
 
 test "a number lapses at its 31st night away, unless it's waiting for a paper" {
   var state = State.new()
-  state.begin_day(time.Date { year: 2027, month: 3, day: 1 })
+  state.note_date(time.Date { year: 2027, month: 3, day: 1 })
   state.open_counter(Counter(1), "pay")
   for _ in 0..3 { _ = state.admit(Visitor("fee", ["pay"], false)) }
   state.send_away(Counter(1), state.call(Counter(1), noon, 12h), :missing_paper("voucher"), noon)
@@ -141,9 +141,9 @@ test "a number lapses at its 31st night away, unless it's waiting for a paper" {
 
   pass_nights(edit state, 30)
   expect state.visitors.all().keys() == [1, 2, 3]
-  state.begin_day(time.Date { year: 2027, month: 4, day: 1 })
+  state.note_date(time.Date { year: 2027, month: 4, day: 1 })
   expect state.visitors.all().keys() == [1]
-  state.begin_day(time.Date { year: 9999, month: 12, day: 31 })
+  state.note_date(time.Date { year: 9999, month: 12, day: 31 })
   expect state.welcome_back(1) == "pay"
 }
 
@@ -155,7 +155,7 @@ const date_jumps = [1, 1, 1, 1, 1, 1, 0, 2, 14, 15, 31, 60, 400, 20_700, -1, -31
 test "whatever dates the clock shows, a number lapses at its 31st night away" (seed: u32) {
   var rng = random.new(seed), state = State.new(), nights_away = Map<Number, Int>()
   var date = time.Date { year: 5_000, month: 1, day: 1 }
-  state.begin_day(date)
+  state.note_date(date)
   for _ in 0..120 {
     state.open_counter(Counter(1), "pay")
     nights_away[state.admit(Visitor("fee", ["pay"], false))] = 0
@@ -170,7 +170,7 @@ test "whatever dates the clock shows, a number lapses at its 31st night away" (s
 
     date = date.plus_days(date_jumps[rng.below(date_jumps.size)]) else date
     before = copy state
-    state.begin_day(date)
+    state.note_date(date)
     if not state.counters.has(Counter(1)) {
       for _, edit nights in nights_away { nights += 1 }
       nights_away.retain((_, nights) => nights < 31)
@@ -186,12 +186,12 @@ test "whatever dates the clock shows, a number lapses at its 31st night away" (s
 
 test "a date that stays the same or goes back isn't a night" {
   var state = State.new()
-  state.begin_day(time.Date { year: 2027, month: 3, day: 2 })
+  state.note_date(time.Date { year: 2027, month: 3, day: 2 })
   state.open_counter(Counter(1), "pay")
   _ = state.admit(Visitor("fee", ["pay"], false))
 
-  state.begin_day(time.Date { year: 2027, month: 3, day: each(1, 2) })
-  expect state.today.day == 2
+  state.note_date(time.Date { year: 2027, month: 3, day: each(1, 2) })
+  expect state.latest_date.day == 2
   expect state.call(Counter(1), noon, 12h) == 1
 }
 
@@ -215,7 +215,7 @@ test "a full hall takes nobody else until someone leaves, and a returner loses n
 test "100,000 unfinished applications stop new ones, but not a return, until some lapse" {
   set_time_limit(120s)
   var state = State.new(), absent = Visitor("fee", ["pay"], false)
-  absent.step_out(:missed_call, state.day)
+  absent.step_out(:missed_call, state.nights)
   for number in 1..100_000 { state.visitors.put(number, absent) }
   state.next_number = 100_000
 

@@ -56,7 +56,7 @@ pub State is saved_state.Stored {
 
     leaves_alone = after.visitors.all_changes(before.visitors, (number, was, now) => {
       match (was, now) {
-        (some(visitor), none) if after.day != before.day => has_lapsed(visitor, before.day)
+        (some(visitor), none) if after.nights != before.nights => has_lapsed(visitor, before.nights)
         (some(_), none) =>
           after.visitors.all_changes(before.visitors, (other, _, _) => other == number)
         else => true
@@ -87,8 +87,8 @@ fn State.all_edits(self, before: State, rule: fn(Visitor, Visitor) -> Bool) -> B
 
 // This doesn't use `nights_kept` or the index of those who may lapse, so that a slip in either
 // can't be in the rule too.
-fn has_lapsed(visitor: Visitor, last_day: Day) -> Bool {
-  visitor.place is :away(:missed_call | :overnight, since) and last_day - since >= 30
+fn has_lapsed(visitor: Visitor, nights: NightCount) -> Bool {
+  visitor.place is :away(:missed_call | :overnight, since) and nights - since >= 30
 }
 
 // This doesn't use line.stet, so that a slip there can't be in the rule too.
@@ -131,7 +131,7 @@ pub spec fn State.follows(self, before: State) -> Bool {
             and @visitors.differs_only_at(before.visitors, number)
         }
       (none, some(_)) => before.next_number <= number < @next_number
-      (some(was), none) if @day != before.day => has_lapsed(was, before.day)
+      (some(was), none) if @nights != before.nights => has_lapsed(was, before.nights)
       (some(_), none) => @visitors.differs_only_at(before.visitors, number)
       (none, none) => true
     }

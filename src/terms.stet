@@ -8,8 +8,9 @@ pub type Number = Int where it >= 1
 // The number over a counter.
 pub type Counter = distinct Int where 1 <= it <= 999
 
-// A day of the office, as the count of nights before it. Unlike a date, it can't jump.
-pub type Day = Int where it >= 0
+// How many nights the queue has been through. A night is a change of date that clears the hall.
+// Unlike a date, this can't jump.
+pub type NightCount = Int where it >= 0
 
 // The name of a desk or a service.
 pub type Name = Text where is_name(it), "must be 1 to 32 lower-case letters, digits or hyphens"

@@ -2,12 +2,15 @@
 import time
 import server/store
 import ./line { max_overtakes, Overtakes, Waiter }
-import ./terms { Counter, Day, Name, Number, Paper, Route }
+import ./terms { Counter, Name, NightCount, Number, Paper, Route }
 
 pub type Absence = missing_paper(Paper) | missed_call | overnight
 
 // A visitor has just one place, so they can't be at two counters.
-pub type Place = waiting | called(counter: Counter, since: Moment) | away(Absence, since: Day)
+pub type Place =
+  | waiting
+  | called(counter: Counter, since: Moment)
+  | away(Absence, since: NightCount)
 
 pub type Visitor {
   pub readonly service: Name,
@@ -23,7 +26,7 @@ pub Visitor is store.Row {
   version = 2
 
   // A saved date may have been wrong, so it can't tell how long someone has been away. Their nights
-  // are counted from the day of the upgrade, which is day 0.
+  // are counted from the upgrade, when the queue's own count is 0.
   fn upgrade(take old: VisitorV1) -> Visitor {
     place: Place = match old.place {
       :waiting => :waiting
@@ -88,7 +91,9 @@ pub fn Visitor.call_to(edit self, counter: Counter, now: Moment) {
   @place = :called(counter, now)
 }
 
-pub fn Visitor.step_out(edit self, absence: Absence, day: Day) { @place = :away(absence, day) }
+pub fn Visitor.step_out(edit self, absence: Absence, since: NightCount) {
+  @place = :away(absence, since)
+}
 
 // Puts the visitor back in the line of the same desk.
 pub fn Visitor.rejoin_line(edit self) { @place = :waiting }

@@ -10,6 +10,6 @@ test "an older server's visitor keeps everything, and their nights away start af
   expect visitor.place == match old_visitor.place {
     :waiting => :waiting
     :called(counter, since) => :called(counter, since)
-    :away(absence, _) => :away(absence, State.new().day)
+    :away(absence, _) => :away(absence, State.new().nights)
   }
 }
