@@ -33,8 +33,8 @@ fn draw(
   now: Moment,
 ) -> (Text, Map<Number, Text>) {
   staffing = staffing_of(counters, paces, office)
-  since_midnight = office.since_midnight(now)
-  estimates = forecast.project(hall, staffing, office.breaks_left(now), now, since_midnight)
+  instant = office.instant(now)
+  estimates = forecast.project(hall, staffing, office.breaks_left(instant), instant)
   until_closing = office.until_closing(now)
 
   closing = office.closing_time(office.date_at(now))
@@ -55,7 +55,7 @@ fn draw(
 
   for (counter, open) in open_counters {
     serving = if at_counters.get(counter) is some(number) { " serving={number}" } else { "" }
-    planned = breaks.not_over(open.breaks, since_midnight).map(each => "{each}")
+    planned = breaks.not_over(open.breaks, instant.since_midnight).map(each => "{each}")
     listed = if planned.is_empty() { "" } else { " breaks={planned.join(",")}" }
     unattended = if open.is_unattended() { " unattended" } else { "" }
     text.add("COUNTER {counter} desk={open.desk}{serving}{listed}{unattended}\n")

@@ -21,7 +21,7 @@ data Hall { office: Office, state: State = State.new() }
 // Returns whether the command was accepted.
 fn Hall.send(edit self, request: Str, now: Moment) -> Bool {
   :command(command) = protocol.parse(request) else panic("not a command")
-  _ = commands.run(edit @state, @office, command, now) catch _ { return false }
+  _ = commands.run(edit @state, @office, command, @office.instant(now)) catch _ { return false }
   true
 }
 
@@ -109,7 +109,7 @@ fn Hall.play_afternoon(
     }
 
     for counter in @state.counters.all().keys() {
-      number = @state.call(counter, now, 12h + (now - noon)) catch :nobody_waiting | :on_break {
+      number = @state.call(counter, @office.instant(now)) catch :nobody_waiting | :on_break {
         continue
       }
 

@@ -1,5 +1,4 @@
-// The times when a counter calls nobody. Here, a `time` is how long after midnight it is by the
-// office's clock.
+// The times when a counter calls nobody. They go by the office's clock.
 
 // A time that's written HH:MM, in minutes after midnight. The last is 24:00.
 pub type Minute = distinct Int where 0 <= it <= 24 * 60
@@ -18,7 +17,7 @@ pub fn Minute.read(text: Str) -> Minute? {
   if minute < 60 { Minute.of(60 * hour + minute) } else { none }
 }
 
-pub fn Minute.time(self) -> Duration { 1m * Int(self) }
+pub fn Minute.since_midnight(self) -> Duration { 1m * Int(self) }
 
 pub data Break { start: Minute, end: Minute } where start < end
 
@@ -39,33 +38,43 @@ pub Break is FromText {
 // One counter's breaks.
 pub type Breaks = List<Break> where it.size <= 8
 
-pub fn Break.is_over(self, time: Duration) -> Bool { @end.time() <= time }
+pub fn Break.is_over(self, since_midnight: Duration) -> Bool {
+  @end.since_midnight() <= since_midnight
+}
 
-pub fn Break.is_under_way(self, time: Duration) -> Bool { @start.time() <= time < @end.time() }
+pub fn Break.is_under_way(self, since_midnight: Duration) -> Bool {
+  @start.since_midnight() <= since_midnight < @end.since_midnight()
+}
 
 // Whether it's under way at either time, or at any in between. The two may be in either order.
 pub fn Break.falls_between(self, one: Duration, other: Duration) -> Bool {
-  @start.time() <= max(one, other) and min(one, other) < @end.time()
+  @start.since_midnight() <= max(one, other) and min(one, other) < @end.since_midnight()
 }
 
-pub fn not_over(breaks: [Break], time: Duration) -> List<Break> {
-  breaks.filter(each => not each.is_over(time))
+pub fn not_over(breaks: [Break], since_midnight: Duration) -> List<Break> {
+  breaks.filter(each => not each.is_over(since_midnight))
 }
 
 // Whether one of the breaks is under way.
-pub spec fn cover(breaks: [Break], time: Duration) -> Bool {
-  any each in breaks { 1m * Int(each.start) <= time < 1m * Int(each.end) }
+pub spec fn cover(breaks: [Break], since_midnight: Duration) -> Bool {
+  any each in breaks { 1m * Int(each.start) <= since_midnight < 1m * Int(each.end) }
 }
 
 // Joins the breaks that overlap or touch, and puts the earliest first.
 pub fn joined(breaks: [Break]) -> List<Break> {
-  claim every time: Duration { cover(result, time) == cover(breaks, time) }
+  claim every since_midnight: Duration {
+    cover(result, since_midnight) == cover(breaks, since_midnight)
+  }
+
   claim every i in 1..result.size { result[i - 1].end < result[i].start }
 
   var apart = List<Break>()
   sorted = breaks.sorted_by(each => each.start)
   for at, next in sorted {
-    invariant every time: Duration { cover(apart, time) == cover(sorted[..at], time) }
+    invariant every since_midnight: Duration {
+      cover(apart, since_midnight) == cover(sorted[..at], since_midnight)
+    }
+
     invariant every each in apart {
       every i in at..sorted.size { each.start <= sorted[i].start }
     }

@@ -1,6 +1,6 @@
 // Carries out the commands of the staff.
 import server/rules
-import ./office { Office }
+import ./office { Instant, Office }
 import ./promises
 import ./protocol { Command }
 import ./rejection { Rejection }
@@ -17,8 +17,11 @@ pub fn save(clerk: Clerk, office: Office, command: Command) -> Text {
     any run(_, _, given, _) returned reply { given == command and reply == result }
   }
 
+  // The command goes by this office's clock.
+  claim before run(_, _, _, now) { now == office.instant(now.moment) }
+
   database.change(rules.no_caller(), (state, tx) => {
-    reply = run(edit state, office, command, tx.now)
+    reply = run(edit state, office, command, office.instant(tx.now))
     tx.log_after_commit("{clerk.name}: {for_log(command)}: {reply}")
     reply
   })
@@ -34,7 +37,7 @@ fn for_log(command: Command) -> LogLine {
 }
 
 // Carries out a command on a draft of the State, and returns the reply.
-pub fn run(edit state: State, office: Office, command: Command, now: Moment) -> Text {
+pub fn run(edit state: State, office: Office, command: Command, now: Instant) -> Text {
   claim if succeeds {
     state.follows(old state) and state.nights == old state.nights
   }
@@ -50,14 +53,10 @@ pub fn run(edit state: State, office: Office, command: Command, now: Moment) -> 
   claim if succeeds { promises.passes_only_with_priority(old state, state) }
   claim if succeeds { promises.counts_just_the_passed(old state, state) }
   claim if succeeds { promises.holds_back_only_at_limit(old state, state) }
-  claim if succeeds {
-    promises.calls_nobody_on_break(old state, office.since_midnight(now), state)
-  }
+  claim if succeeds { promises.calls_nobody_on_break(old state, now, state) }
 
   claim if succeeds { promises.keeps_breaks(old state, command, state) }
-  claim if succeeds {
-    promises.counts_gaps(old state, command, now, office.since_midnight(now), state)
-  }
+  claim if succeeds { promises.counts_gaps(old state, command, now, state) }
 
   claim if succeeds {
     promises.leaves_out_odd_steps(old state, office, command, now, state)
@@ -66,14 +65,7 @@ pub fn run(edit state: State, office: Office, command: Command, now: Moment) -> 
   claim if succeeds { promises.learns_only_from_steps(old state, command, state) }
   claim if succeeds { promises.leaves_out_idle_time(old state, state) }
   claim if succeeds {
-    promises.counts_steps_sat_out(
-      old state,
-      office.desks,
-      command,
-      now,
-      office.since_midnight(now),
-      state,
-    )
+    promises.counts_steps_sat_out(old state, office.desks, command, now, state)
   }
 
   // A server that refused everything would keep those promises, so these say what it can't refuse.
@@ -82,7 +74,7 @@ pub fn run(edit state: State, office: Office, command: Command, now: Moment) -> 
       promises.announces(state, counter, result)
     } else {
       not promises.has_line(old state, counter)
-        or (promises.is_on_break(old state, counter, office.since_midnight(now))
+        or (promises.is_on_break(old state, counter, now.since_midnight)
           and not promises.is_busy(old state, counter))
     }
     :done(counter, number) | :send_away(counter, number, _) =>
@@ -116,9 +108,9 @@ pub fn run(edit state: State, office: Office, command: Command, now: Moment) -> 
       state.close_counter(counter)
       "OK"
     }
-    :call(counter) => "OK {state.call(counter, now, office.since_midnight(now))}"
+    :call(counter) => "OK {state.call(counter, now)}"
     :done(counter, number) => {
-      match state.finish_step(counter, number, office.desks, now, office.since_midnight(now)) {
+      match state.finish_step(counter, number, office.desks, now) {
         some(desk) => "OK next={desk}"
         none => "OK finished"
       }
@@ -137,11 +129,11 @@ pub fn run(edit state: State, office: Office, command: Command, now: Moment) -> 
       "OK"
     }
     :plan_break(counter, planned) => {
-      state.plan_break(counter, planned, now, office.since_midnight(now))
+      state.plan_break(counter, planned, now)
       "OK"
     }
     :remove_break(counter, start) => {
-      state.remove_break(counter, start, now, office.since_midnight(now))
+      state.remove_break(counter, start, now)
       "OK"
     }
   }

@@ -16,7 +16,7 @@ fn play(script: Str) {
 fn reply_to(edit state: State, office: Office, request: Str) -> Text {
   {
     :command(command) = protocol.parse(request) else panic("a script has only commands")
-    run(edit state, office, command, Moment.epoch())
+    run(edit state, office, command, office.instant(Moment.epoch()))
   } catch reason {
     "ERR {reason.name}"
   }

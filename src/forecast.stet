@@ -2,6 +2,7 @@
 // It assumes that nobody else arrives or leaves, and that the open counters stay open.
 import ./breaks { Breaks }
 import ./line { Waiter }
+import ./office { Instant }
 import ./terms { Counter, Name, Number }
 import ./visitor { Visitor }
 
@@ -29,7 +30,7 @@ data Desk {
   waiters: List<Waiter> = [],
 }
 
-// The end of a step, or of a break if there's no number. Times are counted from the start of the
+// The end of a step, or of a break if there's no number. `at` is counted from the start of the
 // forecast.
 data Ending { at: Duration, desk: Name, counter: Counter, number: Number? }
 
@@ -43,15 +44,13 @@ data Day {
 }
 
 // `hall` has everyone who is waiting or at a counter, and `staffing` has every desk that they need.
-// `since_midnight` is what the office's clock shows `now`.
 pub fn project(
   hall: Map<Number, Visitor>,
   staffing: Map<Name, Staffing>,
   daily_breaks: Breaks,
-  now: Moment,
-  since_midnight: Duration,
+  now: Instant,
 ) -> Map<Number, Estimate> {
-  var day = Day.new(hall, staffing, daily_breaks, now, since_midnight)
+  var day = Day.new(hall, staffing, daily_breaks, now)
 
   // With no breaks, a slow day has the same calls in the same order, so it needn't be played.
   var slow_day = if day.has_breaks() { some(day.slowed()) } else { none }
@@ -82,10 +81,9 @@ fn Day.new(
   hall: Map<Number, Visitor>,
   staffing: Map<Name, Staffing>,
   daily_breaks: Breaks,
-  now: Moment,
-  since_midnight: Duration,
+  now: Instant,
 ) -> Day {
-  var day = Day { start: since_midnight, visitors: hall }, busy = Set<(Name, Counter)>()
+  var day = Day { start: now.since_midnight, visitors: hall }, busy = Set<(Name, Counter)>()
   for name, staff in staffing {
     var desk = Desk { pace: staff.pace, counters: staff.counters }
     if desk.counters.is_empty() { desk.counters[assumed_counter] = daily_breaks }
@@ -99,7 +97,7 @@ fn Day.new(
       :called(counter, since) => {
         busy.add((visitor.desk(), counter))
         day.first_calls[number] = 0s
-        at = time_left(desk.pace, now - since)
+        at = time_left(desk.pace, now.moment - since)
         day.endings.push(Ending { at, desk: visitor.desk(), counter, number }, ends_sooner)
       }
       :away(_, _) => panic("someone who is away isn't in the hall")
@@ -118,7 +116,7 @@ fn Day.has_breaks(self) -> Bool {
   @desks.any((_, desk) => desk.counters.any((_, own) => own.any(each => not each.is_over(@start))))
 }
 
-fn slower(time: Duration) -> Duration { time + time / 4 }
+fn slower(work: Duration) -> Duration { work + work / 4 }
 
 // Call this before the day is played out, when only steps are under way.
 fn Day.slowed(self) -> Day {
@@ -134,25 +132,25 @@ fn ends_sooner(a: Ending, b: Ending) -> Bool { a.at < b.at }
 fn calls_first(a: Counter, b: Counter) -> Bool { a < b }
 
 fn Day.play_out(edit self) {
-  var time = 0s
+  var since_start = 0s
   loop {
-    @call_visitors(time)
-    time = @endings.peek()?.at else return
+    @call_visitors(since_start)
+    since_start = @endings.peek()?.at else return
 
     // Everyone who moves on at this instant joins their next line before any counter picks.
-    while @endings.peek()?.at == time and @endings.pop(ends_sooner) is some(ending) {
+    while @endings.peek()?.at == since_start and @endings.pop(ends_sooner) is some(ending) {
       @desks[ending.desk].idle_counters.push(ending.counter, calls_first)
-      if ending.number is some(number) { @finish_step(number, time) }
+      if ending.number is some(number) { @finish_step(number, since_start) }
     }
   }
 }
 
-fn Day.call_visitors(edit self, time: Duration) {
+fn Day.call_visitors(edit self, since_start: Duration) {
   for name, edit desk in @desks {
     while not desk.waiters.is_empty() and desk.idle_counters.pop(calls_first) is some(counter) {
-      if desk.counters[counter].first_where(each => each.is_under_way(@start + time))
+      if desk.counters[counter].first_where(each => each.is_under_way(@start + since_start))
           is some(rest) {
-        at = rest.end.time() - @start
+        at = rest.end.since_midnight() - @start
         @endings.push(Ending { at, desk: name, counter, number: none }, ends_sooner)
         continue
       }
@@ -167,17 +165,17 @@ fn Day.call_visitors(edit self, time: Duration) {
         }
       }
 
-      if not @first_calls.has(next.number) { @first_calls[next.number] = time }
-      at = time + desk.pace
+      if not @first_calls.has(next.number) { @first_calls[next.number] = since_start }
+      at = since_start + desk.pace
       @endings.push(Ending { at, desk: name, counter, number: next.number }, ends_sooner)
     }
   }
 }
 
-fn Day.finish_step(edit self, number: Number, time: Duration) {
+fn Day.finish_step(edit self, number: Number, since_start: Duration) {
   edit visitor = @visitors[number]
   if visitor.route.size == 1 {
-    @finishes[number] = time
+    @finishes[number] = since_start
   } else {
     visitor.move_to_next_desk()
     @desks[visitor.desk()].waiters.push(visitor.as_waiter(number))

@@ -1,5 +1,5 @@
 import random
-import ./office
+import ./office { in_utc }
 import ./state { State }
 import ./terms { Route }
 
@@ -26,7 +26,7 @@ fn estimates(visitors: [Visitor], at_a: Size, at_b: Size) -> List<Estimate> {
   for i, visitor in visitors { hall[i + 1] = visitor }
   staffing["a"] = Staffing { counters: counters(at_a), pace: 10m }
   staffing["b"] = Staffing { counters: counters(at_b), pace: 4m }
-  project(hall, staffing, [], noon, 12h).values()
+  project(hall, staffing, [], in_utc(noon)).values()
 }
 
 test "a second counter shortens the wait" {
@@ -67,7 +67,7 @@ test "on a slow day, the time left at a counter is a quarter longer, and a break
   staff.counters[Counter(1)] = [breaks.Break.read("12:10-13:00") else panic("not a break")]
 
   hall: Map<Number, Visitor> = Map.of_pairs([(1, first), (2, ordinary(["a"]))])
-  estimates = project(hall, Map.of_pairs([("a", staff)]), [], noon, 12h)
+  estimates = project(hall, Map.of_pairs([("a", staff)]), [], in_utc(noon))
   expect (estimates[2].done_in, estimates[2].slow_done_in) == (done_in, slow_done_in)
 }
 
@@ -87,22 +87,22 @@ test "the forecast comes true if nothing unforeseen happens" (seed: u32) {
   }
 
   usual = Map.of(desks, desk => (desk, office.Desk { minutes: staffing[desk].pace.seconds() / 60 }))
-  expected = project(state.hall(), staffing, [], noon, 12h)
-  var time = 0m, seen = Set<Number>()
+  expected = project(state.hall(), staffing, [], in_utc(noon))
+  var since_noon = 0m, seen = Set<Number>()
   while state.visitors.size() > 0 {
     for number, visitor in state.hall() {
       :called(counter, since) = visitor.place else continue
-      if noon + time - since < staffing[visitor.desk()].pace { continue }
-      if state.finish_step(counter, number, usual, noon + time, 12h + time) is none {
-        expect expected[number].done_in == time
+      if noon + since_noon - since < staffing[visitor.desk()].pace { continue }
+      if state.finish_step(counter, number, usual, in_utc(noon + since_noon)) is none {
+        expect expected[number].done_in == since_noon
       }
     }
 
     for counter in state.counters.all().keys() {
-      number = state.call(counter, noon + time, 12h + time) catch :nobody_waiting { continue }
-      if seen.add(number) { expect expected[number].call_in == time }
+      number = state.call(counter, in_utc(noon + since_noon)) catch :nobody_waiting { continue }
+      if seen.add(number) { expect expected[number].call_in == since_noon }
     }
 
-    time += 1m
+    since_noon += 1m
   }
 }

@@ -1,7 +1,7 @@
 // Proves the spec's rules over every history of the queue, of any length. Nothing calls this code.
 import time
 import ./commands
-import ./office { Office }
+import ./office { Instant, Office }
 import ./promises
 import ./protocol { Command }
 import ./state { State }
@@ -15,7 +15,9 @@ fn after(before: State, event: Event) -> State {
   var state = copy before
   match event {
     :command(office, command, now) => {
-      _ = commands.run(edit state, office, command, now) catch _ { return copy before }
+      _ = commands.run(edit state, office, command, office.instant(now)) catch _ {
+        return copy before
+      }
     }
     :clock_shows(date) => state.note_date(date)
   }
@@ -56,7 +58,7 @@ pub fn comes_back_as_they_left(
   office: Office,
   send_back: Command,
   meanwhile: [Event],
-  now: Moment,
+  now: Instant,
 ) -> ProofOnly<Bool> fails nothing {
   claim result
 
@@ -159,18 +161,19 @@ pub fn break_is_never_timed(
   later: [(Command, Moment)],
 ) -> ProofOnly<Bool> {
   proved require not promises.is_busy(start, counter)
-  proved require promises.is_on_break(start, counter, office.since_midnight(resting))
+  proved require promises.is_on_break(start, counter, office.instant(resting).since_midnight)
   claim result
 
-  time = office.since_midnight(resting)
+  rested_at = office.instant(resting).since_midnight
   var state = copy start
   for (command, now) in later {
     // For as long as an earlier gap is kept, so is the break that will end it.
     invariant if promises.gap_began(state, counter) is some(began) and began < resting {
-      not promises.is_busy(state, counter) and promises.is_on_break(state, counter, time)
+      not promises.is_busy(state, counter) and promises.is_on_break(state, counter, rested_at)
     }
 
-    is_later_that_day = now >= resting and office.since_midnight(now) == time + (now - resting)
+    is_later_that_day =
+      now >= resting and office.instant(now).since_midnight == rested_at + (now - resting)
     if not is_later_that_day { break }
 
     state = after(state, :command(copy office, command, now))

@@ -42,7 +42,7 @@ fn Pair.send(edit self, request: Request) {
   expected = @model.answer(request)
   :command(command) = protocol.parse(line) else panic("the model takes only commands")
   before = copy @state
-  reply = commands.run(edit @state, @office, command, @model.now) catch reason {
+  reply = commands.run(edit @state, @office, command, @office.instant(@model.now)) catch reason {
     "ERR {reason.name}"
   }
 

@@ -39,13 +39,17 @@ pub fn Office.date_at(self, now: Moment) -> time.Date { time.date(@wall_clock(no
 
 pub fn Office.time_at(self, now: Moment) -> time.TimeOfDay { time.time_of_day(@wall_clock(now)) }
 
-pub fn Office.since_midnight(self, now: Moment) -> Duration {
-  1us * @wall_clock(now).micros().floor_mod(24h.micros())
+// A moment, and what the office's clock shows then. Only `Office.instant` makes one, so the two
+// agree.
+pub type Instant { pub readonly moment: Moment, pub readonly since_midnight: Duration }
+
+pub fn Office.instant(self, moment: Moment) -> Instant {
+  Instant { moment, since_midnight: 1us * @wall_clock(moment).micros().floor_mod(24h.micros()) }
 }
 
 // Returns the daily breaks that aren't over.
-pub fn Office.breaks_left(self, now: Moment) -> Breaks {
-  not_over(joined(@breaks), @since_midnight(now))
+pub fn Office.breaks_left(self, now: Instant) -> Breaks {
+  not_over(joined(@breaks), now.since_midnight)
 }
 
 pub fn Office.closing_time(self, date: time.Date) -> time.TimeOfDay {

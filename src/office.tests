@@ -1,3 +1,13 @@
+// For tests that need an Instant and have no office. This one's clock shows UTC.
+pub fn in_utc(moment: Moment) -> Instant {
+  Office {
+    desks: Map(),
+    services: Map(),
+    closing: time.time_of_day(moment),
+    utc_offset_minutes: 0,
+  }.instant(moment)
+}
+
 test "the sample office is valid" {
   expect json.decode_strict<Office>(sample).route("passport") == ["verify", "payment", "photo"]
 }
@@ -25,7 +35,7 @@ test until_closing {
 }
 
 fn since_midnight(now: Str) -> Duration {
-  json.decode<Office>(sample).since_midnight(time.parse(now) else panic("not a time"))
+  json.decode<Office>(sample).instant(time.parse(now) else panic("not a time")).since_midnight
 }
 
 test since_midnight {
@@ -42,7 +52,7 @@ test "a misspelled weekday is refused" {
 fn daily_breaks(listed: Str) -> Text {
   file = `{"closing": "17:00", "desks": {}, "services": {}, "breaks": LIST}`
   office = json.try_decode<Office>(file.replace("LIST", listed)) else return "refused"
-  office.breaks_left(Moment.epoch()).map(each => "{each}").join(",")
+  office.breaks_left(office.instant(Moment.epoch())).map(each => "{each}").join(",")
 }
 
 test daily_breaks {

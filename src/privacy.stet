@@ -2,7 +2,7 @@
 // calls this code.
 import ./board { Board }
 import ./commands
-import ./office { Office }
+import ./office { Instant, Office }
 import ./protocol { Command, View }
 import ./state { State }
 import ./terms { Counter, Number, Paper }
@@ -39,7 +39,7 @@ pub fn paper_is_kept_in_one_place(
   counter: Counter,
   number: Number,
   papers: (Paper, Paper),
-  now: Moment,
+  now: Instant,
 ) -> ProofOnly<Bool> fails nothing {
   claim result
 
@@ -50,7 +50,7 @@ pub fn paper_is_kept_in_one_place(
 
 data Outcome { reply: Text, state: State }
 
-fn outcome(start: State, office: Office, command: Command, now: Moment) -> Outcome {
+fn outcome(start: State, office: Office, command: Command, now: Instant) -> Outcome {
   var state = copy start
   reply = commands.run(edit state, office, command, now) catch reason { "ERR {reason.name}" }
   Outcome { reply, state }

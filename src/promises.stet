@@ -2,7 +2,7 @@
 // of these whenever it succeeds. They're written from NOTES.md, and call none of the commands'
 // code.
 import ./breaks { Break, cover }
-import ./office { Desk, Office }
+import ./office { Desk, Instant, Office }
 import ./protocol { Command }
 import ./state { State }
 import ./terms { Counter, Name, Number }
@@ -232,22 +232,21 @@ pub spec fn holds_back_only_at_limit(before: State, after: State) -> Bool {
 }
 
 // ## Breaks
-// A `time` is what the office's clock shows, counted from midnight.
 
 pub spec fn breaks_of(state: State, counter: Counter) -> [Break] {
   open = state.counters.row(counter) else return []
   open.breaks
 }
 
-pub spec fn is_on_break(state: State, counter: Counter, time: Duration) -> Bool {
-  cover(breaks_of(state, counter), time)
+pub spec fn is_on_break(state: State, counter: Counter, since_midnight: Duration) -> Bool {
+  cover(breaks_of(state, counter), since_midnight)
 }
 
 // I'm never newly called to a counter during its break.
-pub spec fn calls_nobody_on_break(before: State, time: Duration, after: State) -> Bool {
+pub spec fn calls_nobody_on_break(before: State, now: Instant, after: State) -> Bool {
   every me: Number, counter: Counter {
     if is_at(after, me, counter) and not is_at(before, me, counter) {
-      not is_on_break(before, counter, time)
+      not is_on_break(before, counter, now.since_midnight)
     }
   }
 }
@@ -275,34 +274,29 @@ pub spec fn gap_began(state: State, counter: Counter) -> Moment? {
 }
 
 // Whether a counter is free, and one of its breaks falls in the gap that's being timed.
-pub spec fn has_rested(state: State, counter: Counter, now: Moment, time: Duration) -> Bool {
+pub spec fn has_rested(state: State, counter: Counter, now: Instant) -> Bool {
   opaque
   began = gap_began(state, counter) else return false
-  freed = time - (now - began)
+  freed = now.since_midnight - (now.moment - began)
   not is_busy(state, counter) and any each in breaks_of(state, counter) {
-    1m * Int(each.start) <= max(freed, time) and 1m * Int(each.end) > min(freed, time)
+    1m * Int(each.start) <= max(freed, now.since_midnight)
+      and 1m * Int(each.end) > min(freed, now.since_midnight)
   }
 }
 
 // A counter that's freed while I wait is timed from then. Its timing starts in no other way, and is
 // lost only if it closes, has nobody to serve, has its visitor canceled, or has had a break.
-pub spec fn counts_gaps(
-  before: State,
-  command: Command,
-  now: Moment,
-  time: Duration,
-  after: State,
-) -> Bool {
+pub spec fn counts_gaps(before: State, command: Command, now: Instant, after: State) -> Bool {
   every counter: Counter {
     began = gap_began(after, counter)
     if command is :done(at, _) | :send_away(at, _, _) and at == counter {
-      began == if has_line(after, counter) { some(now) } else { none }
+      began == if has_line(after, counter) { some(now.moment) } else { none }
     } else {
       is_lost = command == :close(counter)
         or (command is :cancel(number) and is_at(before, number, counter))
         or (command is :call(at) | :plan_break(at, _) | :remove_break(at, _)
           and at == counter
-          and has_rested(before, counter, now, time))
+          and has_rested(before, counter, now))
       if is_lost {
         began is none
       } else {
@@ -338,13 +332,13 @@ pub spec fn leaves_out_odd_steps(
   before: State,
   office: Office,
   command: Command,
-  now: Moment,
+  now: Instant,
   after: State,
 ) -> Bool {
   if command is :done(counter, number)
       and before.visitors.row(number) is some(visitor)
       and visitor.place is :called(_, called) {
-    seconds = (now - (gap_began(before, counter) else called)).seconds()
+    seconds = (now.moment - (gap_began(before, counter) else called)).seconds()
     is_first_long = was_last_step_long(after, counter) and not was_last_step_long(before, counter)
     office.desks.get(visitor.route[0]) is some(desk)
       and was_last_step_long(after, counter) == (seconds > 60 * (2 * desk.minutes + 15))
@@ -376,10 +370,10 @@ pub spec fn steps_sat_out(state: State, counter: Counter) -> Int {
 }
 
 // Whether a counter is open for this desk, free and on no break, with someone waiting for it.
-pub spec fn could_call(state: State, counter: Counter, desk: Name, time: Duration) -> Bool {
+pub spec fn could_call(state: State, counter: Counter, desk: Name, now: Instant) -> Bool {
   state.counters.row(counter)?.desk == desk
     and not is_busy(state, counter)
-    and not is_on_break(state, counter, time)
+    and not is_on_break(state, counter, now.since_midnight)
     and has_line(state, counter)
 }
 
@@ -388,13 +382,13 @@ spec fn desk_that_learns(
   before: State,
   desks: Map<Name, Desk>,
   command: Command,
-  now: Moment,
+  now: Instant,
 ) -> Name? {
   :done(counter, number) = command else return none
   visitor = try before.visitors.row(number)
   :called(_, called) = visitor.place else return none
   desk = try desks.get(visitor.route[0])
-  seconds = (now - (gap_began(before, counter) else called)).seconds()
+  seconds = (now.moment - (gap_began(before, counter) else called)).seconds()
   is_first_long = seconds > 60 * (2 * desk.minutes + 15) and not was_last_step_long(before, counter)
   if seconds < 30 or is_first_long { none } else { visitor.route[0] }
 }
@@ -405,15 +399,14 @@ pub spec fn counts_steps_sat_out(
   before: State,
   desks: Map<Name, Desk>,
   command: Command,
-  now: Moment,
-  time: Duration,
+  now: Instant,
   after: State,
 ) -> Bool {
   every counter: Counter {
     starts_afresh =
       command == :close(counter) or (command == :call(counter) and not is_busy(before, counter))
     sits_out = desk_that_learns(before, desks, command, now) is some(desk)
-      and could_call(before, counter, desk, time)
+      and could_call(before, counter, desk, now)
     steps_sat_out(after, counter)
       == if starts_afresh {
         0

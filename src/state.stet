@@ -8,7 +8,7 @@ import server/saved_state
 import server/store
 import ./breaks { Break, Breaks, Minute }
 import ./line { Waiter }
-import ./office { Desk }
+import ./office { Desk, Instant }
 import ./pace { is_long, Pace }
 import ./promises
 import ./rejection { Rejection }

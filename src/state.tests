@@ -1,8 +1,9 @@
 // These tests change a State directly, with no server or store.
 import random
+import ./office { in_utc }
 import ./terms
 
-const noon = Moment.epoch() + 12h
+const noon = in_utc(Moment.epoch() + 12h)
 
 // ## The store's rules
 // These tests break each rule in `State.rules` on purpose, which the commands never do.
@@ -16,7 +17,7 @@ fn is_allowed(make_edit: fn(edit State) fails Rejection) -> Bool {
   }
 
   for counter in [Counter(1), Counter(2)] { before.open_counter(counter, "verify") }
-  before.edit_visitor(1, visitor => visitor.call_to(Counter(1), noon))
+  before.edit_visitor(1, visitor => visitor.call_to(Counter(1), noon.moment))
   before.edit_visitor(2, visitor => visitor.count_overtake())
 
   var after = copy before, tx = saved_state.fake_tx("", Moment.epoch())
@@ -29,7 +30,7 @@ test "a number can't go from one counter straight to another" {
   expect is_allowed(state => state.close_counter(Counter(1)))
   expect not is_allowed(state => state.edit_visitor(1, visitor => {
     visitor.rejoin_line()
-    visitor.call_to(Counter(2), noon)
+    visitor.call_to(Counter(2), noon.moment)
   }))
 }
 
@@ -79,7 +80,7 @@ test "a number can't be dropped along with a change to someone else, or at night
 
   expect not is_allowed(state => {
     desks: Map<Name, Desk> = Map.of_pairs([("verify", Desk { minutes: 4 })])
-    _ = state.finish_step(Counter(1), 1, desks, noon, 12h)
+    _ = state.finish_step(Counter(1), 1, desks, noon)
     state.cancel(3)
   })
 
@@ -92,13 +93,13 @@ test "a number can't be dropped along with a change to someone else, or at night
 }
 
 test "a call can't pass anyone unfairly, or without counting it" {
-  expect is_allowed(state => { _ = state.call(Counter(2), noon, 12h) })
+  expect is_allowed(state => { _ = state.call(Counter(2), noon) })
   expect not is_allowed(
-    state => state.edit_visitor(4, visitor => visitor.call_to(Counter(2), noon))
+    state => state.edit_visitor(4, visitor => visitor.call_to(Counter(2), noon.moment))
   )
   expect not is_allowed(state => {
     state.edit_visitor(2, visitor => visitor.count_overtake())
-    state.edit_visitor(3, visitor => visitor.call_to(Counter(2), noon))
+    state.edit_visitor(3, visitor => visitor.call_to(Counter(2), noon.moment))
   })
 }
 
@@ -107,12 +108,12 @@ test "an overtaking can't be counted for someone who wasn't passed" {
 
   // Number 4 is called past 2 and 3. Number 1 is senior too, but isn't waiting.
   expect not is_allowed(state => {
-    _ = state.call(Counter(2), noon, 12h)
+    _ = state.call(Counter(2), noon)
     state.edit_visitor(1, visitor => visitor.count_overtake())
   })
 
   expect not is_allowed(state => {
-    state.edit_visitor(2, visitor => visitor.call_to(Counter(2), noon))
+    state.edit_visitor(2, visitor => visitor.call_to(Counter(2), noon.moment))
     state.edit_visitor(3, visitor => visitor.count_overtake())
   })
 
@@ -136,8 +137,8 @@ test "a number lapses at its 31st night away, unless it's waiting for a paper" {
   state.note_date(time.Date { year: 2027, month: 3, day: 1 })
   state.open_counter(Counter(1), "pay")
   for _ in 0..3 { _ = state.admit(Visitor("fee", ["pay"], false)) }
-  state.send_away(Counter(1), state.call(Counter(1), noon, 12h), :missing_paper("voucher"), noon)
-  state.send_away(Counter(1), state.call(Counter(1), noon, 12h), :missed_call, noon)
+  state.send_away(Counter(1), state.call(Counter(1), noon), :missing_paper("voucher"), noon)
+  state.send_away(Counter(1), state.call(Counter(1), noon), :missed_call, noon)
 
   pass_nights(edit state, 30)
   expect state.visitors.all().keys() == [1, 2, 3]
@@ -165,7 +166,7 @@ test "whatever dates the clock shows, a number lapses at its 31st night away" (s
     }
 
     if rng.below(2) == 0 {
-      state.send_away(Counter(1), state.call(Counter(1), noon, 12h), :missed_call, noon)
+      state.send_away(Counter(1), state.call(Counter(1), noon), :missed_call, noon)
     }
 
     date = date.plus_days(date_jumps[rng.below(date_jumps.size)]) else date
@@ -192,7 +193,7 @@ test "a date that stays the same or goes back isn't a night" {
 
   state.note_date(time.Date { year: 2027, month: 3, day: each(1, 2) })
   expect state.latest_date.day == 2
-  expect state.call(Counter(1), noon, 12h) == 1
+  expect state.call(Counter(1), noon) == 1
 }
 
 // ## Quotas
@@ -201,15 +202,15 @@ test "a full hall takes nobody else until someone leaves, and a returner loses n
   var state = State.new()
   state.open_counter(Counter(1), "pay")
   _ = state.admit(Visitor("fee", ["pay"], false))
-  state.send_away(Counter(1), state.call(Counter(1), noon, 12h), :missing_paper("voucher"), noon)
+  state.send_away(Counter(1), state.call(Counter(1), noon), :missing_paper("voucher"), noon)
   for _ in 0..max_in_hall { _ = state.admit(Visitor("fee", ["pay"], false)) }
 
-  expect state.call(Counter(1), noon, 12h) == 2
+  expect state.call(Counter(1), noon) == 2
   expect state.admit(Visitor("fee", ["pay"], false)) fails :full
   expect state.welcome_back(1) fails :full
   state.cancel(2)
   expect state.welcome_back(1) == "pay"
-  expect state.call(Counter(1), noon, 12h) == 1
+  expect state.call(Counter(1), noon) == 1
 }
 
 test "100,000 unfinished applications stop new ones, but not a return, until some lapse" {

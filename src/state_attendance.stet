@@ -9,8 +9,8 @@ pub type StepsSatOut = Int where 0 <= it <= max_steps_sat_out
 pub fn OpenCounter.is_unattended(self) -> Bool { @steps_sat_out == max_steps_sat_out }
 
 // Call this for a step that counts toward the desk's pace, while its visitor is still at a counter.
-fn State.count_sitting_out(edit self, desk: Name, time: Duration) {
-  claim every counter: Counter { @counted_sitting_out(old self, counter, desk, time) }
+fn State.count_sitting_out(edit self, desk: Name, now: Instant) {
+  claim every counter: Counter { @counted_sitting_out(old self, counter, desk, now) }
 
   if not @has_line(desk) { return }
   counters = @counters.all().keys()
@@ -19,14 +19,14 @@ fn State.count_sitting_out(edit self, desk: Name, time: Duration) {
       if counters[at..].has(each) {
         @counters.row(each) == (old @counters).row(each)
       } else {
-        @counted_sitting_out(old self, each, desk, time)
+        @counted_sitting_out(old self, each, desk, now)
       }
     }
 
     open = @known_counter(counter)
     if open.desk == desk
         and not open.is_unattended()
-        and not open.is_on_break(time)
+        and not open.is_on_break(now)
         and @number_at(counter) is none {
       @counters.put(counter, OpenCounter { ..open, steps_sat_out: open.steps_sat_out + 1 })
     }
@@ -39,10 +39,10 @@ spec fn State.counted_sitting_out(
   before: State,
   counter: Counter,
   desk: Name,
-  time: Duration,
+  now: Instant,
 ) -> Bool {
   was = before.counters.row(counter) else return @counters.row(counter) is none
-  if was.is_unattended() or not promises.could_call(before, counter, desk, time) {
+  if was.is_unattended() or not promises.could_call(before, counter, desk, now) {
     return @counters.row(counter) == some(was)
   }
 

@@ -2,12 +2,9 @@
 part of state
 
 // Returns the number that the counter is to serve. If it has one already, that's called again.
-// `time` is what the office's clock shows `now`, counted from midnight.
-pub fn State.call(edit self, counter: Counter, now: Moment, time: Duration) -> Number {
+pub fn State.call(edit self, counter: Counter, now: Instant) -> Number {
   claim if succeeds { @follows(old self) }
-  claim if succeeds {
-    promises.counts_gaps(old self, :call(counter), now, time, self)
-  }
+  claim if succeeds { promises.counts_gaps(old self, :call(counter), now, self) }
 
   claim if succeeds {
     promises.learns_only_from_steps(old self, :call(counter), self)
@@ -22,8 +19,8 @@ pub fn State.call(edit self, counter: Counter, now: Moment, time: Duration) -> N
 
   open = @counters.get(counter) else fail Rejection.counter_closed
   if @number_at(counter) is some(number) { return number }
-  if open.is_on_break(time) { fail Rejection.on_break }
-  @drop_gap_if_rested(counter, now, time)
+  if open.is_on_break(now) { fail Rejection.on_break }
+  @drop_gap_if_rested(counter, now)
   called = @call_next(counter, open.desk, now)
   @mark_attended(counter)
   called
@@ -33,10 +30,12 @@ spec fn State.waits_at(self, number: Number, desk: Name) -> Bool {
   @visitors.row(number) is some(visitor) and visitor.place is :waiting and visitor.desk() == desk
 }
 
-fn State.call_next(edit self, counter: Counter, desk: Name, now: Moment) -> Number {
+fn State.call_next(edit self, counter: Counter, desk: Name, now: Instant) -> Number {
   // Whoever is called was waiting at this desk, and so wasn't at any counter.
   claim if succeeds { (old self).waits_at(result, desk) }
-  claim if succeeds { @visitors.row(result)?.place == some(:called(counter, now)) }
+  claim if succeeds {
+    @visitors.row(result)?.place == some(:called(counter, now.moment))
+  }
 
   // Anyone who is passed is an ordinary visitor, passed by a priority one. Their count goes up, and
   // its type stops at three.
@@ -62,7 +61,7 @@ fn State.call_next(edit self, counter: Counter, desk: Name, now: Moment) -> Numb
   waiters = @line_at(desk)
   next = line.next_in(waiters) else fail Rejection.nobody_waiting
   @count_overtakes(waiters, next.number)
-  @edit_visitor(next.number, visitor => visitor.call_to(counter, now))
+  @edit_visitor(next.number, visitor => visitor.call_to(counter, now.moment))
   @drop_gaps_if_idle(desk)
   next.number
 }

@@ -27,19 +27,17 @@ pub fn State.close_counter(edit self, counter: Counter) {
   @counters.remove(counter)
 }
 
-// Returns the visitor's next desk, or none if that was their last. `time` is what the office's
-// clock shows `now`, counted from midnight.
+// Returns the visitor's next desk, or none if that was their last.
 pub fn State.finish_step(
   edit self,
   counter: Counter,
   number: Number,
   desks: Map<Name, Desk>,
-  now: Moment,
-  time: Duration,
+  now: Instant,
 ) -> Name? {
   claim if succeeds { promises.leaves_out_idle_time(old self, self) }
   claim if succeeds {
-    promises.counts_steps_sat_out(old self, desks, :done(counter, number), now, time, self)
+    promises.counts_steps_sat_out(old self, desks, :done(counter, number), now, self)
   }
 
   var visitor = @visitor_at(counter, number)
@@ -48,10 +46,10 @@ pub fn State.finish_step(
   next_desk: Name? = visitor.route.get(1)
   was_counted = @time_step(counter, desk, 1m * desks[desk].minutes, since, now)
   prove every each: Counter {
-    promises.could_call(self, each, desk, time) == promises.could_call(old self, each, desk, time)
+    promises.could_call(self, each, desk, now) == promises.could_call(old self, each, desk, now)
   }
 
-  if was_counted { @count_sitting_out(desk, time) }
+  if was_counted { @count_sitting_out(desk, now) }
 
   if next_desk is none {
     @visitors.remove(number)
@@ -73,7 +71,13 @@ pub fn State.finish_step(
 }
 
 // Frees the counter. The visitor is in no line until they come back.
-pub fn State.send_away(edit self, counter: Counter, number: Number, absence: Absence, now: Moment) {
+pub fn State.send_away(
+  edit self,
+  counter: Counter,
+  number: Number,
+  absence: Absence,
+  now: Instant,
+) {
   claim if succeeds { promises.leaves_out_idle_time(old self, self) }
 
   claim if succeeds {

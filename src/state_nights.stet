@@ -40,8 +40,8 @@ pub fn State.note_date(edit self, date: time.Date) {
     }
   }
 
-  // Everyone in the hall keeps their standing, and this is their first night away. Those
-  // who were away already are left as they were, so nobody's nights start early.
+  // Everyone in the hall keeps their standing, and this is their first night away. Those who were
+  // away already are left as they were, so nobody's nights start early.
   claim every number: Number {
     if (old @visitors).row(number) is some(was) and @visitors.row(number) is some(now) {
       if (old self).is_night(date) and (old self).is_in_hall(number) {
@@ -79,7 +79,7 @@ fn State.drop_lapsed(edit self, earliest_kept: NightCount) {
 
   lapsed = @visitors.all_by(it => it.lapsing).before(earliest_kept).keys()
   for number in lapsed.first_items(max_lapses_per_night) {
-    // A proof doesn't know how an index orders days, so each one is compared here too.
+    // A proof doesn't know how an index orders its keys, so each one is compared here too.
     if @visitors.get(number)?.place is some(:away(_, since)) and since < earliest_kept {
       @visitors.remove(number)
     }

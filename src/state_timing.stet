@@ -13,9 +13,9 @@ fn State.known_counter(self, counter: Counter) -> OpenCounter {
 }
 
 // Call this after the counter's visitor has moved on, since they may have rejoined the same line.
-fn State.begin_gap(edit self, counter: Counter, now: Moment) {
+fn State.begin_gap(edit self, counter: Counter, now: Instant) {
   open = @known_counter(counter)
-  gap_began = if @has_line(open.desk) { some(now) } else { none }
+  gap_began = if @has_line(open.desk) { some(now.moment) } else { none }
   @counters.put(counter, OpenCounter { ..open, gap_began })
 }
 
@@ -57,11 +57,11 @@ fn State.drop_gap(edit self, counter: Counter) {
 
 // Nothing is saved when a break begins, so call this before a new CALL, and before any of the
 // counter's breaks is forgotten.
-fn State.drop_gap_if_rested(edit self, counter: Counter, now: Moment, time: Duration) {
+fn State.drop_gap_if_rested(edit self, counter: Counter, now: Instant) {
   claim promises.leaves_out_idle_time(old self, self)
   claim @counters.differs_only_at(old @counters, counter)
   claim (old @counters).row(counter) is some(was)
-    and if promises.has_rested(old self, counter, now, time) {
+    and if promises.has_rested(old self, counter, now) {
       @counters.row(counter) == some(OpenCounter { ..was, gap_began: none })
     } else {
       @counters.row(counter) == some(was)
@@ -69,7 +69,9 @@ fn State.drop_gap_if_rested(edit self, counter: Counter, now: Moment, time: Dura
 
   open = @known_counter(counter)
   freed = open.gap_began else return
-  has_rested = open.breaks.any(each => each.falls_between(time - (now - freed), time))
+  has_rested = open.breaks.any(
+    each => each.falls_between(now.since_midnight - (now.moment - freed), now.since_midnight)
+  )
   if has_rested and @number_at(counter) is none { @drop_gap(counter) }
 }
 
@@ -81,10 +83,10 @@ fn State.time_step(
   desk: Name,
   usual: Duration,
   called: Moment,
-  now: Moment,
+  now: Instant,
 ) -> Bool {
   open = @known_counter(counter)
-  took = now - (open.gap_began else called)
+  took = now.moment - (open.gap_began else called)
   @counters.put(counter, OpenCounter { ..open, was_last_step_long: is_long(took, usual) })
   if is_long(took, usual) and not open.was_last_step_long { return false }
 
