@@ -4,25 +4,30 @@ import server/store
 const window = 10
 const min_seconds = 30
 
+// A step that a counter has finished. `usual` is its desk's `minutes` in the office file.
+pub data Step { took: Duration, usual: Duration, follows_long_step: Bool }
+
+// Whether it took so long, in whole seconds, that it may have been interrupted.
+pub fn Step.is_long(self) -> Bool { @took.seconds() > (@usual * 2 + 15m).seconds() }
+
+// Whether it counts toward the pace. A short step wasn't work, as when a clerk catches up on
+// entries or the clock is set back. A long one is taken for an interruption, unless it follows
+// another.
+pub fn Step.counts(self) -> Bool {
+  @took.seconds() >= min_seconds and (@follows_long_step or not @is_long())
+}
+
 pub type Pace { pub readonly latest_seconds: List<Size> = [] } where latest_seconds.size <= window
 
 pub Pace is store.Row
 
 pub fn Pace.new() -> Pace { Pace {} }
 
-// Whether a step took so long, in whole seconds, that it may have been interrupted.
-pub fn is_long(took: Duration, usual: Duration) -> Bool {
-  took.seconds() > (usual * 2 + 15m).seconds()
-}
+pub fn Pace.record(edit self, step: Step) {
+  require step.counts()
 
-// Returns false if the step is too short to have been work, as when a clerk catches up on entries
-// or the clock is set back.
-pub fn Pace.record(edit self, took: Duration) -> Bool {
-  seconds = took.seconds()
-  if seconds < min_seconds { return false }
   if @latest_seconds.size == window { @latest_seconds.remove(0) }
-  @latest_seconds.push(seconds)
-  true
+  @latest_seconds.push(step.took.seconds())
 }
 
 // Averages the last ten steps, with `usual` standing in for those that haven't happened yet. The

@@ -1,7 +1,10 @@
-// The desk usually takes 4 minutes.
-fn average_after(steps: List<Duration>) -> Duration {
+// The desk usually takes 4 minutes. Long steps count here, as if each followed another.
+fn average_after(times: List<Duration>) -> Duration {
   var pace = Pace.new()
-  for step in steps { _ = pace.record(step) }
+  for took in times {
+    step = Step { took, usual: 4m, follows_long_step: true }
+    if step.counts() { pace.record(step) }
+  }
 
   pace.average(4m)
 }
@@ -18,6 +21,10 @@ test average_after {
   List.filled(30, 12m) + List.filled(9, 2m) => 2m
 }
 
+fn is_long(took: Duration, usual: Duration) -> Bool {
+  Step { took, usual, follows_long_step: false }.is_long()
+}
+
 test is_long {
   23m, 4m           => false
   23m + 999ms, 4m   => false
@@ -25,4 +32,17 @@ test is_long {
   -1h, 4m           => false
   8h + 15m, 4h      => false
   8h + 15m + 1s, 4h => true
+}
+
+fn counts(took: Duration, follows_long_step: Bool) -> Bool {
+  Step { took, usual: 4m, follows_long_step }.counts()
+}
+
+test counts {
+  29_999ms, false => false
+  29_999ms, true  => false
+  30s, false      => true
+  23m, false      => true
+  23m + 1s, false => false
+  23m + 1s, true  => true
 }

@@ -326,8 +326,33 @@ spec fn was_last_step_long(state: State, counter: Counter) -> Bool {
   state.counters.row(counter)?.was_last_step_long == true
 }
 
-// A DONE adds its step's time to the desk's pace. But if it took under 30 seconds, or it's the
-// first long step in a row at its counter, no pace changes at all.
+data FinishedStep { desk: Name, seconds: Int, is_long: Bool, counts: Bool }
+
+// Returns the step that this command finishes, if it's a DONE. A step counts unless it took under
+// 30 seconds, or is the first long one in a row at its counter.
+spec fn step_finished_by(
+  before: State,
+  desks: Map<Name, Desk>,
+  command: Command,
+  now: Instant,
+) -> FinishedStep? {
+  :done(counter, number) = command else return none
+  visitor = try before.visitors.row(number)
+  :called(_, called) = visitor.place else return none
+  desk = try desks.get(visitor.route[0])
+  seconds = (now.moment - (gap_began(before, counter) else called)).seconds()
+  is_long = seconds > 60 * (2 * desk.minutes + 15)
+  is_first_long = is_long and not was_last_step_long(before, counter)
+  FinishedStep {
+    desk: visitor.route[0],
+    seconds,
+    is_long,
+    counts: not (seconds < 30 or is_first_long),
+  }
+}
+
+// A DONE notes whether its step was long. If the step counts, its time becomes its desk's latest,
+// and otherwise no pace changes at all.
 pub spec fn leaves_out_odd_steps(
   before: State,
   office: Office,
@@ -335,17 +360,13 @@ pub spec fn leaves_out_odd_steps(
   now: Instant,
   after: State,
 ) -> Bool {
-  if command is :done(counter, number)
-      and before.visitors.row(number) is some(visitor)
-      and visitor.place is :called(_, called) {
-    seconds = (now.moment - (gap_began(before, counter) else called)).seconds()
-    is_first_long = was_last_step_long(after, counter) and not was_last_step_long(before, counter)
-    office.desks.get(visitor.route[0]) is some(desk)
-      and was_last_step_long(after, counter) == (seconds > 60 * (2 * desk.minutes + 15))
-      and if seconds < 30 or is_first_long {
-        identical(after.paces, before.paces)
+  if command is :done(counter, _) {
+    step_finished_by(before, office.desks, command, now) is some(step)
+      and was_last_step_long(after, counter) == step.is_long
+      and if step.counts {
+        after.paces.row(step.desk)?.latest_seconds.last() == some(step.seconds)
       } else {
-        after.paces.row(visitor.route[0])?.latest_seconds.last() == some(seconds)
+        identical(after.paces, before.paces)
       }
   }
 }
@@ -377,22 +398,6 @@ pub spec fn could_call(state: State, counter: Counter, desk: Name, now: Instant)
     and has_line(state, counter)
 }
 
-// Returns the desk at which this command finishes a step that counts toward the pace, if it does.
-spec fn desk_that_learns(
-  before: State,
-  desks: Map<Name, Desk>,
-  command: Command,
-  now: Instant,
-) -> Name? {
-  :done(counter, number) = command else return none
-  visitor = try before.visitors.row(number)
-  :called(_, called) = visitor.place else return none
-  desk = try desks.get(visitor.route[0])
-  seconds = (now.moment - (gap_began(before, counter) else called)).seconds()
-  is_first_long = seconds > 60 * (2 * desk.minutes + 15) and not was_last_step_long(before, counter)
-  if seconds < 30 or is_first_long { none } else { visitor.route[0] }
-}
-
 // A counter's count goes up, as far as ten, for each step that it sits out. It starts afresh at its
 // own CLOSE or CALL of a new number, and changes in no other way.
 pub spec fn counts_steps_sat_out(
@@ -405,8 +410,9 @@ pub spec fn counts_steps_sat_out(
   every counter: Counter {
     starts_afresh =
       command == :close(counter) or (command == :call(counter) and not is_busy(before, counter))
-    sits_out = desk_that_learns(before, desks, command, now) is some(desk)
-      and could_call(before, counter, desk, now)
+    sits_out = step_finished_by(before, desks, command, now) is some(step)
+      and step.counts
+      and could_call(before, counter, step.desk, now)
     steps_sat_out(after, counter)
       == if starts_afresh {
         0

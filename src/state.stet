@@ -9,7 +9,7 @@ import server/store
 import ./breaks { Break, Breaks, Minute }
 import ./line { Waiter }
 import ./office { Desk, Instant }
-import ./pace { is_long, Pace }
+import ./pace { Pace, Step }
 import ./promises
 import ./rejection { Rejection }
 import ./terms { Counter, Name, NightCount, Number }

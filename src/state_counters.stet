@@ -40,33 +40,23 @@ pub fn State.finish_step(
     promises.counts_steps_sat_out(old self, desks, :done(counter, number), now, self)
   }
 
-  var visitor = @visitor_at(counter, number)
-  :called(_, since) = visitor.place else panic("the visitor is at a counter")
-  desk = visitor.desk()
-  next_desk: Name? = visitor.route.get(1)
-  was_counted = @time_step(counter, desk, 1m * desks[desk].minutes, since, now)
-  prove every each: Counter {
-    promises.could_call(self, each, desk, now) == promises.could_call(old self, each, desk, now)
-  }
-
-  if was_counted { @count_sitting_out(desk, now) }
-
-  if next_desk is none {
-    @visitors.remove(number)
-  } else {
-    visitor.move_to_next_desk()
-    @visitors.put(number, visitor)
-  }
-
+  visitor = @visitor_at(counter, number)
+  @learn_from_step(visitor, desks, now)
+  next_desk = @move_on(number, visitor)
   @begin_gap(counter, now)
-  prove @visitors.differs_only_at(old @visitors, number)
-  prove every other: Counter {
-    if other != counter {
-      promises.gap_began(self, other) == promises.gap_began(old self, other)
-        and @counters.row(other)?.desk == (old @counters).row(other)?.desk
-    }
+  next_desk
+}
+
+// Puts the visitor in the line of their next desk, and returns it. After their last, they leave.
+fn State.move_on(edit self, number: Number, take visitor: Visitor) -> Name? {
+  if visitor.route.size == 1 {
+    @visitors.remove(number)
+    return none
   }
 
+  visitor.move_to_next_desk()
+  next_desk = visitor.desk()
+  @visitors.put(number, visitor)
   next_desk
 }
 

@@ -68,30 +68,33 @@ fn State.drop_gap_if_rested(edit self, counter: Counter, now: Instant) {
     }
 
   open = @known_counter(counter)
-  freed = open.gap_began else return
-  has_rested = open.breaks.any(
-    each => each.falls_between(now.since_midnight - (now.moment - freed), now.since_midnight)
-  )
+  began = open.gap_began else return
+  freed = now.since_midnight - (now.moment - began)
+  has_rested = open.breaks.any(each => each.falls_between(freed, now.since_midnight))
   if has_rested and @number_at(counter) is none { @drop_gap(counter) }
 }
 
-// Returns whether the step counts toward the pace. A long one is taken for an interruption, and
-// left out, unless its counter's last was long too.
-fn State.time_step(
-  edit self,
-  counter: Counter,
-  desk: Name,
-  usual: Duration,
-  called: Moment,
-  now: Instant,
-) -> Bool {
+// Call this at a DONE, while the visitor is still at the counter.
+fn State.learn_from_step(edit self, visitor: Visitor, desks: Map<Name, Desk>, now: Instant) {
+  :called(counter, called) = visitor.place else panic("the visitor is at a counter")
+  desk = visitor.desk()
   open = @known_counter(counter)
-  took = now.moment - (open.gap_began else called)
-  @counters.put(counter, OpenCounter { ..open, was_last_step_long: is_long(took, usual) })
-  if is_long(took, usual) and not open.was_last_step_long { return false }
+  step = Step {
+    took: now.moment - (open.gap_began else called),
+    usual: 1m * desks[desk].minutes,
+    follows_long_step: open.was_last_step_long,
+  }
 
+  if step.counts() {
+    @count_sitting_out(desk, now)
+    @add_to_pace(desk, step)
+  }
+
+  @counters.put(counter, OpenCounter { ..open, was_last_step_long: step.is_long() })
+}
+
+fn State.add_to_pace(edit self, desk: Name, step: Step) {
   var pace = @paces.get(desk) else Pace.new()
-  if not pace.record(took) { return false }
+  pace.record(step)
   @paces.put(desk, pace)
-  true
 }
