@@ -38,32 +38,20 @@ fn for_log(command: Command) -> LogLine {
 
 // Carries out a command on a draft of the State, and returns the reply.
 pub fn run(edit state: State, office: Office, command: Command, now: Instant) -> Text {
+  // The change keeps the store's proved rules, and isn't a night.
   claim if succeeds {
     state.follows(old state) and state.nights == old state.nights
   }
 
-  claim if succeeds { promises.admits(old state, office, command, state, result) }
-  claim if succeeds { promises.moves_on_only_when_done(old state, command, state) }
-  claim if succeeds { promises.ends_only_when_over(old state, command, state) }
-  claim if succeeds { promises.spares_bystanders(old state, command, state) }
-  claim if succeeds { promises.keeps_seniority(old state, command, state) }
-  claim if succeeds { promises.sets_just_the_lane(old state, command, state) }
-  claim if succeeds { promises.keeps_lanes(old state, command, state) }
-  claim if succeeds { promises.calls_only_from_line(old state, command, state) }
-  claim if succeeds { promises.passes_only_with_priority(old state, state) }
-  claim if succeeds { promises.counts_just_the_passed(old state, state) }
-  claim if succeeds { promises.holds_back_only_at_limit(old state, state) }
-  claim if succeeds { promises.calls_nobody_on_break(old state, now, state) }
-
-  claim if succeeds { promises.keeps_breaks(old state, command, state) }
-  claim if succeeds { promises.counts_gaps(old state, command, now, state) }
-
+  // It keeps every promise.
   claim if succeeds {
-    promises.leaves_out_odd_steps(old state, office, command, now, state)
+    promises.about_progress(old state, office, command, state, result)
   }
 
-  claim if succeeds { promises.learns_only_from_steps(old state, command, state) }
-  claim if succeeds { promises.leaves_out_idle_time(old state, state) }
+  claim if succeeds { promises.about_standing(old state, command, state) }
+  claim if succeeds { promises.about_calls(old state, command, state) }
+  claim if succeeds { promises.about_breaks(old state, command, now, state) }
+  claim if succeeds { promises.about_pace(old state, office, command, now, state) }
   claim if succeeds {
     promises.counts_steps_sat_out(old state, office.desks, command, now, state)
   }
@@ -73,7 +61,7 @@ pub fn run(edit state: State, office: Office, command: Command, now: Instant) ->
     :call(counter) => if succeeds {
       promises.announces(state, counter, result)
     } else {
-      not promises.has_line(old state, counter)
+      not promises.is_waited_for(old state, counter)
         or (promises.is_on_break(old state, counter, now.since_midnight)
           and not promises.is_busy(old state, counter))
     }
@@ -82,17 +70,6 @@ pub fn run(edit state: State, office: Office, command: Command, now: Instant) ->
     :welcome_back(number) => if promises.is_away(old state, number) { succeeds or fails :full }
     :set_lane(number, _) => succeeds == ((old state.visitors).row(number) is not none)
     else => true
-  }
-
-  // While someone is away, no command touches their number but their own RETURN, CANCEL or LANE.
-  claim if succeeds {
-    every number: Number {
-      is_own =
-        command is :welcome_back(named) | :cancel(named) | :set_lane(named, _) and named == number
-      if not is_own and (old state.visitors).row(number)?.place is some(:away(_, _)) {
-        identical(state.visitors.row(number), (old state.visitors).row(number))
-      }
-    }
   }
 
   match command {

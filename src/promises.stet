@@ -1,6 +1,6 @@
 // What a command may do to the queue, in a visitor's terms. `commands.run` is proved to keep each
-// of these whenever it succeeds. They're written from NOTES.md, and call none of the commands'
-// code.
+// of these whenever it succeeds, and an `about_` function gathers those of its section. They're
+// written from NOTES.md and README.md, and call none of the commands' code.
 import ./breaks { Break, cover }
 import ./office { Desk, Instant, Office }
 import ./protocol { Command }
@@ -13,15 +13,22 @@ pub spec fn is_at(state: State, number: Number, counter: Counter) -> Bool {
 
 // ## Arriving, moving on and leaving
 
-// A TICKET puts one new number in the line of its service's first desk, with the priority that the
-// clerk gave.
-pub spec fn admits(
+pub spec fn about_progress(
   before: State,
   office: Office,
   command: Command,
   after: State,
   reply: Text,
 ) -> Bool {
+  admits(before, office, command, after, reply)
+    and moves_on_only_when_done(before, command, after)
+    and ends_only_when_over(before, command, after)
+    and spares_bystanders(before, command, after)
+}
+
+// A TICKET puts one new number in the line of its service's first desk, with the priority that the
+// clerk gave.
+spec fn admits(before: State, office: Office, command: Command, after: State, reply: Text) -> Bool {
   if command is :ticket(service, is_priority) {
     number = before.next_number
     after.visitors.row(number) is some(visitor)
@@ -36,7 +43,7 @@ pub spec fn admits(
 
 // A DONE, at the counter that I'm at, puts me in the line of my next desk. Nothing else moves me
 // on.
-pub spec fn moves_on_only_when_done(before: State, command: Command, after: State) -> Bool {
+spec fn moves_on_only_when_done(before: State, command: Command, after: State) -> Bool {
   every me: Number {
     if before.visitors.row(me) is some(was) and after.visitors.row(me) is some(now) {
       if command is :done(counter, number) and number == me {
@@ -49,7 +56,7 @@ pub spec fn moves_on_only_when_done(before: State, command: Command, after: Stat
 }
 
 // My number leaves the queue exactly when it's canceled, or my last desk has finished with me.
-pub spec fn ends_only_when_over(before: State, command: Command, after: State) -> Bool {
+spec fn ends_only_when_over(before: State, command: Command, after: State) -> Bool {
   every me: Number {
     if before.visitors.row(me) is some(was) {
       is_finished = command is :done(counter, number)
@@ -62,17 +69,19 @@ pub spec fn ends_only_when_over(before: State, command: Command, after: State) -
 }
 
 // A command leaves me exactly as I was, unless it names me, closes my counter, calls me, or calls
-// someone past me. If I'm passed, I stay in the line.
-pub spec fn spares_bystanders(before: State, command: Command, after: State) -> Bool {
+// someone past me. If I'm passed, I stay in the line. While I'm away, that leaves only my own
+// RETURN, CANCEL or LANE.
+spec fn spares_bystanders(before: State, command: Command, after: State) -> Bool {
   every me: Number {
     is_concerned = match command {
-      :ticket(_, _) => me == before.next_number
+      :ticket(_, _) => me == before.next_number and before.visitors.row(me) is none
       :open(_, _) | :plan_break(_, _) | :remove_break(_, _) => false
       :close(counter) => is_at(before, me, counter)
       :call(counter) => before.counters.row(counter) is some(open)
         and (was_called(before, after, me, open.desk)
           or (was_passed(before, after, me, open.desk) and is_in_line(after, me, open.desk)))
-      :done(_, number) | :send_away(_, number, _) => number == me
+      :done(counter, number) | :send_away(counter, number, _) =>
+        number == me and is_at(before, me, counter)
       :welcome_back(number) | :cancel(number) | :set_lane(number, _) => number == me
     }
 
@@ -80,11 +89,17 @@ pub spec fn spares_bystanders(before: State, command: Command, after: State) -> 
   }
 }
 
-// ## Going away and coming back
+// ## Going away, coming back and changing lane
+
+pub spec fn about_standing(before: State, command: Command, after: State) -> Bool {
+  keeps_seniority(before, command, after)
+    and sets_just_the_lane(before, command, after)
+    and keeps_lanes(before, command, after)
+}
 
 // A SENDBACK or a SKIP changes nothing about me but my place, and nor does a RETURN, or the closing
 // of my counter. My number is my seniority, so I'm back where I was in the same desk's line.
-pub spec fn keeps_seniority(before: State, command: Command, after: State) -> Bool {
+spec fn keeps_seniority(before: State, command: Command, after: State) -> Bool {
   match command {
     :send_away(counter, me, absence) => is_at(before, me, counter)
       and keeps_standing(before, after, me)
@@ -107,20 +122,17 @@ pub spec fn keeps_progress(before: State, after: State, me: Number) -> Bool {
     and now.has_progress_of(was)
 }
 
+// My standing is my progress and my lane.
 spec fn keeps_standing(before: State, after: State, me: Number) -> Bool {
-  before.visitors.row(me) is some(was)
-    and after.visitors.row(me) is some(now)
-    and now.has_standing_of(was)
+  keeps_progress(before, after, me) and has_priority(after, me) == has_priority(before, me)
 }
 
 spec fn is_back_in_line(before: State, after: State, me: Number) -> Bool {
   keeps_standing(before, after, me) and after.visitors.row(me)?.place is some(:waiting)
 }
 
-// ## Lanes
-
 // A LANE puts me in the lane that it names. It changes nothing else about me, and no counter.
-pub spec fn sets_just_the_lane(before: State, command: Command, after: State) -> Bool {
+spec fn sets_just_the_lane(before: State, command: Command, after: State) -> Bool {
   if command is :set_lane(me, is_priority) {
     before.visitors.row(me) is some(was)
       and after.visitors.row(me) is some(now)
@@ -132,7 +144,7 @@ pub spec fn sets_just_the_lane(before: State, command: Command, after: State) ->
 }
 
 // My lane changes only by my own LANE.
-pub spec fn keeps_lanes(before: State, command: Command, after: State) -> Bool {
+spec fn keeps_lanes(before: State, command: Command, after: State) -> Bool {
   every me: Number {
     if before.visitors.row(me) is some(was) and after.visitors.row(me) is some(now) {
       now.is_priority == was.is_priority or command == :set_lane(me, now.is_priority)
@@ -141,6 +153,13 @@ pub spec fn keeps_lanes(before: State, command: Command, after: State) -> Bool {
 }
 
 // ## Calls
+
+pub spec fn about_calls(before: State, command: Command, after: State) -> Bool {
+  calls_only_from_line(before, command, after)
+    and passes_only_with_priority(before, after)
+    and counts_just_the_passed(before, after)
+    and holds_back_only_at_limit(before, after)
+}
 
 spec fn is_in_line(state: State, number: Number, desk: Name) -> Bool {
   state.visitors.row(number) is some(visitor)
@@ -163,13 +182,13 @@ spec fn was_called(before: State, after: State, number: Number, desk: Name) -> B
 }
 
 // Whether someone is waiting for this counter.
-pub spec fn has_line(state: State, counter: Counter) -> Bool {
+pub spec fn is_waited_for(state: State, counter: Counter) -> Bool {
   state.counters.row(counter) is some(open)
     and any number: Number { is_in_line(state, number, open.desk) }
 }
 
 // I get to a counter only by its CALL, from the line of its desk, and as the only one called.
-pub spec fn calls_only_from_line(before: State, command: Command, after: State) -> Bool {
+spec fn calls_only_from_line(before: State, command: Command, after: State) -> Bool {
   every me: Number {
     if after.visitors.row(me)?.place is some(:called(counter, _))
         and not is_at(before, me, counter) {
@@ -195,7 +214,7 @@ pub spec fn was_passed(before: State, after: State, me: Number, desk: Name) -> B
 }
 
 // Only a priority visitor passes me, and only if I'm an ordinary one.
-pub spec fn passes_only_with_priority(before: State, after: State) -> Bool {
+spec fn passes_only_with_priority(before: State, after: State) -> Bool {
   every me: Number, later: Number, desk: Name {
     if is_in_line(before, me, desk) and later > me and was_called(before, after, later, desk) {
       has_priority(before, later) and not has_priority(before, me)
@@ -204,7 +223,7 @@ pub spec fn passes_only_with_priority(before: State, after: State) -> Bool {
 }
 
 // My count at a desk goes up by one each time that I'm passed there, and at no other time.
-pub spec fn counts_just_the_passed(before: State, after: State) -> Bool {
+spec fn counts_just_the_passed(before: State, after: State) -> Bool {
   every me: Number, desk: Name {
     if after.visitors.row(me) is not none {
       times_overtaken(after, me, desk)
@@ -216,7 +235,7 @@ pub spec fn counts_just_the_passed(before: State, after: State) -> Bool {
 
 // If I have priority, an ordinary visitor is called from my line only for the sake of someone
 // senior to me who has been passed three times there.
-pub spec fn holds_back_only_at_limit(before: State, after: State) -> Bool {
+spec fn holds_back_only_at_limit(before: State, after: State) -> Bool {
   every me: Number, called: Number, desk: Name {
     if is_in_line(before, me, desk)
         and has_priority(before, me)
@@ -233,6 +252,10 @@ pub spec fn holds_back_only_at_limit(before: State, after: State) -> Bool {
 
 // ## Breaks
 
+pub spec fn about_breaks(before: State, command: Command, now: Instant, after: State) -> Bool {
+  calls_nobody_on_break(before, now, after) and keeps_breaks(before, command, after)
+}
+
 pub spec fn breaks_of(state: State, counter: Counter) -> [Break] {
   open = state.counters.row(counter) else return []
   open.breaks
@@ -243,7 +266,7 @@ pub spec fn is_on_break(state: State, counter: Counter, since_midnight: Duration
 }
 
 // I'm never newly called to a counter during its break.
-pub spec fn calls_nobody_on_break(before: State, now: Instant, after: State) -> Bool {
+spec fn calls_nobody_on_break(before: State, now: Instant, after: State) -> Bool {
   every me: Number, counter: Counter {
     if is_at(after, me, counter) and not is_at(before, me, counter) {
       not is_on_break(before, counter, now.since_midnight)
@@ -252,7 +275,7 @@ pub spec fn calls_nobody_on_break(before: State, now: Instant, after: State) -> 
 }
 
 // A counter's breaks change only by its own BREAK, UNBREAK or CLOSE, or the OPEN that opens it.
-pub spec fn keeps_breaks(before: State, command: Command, after: State) -> Bool {
+spec fn keeps_breaks(before: State, command: Command, after: State) -> Bool {
   every counter: Counter {
     match command {
       :plan_break(at, _) | :remove_break(at, _) if at == counter => true
@@ -264,6 +287,19 @@ pub spec fn keeps_breaks(before: State, command: Command, after: State) -> Bool 
 }
 
 // ## The pace
+
+pub spec fn about_pace(
+  before: State,
+  office: Office,
+  command: Command,
+  now: Instant,
+  after: State,
+) -> Bool {
+  counts_gaps(before, command, now, after)
+    and leaves_out_idle_time(before, after)
+    and leaves_out_odd_steps(before, office, command, now, after)
+    and learns_only_from_steps(before, command, after)
+}
 
 pub spec fn is_busy(state: State, counter: Counter) -> Bool {
   any number: Number { is_at(state, number, counter) }
@@ -290,7 +326,7 @@ pub spec fn counts_gaps(before: State, command: Command, now: Instant, after: St
   every counter: Counter {
     began = gap_began(after, counter)
     if command is :done(at, _) | :send_away(at, _, _) and at == counter {
-      began == if has_line(after, counter) { some(now.moment) } else { none }
+      began == if is_waited_for(after, counter) { some(now.moment) } else { none }
     } else {
       is_lost = command == :close(counter)
         or (command is :cancel(number) and is_at(before, number, counter))
@@ -307,7 +343,7 @@ pub spec fn counts_gaps(before: State, command: Command, now: Instant, after: St
 }
 
 spec fn is_idle(state: State, counter: Counter) -> Bool {
-  not is_busy(state, counter) and not has_line(state, counter)
+  not is_busy(state, counter) and not is_waited_for(state, counter)
 }
 
 // A counter that has nobody to serve isn't being timed.
@@ -353,7 +389,7 @@ spec fn step_finished_by(
 
 // A DONE notes whether its step was long. If the step counts, its time becomes its desk's latest,
 // and otherwise no pace changes at all.
-pub spec fn leaves_out_odd_steps(
+spec fn leaves_out_odd_steps(
   before: State,
   office: Office,
   command: Command,
@@ -395,7 +431,7 @@ pub spec fn could_call(state: State, counter: Counter, desk: Name, now: Instant)
   state.counters.row(counter)?.desk == desk
     and not is_busy(state, counter)
     and not is_on_break(state, counter, now.since_midnight)
-    and has_line(state, counter)
+    and is_waited_for(state, counter)
 }
 
 // A counter's count goes up, as far as ten, for each step that it sits out. It starts afresh at its

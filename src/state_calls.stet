@@ -3,7 +3,10 @@ part of state
 
 // Returns the number that the counter is to serve. If it has one already, that's called again.
 pub fn State.call(edit self, counter: Counter, now: Instant) -> Number {
+  // `commands.run` claims these too, but they're far quicker to prove here.
   claim if succeeds { @follows(old self) }
+  claim if succeeds { promises.about_calls(old self, :call(counter), self) }
+  claim if succeeds { promises.about_breaks(old self, :call(counter), now, self) }
   claim if succeeds { promises.counts_gaps(old self, :call(counter), now, self) }
 
   claim if succeeds {
