@@ -1,66 +1,152 @@
 # District Office Queue Board
 
-A TCP server for an office where one application means visiting several desks in order. It picks
-who's next at each counter, carries each visitor's place from desk to desk, projects everyone's
-wait, and pushes the queue to hall displays and phones, with a warning for anyone who is unlikely to
-finish before closing. NOTES.md has its rules.
+This is a TCP server for the queue of a Nepali district office, where one application means visiting
+several desks in order. It picks who's next at each counter, carries each visitor's place from desk
+to desk, and forecasts everyone's wait. Hall displays and phones show the same queue, with an early
+warning for anyone who is unlikely to finish before closing.
 
-## Running it
+## Desks, counters and numbers
+A *desk* is one step of an application, such as `verify` or `payment`, and has one line. A *counter*
+is where a clerk sits. Each open counter serves one desk's line, and a desk may have any number of
+counters. A *service*, such as `passport`, is a list of desks.
+
+Each visitor gets a *number*, and keeps it until their last desk is done. The number is their
+seniority in every line that they join, so numbers don't start again each morning. Someone who is
+sent back for a paper, or misses their call, is *away*. They return to the same desk with the same
+seniority, even on another day.
+
+Staff put each visitor in the ordinary or the priority *lane*. Priority visitors are called first,
+but an ordinary visitor is *overtaken*, by a later number being called from their line, at most
+three times at each desk. An earlier number that comes back, or comes from another desk, goes ahead
+by seniority, and that isn't an overtaking.
+
+So in a long line, priority stops helping once those ahead have been overtaken three times. If 40
+people wait and three priority visitors are called past them, the next one waits behind all 40.
+
+## Try it
+In bash, build the server, and start it with the sample office and an empty queue:
 
     stet build
-    export TOKEN=$(od -An -N16 -tx1 /dev/urandom | tr -d ' \n')
-    STAFF_TOKENS=sita:$TOKEN tmp/main --listen 127.0.0.1:7000 --office office.json --data data &
+    TOKEN=$(od -An -N16 -tx1 /dev/urandom | tr -d ' \n')
+    STAFF_TOKENS=sita:$TOKEN tmp/main --listen 127.0.0.1:7000 --office office.json \
+      --data "$(mktemp -d)" &
+    sleep 1
 
-`STAFF_TOKENS` has a `name:token` pair for each clerk, with commas between them. A token has 16 to
-1,018 bytes, which is all that `STAFF` can carry, and no space or ASCII control character. Otherwise
-the server exits with code 2, before it listens or touches the data. A token must still be random,
-like the one above: a long phrase can be guessed.
-
-The queue is saved in the `--data` folder. Once the server prints `listening`, try it from bash:
+Once it has printed `listening`, sign in as a clerk, and take one visitor through both desks of a
+`recommendation`. The officer sends them back for a photo on the way.
 
     exec 3<>/dev/tcp/127.0.0.1/7000
-    printf '%s\n' "STAFF $TOKEN" 'OPEN 1 officer' 'OPEN 2 collect' 'TICKET recommendation' \
-      'TICKET recommendation priority' 'CALL 1' BOARD >&3
-    head -n 18 <&3
+    ask() {
+      echo "$*" >&3
+      while read -r line <&3; do echo "$line"; [[ $line =~ ^(OK|ERR) ]] && break; done
+    }
 
-After a reply to each of the first six, that prints the board. At ten on a Monday it's this:
+    ask STAFF "$TOKEN"           # OK
+    ask OPEN 1 officer           # OK
+    ask OPEN 2 collect           # OK
+    ask TICKET recommendation    # OK 1
+    ask CALL 1                   # OK 1
+    ask SENDBACK 1 1 photo       # OK
+    ask STATUS 1                 # VISITOR 1 away reason=missing_paper desk=officer lane=ordinary
+                                 # OK
+    ask RETURN 1                 # OK next=officer
+    ask CALL 1                   # OK 1
+    ask BOARD                    # This prints the board below.
+    ask DONE 1 1                 # OK next=collect
+    ask CALL 2                   # OK 1
+    ask DONE 2 1                 # OK finished
+    kill $!
+
+The board's first line and the `outlook` depend on the time. At ten on a Monday, it's this:
 
     BOARD time=10:00 closing=17:00
     DESK verify counters=0 waiting=0 pace=6
     DESK payment counters=0 waiting=0 pace=2
     DESK photo counters=0 waiting=0 pace=8
-    DESK officer counters=1 waiting=1 pace=3
+    DESK officer counters=1 waiting=0 pace=3
     DESK collect counters=1 waiting=0 pace=2
-    COUNTER 1 desk=officer serving=2
+    COUNTER 1 desk=officer serving=1
     COUNTER 2 desk=collect
-    VISITOR 1 waiting desk=officer lane=ordinary call_in=3 done_in=8 outlook=ok
-    VISITOR 2 called counter=1 desk=officer lane=priority call_in=0 done_in=5 outlook=ok
+    VISITOR 1 called counter=1 desk=officer lane=ordinary call_in=0 done_in=5 outlook=ok
     END
     OK
 
-office.json is a sample of the office file. It has each desk's usual `minutes`, the desks that each
-service goes through, the `closing` time, and `closing_on` for weekdays that differ. Times are
-Nepal's, unless it sets `utc_offset_minutes`. It may also have daily `breaks`, as shown below.
+## The commands
+A request is one line of UTF-8, of at most 1,024 bytes. Its reply ends with a line that starts with
+`OK` or `ERR`.
 
-Data from an older server opens, and anyone who is away in it gets their 31 nights afresh. The older
-server can't open it again afterward, so stop it and copy the folder before you upgrade.
+| Anyone may send | To |
+|-|-|
+| `BOARD` | Get the whole board, from `BOARD` to `END` |
+| `STATUS number` | Get one `VISITOR` line |
+| `WATCH`, `WATCH number` | Get the same, and get it again whenever it changes |
+| `STAFF token` | Sign in |
 
-The protocol isn't encrypted. So connect clerks over the office's own wired network or through a TLS
-tunnel, and not over the public's Wi-Fi, where a token could be read.
+A client that watches may still send requests, and pushes come between the replies. A second `WATCH`
+replaces the first. Each push is complete, so a client that reconnects needs no earlier ones. A slow
+display holds nobody up, but it first reads the boards that were already sent to it, so it may show
+calls that are over.
 
-Clerks share the public's port, so the office's network has to stop a deliberate flood. One from
-many addresses may keep clerks out, and about a dozen addresses can take all the watchers' seats.
+| Staff may send | To | Reply |
+|-|-|-|
+| `TICKET service`, `TICKET service priority` | Give the next number | `OK number` |
+| `OPEN counter desk` | Open a counter, from 1 to 999, for a desk's line | `OK` |
+| `CLOSE counter` | Close it. Someone who was at it goes back in line | `OK` |
+| `CALL counter` | Call the next number, or repeat the one that's there | `OK number` |
+| `DONE counter number` | Finish this step | `OK next=desk` or `OK finished` |
+| `SENDBACK counter number paper…` | Send someone for a missing paper | `OK` |
+| `SKIP counter number` | Give up on someone who didn't come | `OK` |
+| `RETURN number` | Put someone who was away back in line | `OK next=desk` |
+| `CANCEL number` | End an application | `OK` |
+| `LANE number priority`, `LANE number ordinary` | Correct a visitor's lane, for the rest of their application | `OK` |
+| `BREAK counter 13:00-13:30` | Give an open counter a break | `OK` |
+| `UNBREAK counter 13:00` | Remove the break that starts then, even if it's under way | `OK` |
+| `SHOW number` | See the service, the desks left and any missing paper | `OK service=… route=… paper=…` |
 
-The hard limit on open files (`ulimit -Hn`) decides how many clients fit. Allow four for each phone
-that shares an address, as behind a router, so 8,192 for a full hall.
+Any clerk who has signed in may act at any counter, and the log says who made each change.
+
+`LANE` moves nobody, whether they're waiting, at a counter or away. From then on they're called as
+if their number had been given in that lane, so the limit on overtaking still holds.
+
+src/rejection.stet lists the words that follow `ERR`, apart from `not_saved`, `maybe_saved`,
+`line_too_long` and `too_many_clients`. After `maybe_saved` or a lost reply, send the command again.
+That's safe for all but `TICKET`, which may give a second number.
+
+## Reading the board
+A visitor is `waiting`, `called`, `away` (with a `reason` of `missing_paper`, `missed_call` or
+`overnight`) or `gone`. The board lists the first two kinds, who are *in the hall*. It shows
+nobody's name, service or paper.
+
+`call_in` is the minutes until a visitor's next call, and `done_in` until their last desk is done,
+if nobody else arrives, returns or leaves. Their `outlook` is the first of these that fits:
+
+- `late` means that they're forecast to finish after closing. It's only a warning, since numbers can
+  still be given and called after that.
+- `stalled` means that a desk that they need, named by `unstaffed`, has no open counter, or only
+  unattended ones. The times assume that one opens now, with the daily breaks.
+- `tight` means that they would be late if `done_in` were a quarter longer, or if all the work took
+  a quarter longer and the breaks stayed where they are.
+- `ok` means none of those.
+
+### The pace
+The times go by each desk's `pace`, which is learned from its last ten steps. A step includes the
+gap since the counter's last visitor, if people were waiting throughout and no planned break fell in
+it. Two kinds of step don't count:
+
+- A *short* step takes under 30 seconds. Leaving it out lets a clerk catch up on entries after
+  working on paper. Slower entries count as work, and work that's really so quick isn't learned.
+- A *long* step takes more than twice the desk's usual `minutes`, plus 15. It's taken for an
+  interruption, unless that counter's step before it was long too. So a very slow desk shows one
+  step later at each counter. Long steps that never come two in a row aren't learned at all, and
+  then a warning can come late.
+
+The server can't tell a shorter interruption from slow work. So a brief break counts as work if it
+wasn't planned, or if a visitor is left at the counter through it.
 
 ### Breaks
 A break is written `13:00-13:30`, by today's office clock, with times from `00:00` to `24:00`. For a
-daily lunch, put this in the office file:
-
-    "breaks": ["13:00-13:30"],
-
-A counter that opens gets those that aren't over, as its own. Clerks plan the rest of the day:
+daily lunch, put `"breaks": ["13:00-13:30"]` in the office file. A counter that opens gets those
+that aren't over, as its own. Clerks plan the rest of the day:
 
 | For | Send |
 |-|-|
@@ -88,192 +174,114 @@ with someone waiting for it. After sitting out ten, it's *unattended*:
     COUNTER 2 desk=verify unattended
 
 The forecast and the outlook then treat it as closed. Otherwise it's open as before, and `counters=`
-counts it. Its own `CALL` of a new number ends that, and so does its `CLOSE` or a night.
+counts it. Only its own `CALL` of a new number, its `CLOSE` or a night starts its count afresh.
 
 That has limits. It takes ten steps to show, and a desk's only counter, or one with a visitor left
 at it, is never found out. So `CLOSE` a counter, or give it a `BREAK`, when its clerk leaves.
+
+### Nights
+At midnight the hall is cleared. The counters close, everyone in the hall becomes `away` with their
+seniority, and the paces go back to the office file's. Any change of date that does this is a
+*night*.
+
+A number that's away for a missed call or overnight *lapses*, and is `gone`, at the 31st night since
+it was last in the hall. One that's away for a paper never lapses.
+
+## Running it in an office
+Start it as in the example, but give `--data` a folder that lasts. By default, that's `data`.
+
+The office file, of which office.json is a sample, has each desk's usual `minutes`, the desks that
+each service goes through, the `closing` time, `closing_on` for weekdays that differ, and any daily
+`breaks`. Times are Nepal's, unless it sets `utc_offset_minutes`.
+
+`STAFF_TOKENS` has a `name:token` pair for each clerk, with commas between them. A token has 16 to
+1,018 bytes, which is all that `STAFF` can carry, and no space or ASCII control character. Otherwise
+the server exits with code 2, before it listens or touches the data. A token must also be random,
+like the one in the example, since a long phrase can be guessed.
+
+### The network
+The protocol isn't encrypted. So connect clerks over the office's own wired network or through a TLS
+tunnel, and not over the public's Wi-Fi, where a token could be read.
+
+Clerks share the public's port, so the office's network has to stop a deliberate flood. One from
+many addresses may keep clerks out, and about a dozen addresses can take all the watchers' seats.
+
+The hard limit on open files (`ulimit -Hn`) decides how many clients fit. Allow four for each phone
+that shares an address, as behind a router, so 8,192 for a full hall of 2,000.
+
+### Backups and upgrades
+To back up, stop the server with a plain `kill`, wait for it to exit with code 0, and copy the whole
+data folder. Compare the two with `diff -r` before you start it again.
+
+Don't rely on a copy that was made while the server ran, or after a crash. After a crash, a data
+file that was cut short is accepted, so changes may be lost and numbers may be given again. After a
+clean stop, such a file is refused, with exit code 4. Going back to any backup also forgets the
+numbers that were given since, and gives them again.
+
+Back up before you upgrade, since an older server may not open the data afterward. Data from an
+older server still opens. If that server didn't count nights, anyone who is away gets 31 fresh
+nights from the upgrade, with no wait for a future date that its clock had shown.
 
 ### If the date is wrong
 The day follows the machine's clock, which has to show the Western date and not Bikram Sambat. The
 server can't tell a wrong date from having been off, so check `date` before you start it.
 
-- A date in the future clears the hall at once, as midnight does: the counters close, everyone
-  becomes `away` with their seniority, and the paces go back to the office file's. So does
-  correcting a clock that began the day in the past.
+- A date in the future clears the hall at once, as midnight does. So does correcting a clock that
+  began the day in the past.
 - Once a future date is corrected, midnights still clear the hall, except the one that begins that
   very date, or after over 14 days switched off.
-- A number that's away for a missed call or overnight lapses at the 31st night since it was last in
-  the hall. Each change of date that clears the hall counts as one night, however large it is. So a
-  spell with the server off counts as one night at most, and numbers may be kept longer than 30
-  days.
+- A night counts as one, however far the date moves. So a spell with the server off counts as one
+  night at most, and numbers may be kept longer than a month.
 
 To recover, correct the clock, and keep the data folder. The server needs no restart, and notices
 within 5 seconds. Then `OPEN` each counter again, and `RETURN` each visitor who is still there, in
 any order. If a morning finds the hall uncleared, `CLOSE` and `OPEN` each counter, and `SKIP` those
 who don't come when they're called.
 
-## The protocol
-A request is one line of UTF-8, of at most 1,024 bytes. Its reply ends with a line that starts with
-`OK` or `ERR`.
+## What's proved, and what's only tested
+`stet prove --thorough` checks the proofs, and `stet test --thorough --scripts` runs the tests.
+NOTES.md lists the rules that must always hold, and the finer ones that this page leaves out.
 
-| Anyone may send | To |
-|-|-|
-| `BOARD` | Get the whole board, from `BOARD` to `END` |
-| `STATUS number` | Get one `VISITOR` line |
-| `WATCH`, `WATCH number` | Get the same, and get it again whenever it changes |
-| `STAFF token` | Sign in |
+### The three rules of SPEC.md are proved
+1. **No number is called to two counters at once.** A number gets to a counter only by that
+   counter's `CALL`, from its desk's line, and never straight from another counter.
+2. **Someone who is sent back for a paper keeps their seniority.** Whatever happens to others, and
+   however many nights pass, their `RETURN` puts them in the same desk's line with the same number,
+   or gets `ERR full`. Telling whether the hall is full is only tested.
+3. **An ordinary visitor is overtaken at most three times at a desk,** and so at each of its
+   counters, in any history that starts from an empty office. Only priority visitors overtake.
 
-A client that watches may still send requests, and pushes come between the replies. A second `WATCH`
-replaces the first. Each push is complete, so a client that's slow or reconnects just takes the
-latest.
-
-| Staff may send | To | Reply |
+### So are these
+| Subject | This is proved | This is only tested |
 |-|-|-|
-| `TICKET service`, `TICKET service priority` | Give the next number | `OK number` |
-| `OPEN counter desk` | Open a counter, from 1 to 999, for a desk's line | `OK` |
-| `CLOSE counter` | Close it. Someone who was at it goes back in line | `OK` |
-| `CALL counter` | Call the next number, or repeat the one that's there | `OK number` |
-| `DONE counter number` | Finish this step | `OK next=desk` or `OK finished` |
-| `SENDBACK counter number paper…` | Send someone for a missing paper | `OK` |
-| `SKIP counter number` | Give up on someone who didn't come | `OK` |
-| `RETURN number` | Put someone who was away back in line | `OK next=desk` |
-| `CANCEL number` | End an application | `OK` |
-| `LANE number priority`, `LANE number ordinary` | Correct a visitor's lane, for the rest of their application | `OK` |
-| `BREAK counter 13:00-13:30` | Give an open counter a break | `OK` |
-| `UNBREAK counter 13:00` | Remove the break that starts then, even if it's under way | `OK` |
-| `SHOW number` | See the service, the desks left and any missing paper | `OK service=… route=… paper=…` |
+| Calls | A `CALL` isn't refused if its counter is open and on no break, and someone waits for it. A priority visitor waits behind an ordinary one only if an earlier number has been overtaken three times there. | Which counters are open is compared with a plain model. |
+| Numbers | No number is given twice. A visitor moves on one desk at a time, and only by a `DONE` at their counter. They leave the queue only by their last `DONE`, their `CANCEL` or lapsing. | Numbers and changes survive crashes and disk faults. |
+| Bystanders | A command leaves a visitor as they were, unless it names them, closes their counter, calls them or overtakes them. | |
+| Lanes | Only a visitor's own `LANE` changes their lane, and it changes nothing else about them. | |
+| Nights | From an empty office on, and whatever dates the clock shows, no number lapses before its 31st night away. | The right changes of date are nights, and a number does lapse at its 31st. |
+| Staff | Only two functions save changes. One notes the date, and the other needs a clerk whose token was accepted. | Tokens are checked, at startup and at signing in, and guesses are limited. |
+| Papers | The board, each visitor's line and whether either has changed don't depend on which papers are missing. | Nothing else that's logged or sent to the public gives a paper away. |
+| Warnings | The outlook is `late` exactly when the forecast runs past closing. It's `ok` exactly when, by the forecast, none of `late`, `stalled` and `tight` fits. | The forecast and the time until closing are right, and phones and displays agree. |
+| The pace | No command but `DONE` changes a pace. A short step changes none, nor does a counter's first long one in a row, and any other becomes its desk's latest. From an empty office on, a free counter isn't timed while nobody waits. A break that a free counter takes is in no later step that day. | The last ten steps are kept and averaged, and the timing is right after a restart or a night. |
+| Breaks | No command newly calls anyone to a counter during its break. No command changes an open counter's breaks but its own `BREAK`, `UNBREAK` or `CLOSE`. | The time of day is read rightly, a counter has the breaks that its clerk and the office file named, and the forecast keeps to them. |
+| Unattended counters | A counter's count goes up, as far as ten, exactly when it sits out a step. The forecast is given just the open counters that haven't reached ten. | The count is right after a restart or a night, and the board marks those counters. |
 
-`LANE` moves nobody, whether they're waiting, at a counter or away. Someone who gets priority is
-called ahead of their desk's ordinary visitors, and after priority visitors with earlier numbers.
-But the limit on overtaking still holds: if an earlier number has been overtaken three times there,
-they wait until it has been called. Someone who's made ordinary waits by their number.
-
-A visitor is `waiting`, `called`, `away` (with a `reason` of `missing_paper`, `missed_call` or
-`overnight`) or `gone`. The board lists the first two kinds. `call_in` is the minutes until their
-next call, and `done_in` until their last desk is done. Their `outlook` is the first of these that
-fits:
-
-- `late`: they're projected to finish after closing.
-- `stalled`: a desk that they need, named by `unstaffed`, has no open counter, or only unattended
-  ones. The times assume that one opens now, with the daily breaks.
-- `tight`: they would be late if `done_in` were a quarter longer, or if all the work took a quarter
-  longer and the breaks stayed where they are.
-- `ok`
-
-The times go by each desk's `pace`, which is learned from its last ten steps. A step includes the
-gap since the counter's last visitor, if people were waiting throughout and no planned break fell in
-it. The server can't tell any other interruption from slow work. So it leaves out a step of more
-than twice the desk's `minutes` plus 15, unless that counter's step before it was long too. That has
-two limits: a very slow desk shows one step later at each counter, and a short break counts as work
-if it wasn't planned, or a visitor is left at the counter through it.
-
-A step of under 30 seconds is left out too, so that a clerk can catch up on entries after working on
-paper. Slower entries count as work, and work that's really so quick isn't learned.
-
-src/rejection.stet lists the words that follow `ERR`, apart from `not_saved`, `maybe_saved`,
-`line_too_long` and `too_many_clients`. After `maybe_saved` or a lost reply, send the command again.
-That's safe for all but `TICKET`, which may give a second number.
-
-## What's proved, and what's tested
 The proofs start from a signed-in clerk's command that has been parsed. They trust the store to keep
-its tables and to discard a change that fails, and they don't rule out a panic.
+its tables and to discard a change that fails, and they don't rule out a panic. src/promises.stet
+has the exact claims about one command, src/histories.stet those about a whole history, and
+src/privacy.stet those about papers.
 
-Where a command is proved to be accepted, it may still not be saved. The disk can fail, and the
-store makes checks of its own, listed below. That those never refuse a fair command is only tested.
+A command that's proved to be accepted may still not be saved. The disk can fail, and the store
+checks every change against the rules in src/state_rules.stet. That those never refuse a fair
+command is only tested.
 
-**Proved of every command and every night** (src/promises.stet, src/state.stet):
-- A number gets to a counter only by that counter's `CALL`, from the line of its desk, and never
-  straight from another counter or to one that's taken. The number in the reply is at that counter.
-  A `CALL` isn't refused if the counter is open and not on a break, and someone waits for it.
-- A visitor is overtaken, by a later number being called from their line, only if they're ordinary
-  and that number has priority. Their count of overtakings goes up exactly then.
-- An ordinary visitor is called while a priority one waits only if someone in that line, with an
-  earlier number than the priority one's, has been overtaken three times there.
-- `SENDBACK`, `SKIP`, `RETURN`, `CLOSE` and a night change nothing about a visitor but their place:
-  not their number, which is their seniority, nor their desk, priority or count.
-- An accepted `TICKET` gives a number that was never given, with the route and priority that were
-  asked for.
-- A visitor moves on by one desk at a time, and only by a `DONE` at their counter. `DONE`,
-  `SENDBACK` and `SKIP` are accepted exactly when that number is at that counter.
-- A number leaves the queue only by its own `CANCEL`, by the `DONE` of its last desk, or by lapsing
-  at night while it's away for a missed call or overnight.
-- `LANE` is accepted exactly when that number is in the queue, and puts it in the lane that it
-  names. The visitor keeps their number, the desks that are left and their counts, and is still
-  waiting, at the same counter or away. No counter or pace changes. Nothing else changes a lane.
-- A command leaves a visitor exactly as they were, unless it names them, closes their counter, calls
-  them or overtakes them.
-- Only two functions save changes: the night's, and one that needs a clerk whose token was accepted.
+### The rest is only tested
+That includes parsing, most replies and refusals, the limits on connections, and converting an older
+server's visitors. Nothing checks whether the time that a reply takes could give a paper away.
 
-**Proved of every sequence of commands and nights** (src/histories.stet):
-- Starting from an empty office, a visitor is overtaken at most three times at a desk. An earlier
-  number that joins the line and goes ahead isn't an overtaking, even if it has priority.
-- Starting from an empty office, and whatever dates the clock shows, no number lapses before the
-  31st night since it was last in the hall. Which changes of date are nights is only tested.
-- Whatever happens to others while someone is away for a paper, their `RETURN` puts them in the same
-  desk's line with the same seniority, or gets `ERR full`. They're in the lane that they left in, or
-  the one that their last `LANE` named. Counting the hall, to tell whether it's full, is only
-  tested.
-
-**Proved of the pace** (src/promises.stet, src/histories.stet):
-- A counter that's freed by `DONE`, `SENDBACK` or `SKIP` while someone waits for it is timed from
-  then. No other command undoes that, unless it closes the counter, cancels its visitor, leaves it
-  with nobody to serve or finds that it has had a break while it was free. From an empty office on,
-  a counter with nobody to serve is never timed.
-- If a counter is free and on a break at some moment, no later step there is timed from before that
-  moment, even if the break is removed. That's proved of any commands later in the same day.
-- A step of under 30 seconds changes no pace. Nor does a long one, unless its counter's last
-  finished step was long too. Any other step's time becomes its desk's latest. No command but `DONE`
-  changes a pace. Keeping and averaging the ten steps is only tested, and so is what a restart or a
-  midnight does to the timing.
-
-**Proved of breaks** (src/promises.stet, src/state_breaks.stet, src/breaks.stet):
-- No command newly calls anyone to a counter during its break. That the forecast doesn't either is
-  only tested, and so is reading the time of day from the clock.
-- `BREAK` and `UNBREAK` leave every visitor exactly as they were.
-- No command changes an open counter's breaks, but its own `BREAK`, `UNBREAK` or `CLOSE`.
-- Adding a break adds just its own times to the rest of the counter's day, however the breaks are
-  joined. Removing one removes just that one. That `BREAK` and `UNBREAK` add or remove the very
-  break that the clerk named is only tested.
-
-**Proved of unattended counters** (src/promises.stet, src/histories.stet, src/board.stet):
-- A counter's count goes up by one, as far as ten, exactly when it sits out a step. Its own `CALL`
-  of a new number or its `CLOSE` starts the count afresh, and no other command changes it. What a
-  restart or a night does to it is only tested.
-- From an empty office on, nobody is ever at an unattended counter.
-- The counters that the forecast is given for a desk are just its open ones that aren't unattended.
-  What the forecast makes of them, and the word on the board, are only tested.
-
-**Proved of the board** (src/privacy.stet, src/outlook.stet):
-- In the saved queue, `SENDBACK` puts the paper only in its visitor's record. The board, each
-  visitor's line and whether either has changed don't depend on which papers are missing. That the
-  public is sent nothing else, and that neither the log nor a later command gives a paper away, is
-  only tested. Nothing checks whether the time that a reply takes could give one away.
-- The outlook is `late` exactly when the forecast runs past closing. It's `ok` exactly when the
-  forecast has the visitor's desks all staffed, leaves a quarter to spare, and has them finishing in
-  time on a slower day too. The forecast itself is only tested.
-
-**Checked on every change,** by the store, which saves nothing otherwise: that only priority
-visitors overtake, that each overtaking is counted and no others are, and that no counter has two
-numbers. Its other rules, in src/state_rules.stet, are both checked and proved.
-
-**Only tested:**
-- The forecast and its warnings, against the real queue played out from random halls in the middle
-  of a day, with and without breaks and on a slower day, and the time until closing.
-- Parsing, the other replies and refusals, and which counters are open, against a plain model.
-- That a number does lapse at its 31st night, and that midnight comes at the right time, even after
-  the clock was wrong.
-- Converting the visitors that an older server saved.
-- Each desk's pace, against the plain model, over random commands, breaks, pauses and nights.
-- Which counters are unattended, against the plain model, and that the forecast is then as if they
-  were closed.
-- The daily breaks, and the breaks that the board shows.
-- Refusing to start with a token that's short or can't sign in, checking tokens and the limit on
-  guesses.
-- That phones and displays agree.
-- That one address can't take every watcher's seat, and that a crowd of phones leaves room for the
-  clerks.
-- That each command, each count of overtakings and a midnight survive crashes and disk faults.
-
-test/full_hall.py runs the built server with 2,000 visitors of 20 steps each, where a call reaches
-220 watchers in about 0.3 s. While there are breaks to come, the forecast plays the day out twice,
-and takes twice as long.
+- src/scenes/ runs the whole server on a simulated network, disk and clock.
+- src/model_days.tests compares the replies, paces, breaks and unattended counters with a plain
+  model's, over random days.
+- src/board.tests plays the real queue out from random halls, and compares that with the forecast.
+- test/full_hall.py runs the built server with 2,000 visitors of 20 steps each, where a call reaches
+  220 watchers in about 0.3 s. While there are breaks to come, the forecast takes twice as long.
